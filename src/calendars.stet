@@ -1,0 +1,161 @@
+// Business day calendars, and the conventions that move a date onto a business day.
+import time
+
+// Dates are day numbers everywhere but in the input and the output.
+pub type Day = time.DayNumber
+
+pub fn date_of(day: Day) -> time.Date { time.Date.from_day_number(day) }
+
+pub type Weekday = monday | tuesday | wednesday | thursday | friday | saturday | sunday
+
+fn weekday_of(day: Day) -> Weekday { Weekday.all[date_of(day).weekday() - 1] }
+
+// A calendar speaks only for the days from `first` to `last`, since its holidays end somewhere.
+pub data Calendar { name: Text, first: Day, last: Day, weekend: Set<Weekday>, holidays: Set<Day> }
+
+// The answer depends on a day that this calendar doesn't cover.
+pub data Uncovered { calendar: Text, day: Int }
+
+pub type Convention = following | preceding | modified_following | modified_preceding
+
+pub fn Calendar.covers(self, day: Int) -> Bool { @first <= day <= @last }
+
+// Whether this is known to be a business day.
+pub fn Calendar.is_open(self, day: Int) -> Bool {
+  @covers(day) and not @weekend.has(weekday_of(day)) and not @holidays.has(day)
+}
+
+// Whether every day from `from` to `to` is known to be a weekend or a holiday.
+spec fn Calendar.is_closed(self, from: Int, to: Int) -> Bool {
+  every day in from..=to { @covers(day) and not @is_open(day) }
+}
+
+// The calendar whose business days are those of both.
+pub fn Calendar.join(self, other: Calendar) -> Calendar {
+  claim every day: Int { result.covers(day) == (@covers(day) and other.covers(day)) }
+  claim every day: Int {
+    result.is_open(day) == (@is_open(day) and other.is_open(day))
+  }
+
+  Calendar {
+    name: "{@name} & {other.name}",
+    first: max(@first, other.first),
+    last: min(@last, other.last),
+    weekend: @weekend.union(other.weekend),
+    holidays: @holidays.union(other.holidays),
+  }
+}
+
+// Like `is_open`, but it refuses to guess about a day that isn't covered.
+pub fn Calendar.is_business_day(self, day: Int) -> Bool {
+  claim fails == not @covers(day)
+  claim if succeeds { result == @is_open(day) }
+
+  if not @covers(day) { fail Uncovered { calendar: @name, day } }
+  @is_open(day)
+}
+
+spec fn Calendar.is_following(self, day: Int, adjusted: Int) -> Bool {
+  day <= adjusted and @is_open(adjusted) and @is_closed(day, adjusted - 1)
+}
+
+spec fn Calendar.is_preceding(self, day: Int, adjusted: Int) -> Bool {
+  adjusted <= day and @is_open(adjusted) and @is_closed(adjusted + 1, day)
+}
+
+fn Calendar.following(self, day: Day) -> Day {
+  claim if succeeds { @is_following(day, result) }
+  claim if fails {
+    every other: Day { not @is_following(day, other) }
+  }
+
+  var found: Int = day
+  while not @is_business_day(found) {
+    invariant day <= found and @is_closed(day, found - 1)
+
+    found += 1
+  }
+
+  found
+}
+
+fn Calendar.preceding(self, day: Day) -> Day {
+  claim if succeeds { @is_preceding(day, result) }
+  claim if fails {
+    every other: Day { not @is_preceding(day, other) }
+  }
+
+  var found: Int = day
+  while not @is_business_day(found) {
+    invariant found <= day and @is_closed(found + 1, day)
+
+    found -= 1
+  }
+
+  found
+}
+
+fn month_start(day: Day) -> Int { day - date_of(day).day + 1 }
+
+fn month_end(day: Day) -> Int {
+  date = date_of(day)
+  day + time.days_in_month(date.year, date.month) - date.day
+}
+
+fn Calendar.opens_later_in_month(self, day: Day) -> Bool {
+  claim if succeeds { result == not @is_closed(day, month_end(day)) }
+
+  for other in day..=month_end(day) {
+    invariant @is_closed(day, other - 1)
+
+    if @is_business_day(other) { return true }
+  }
+
+  false
+}
+
+fn Calendar.opens_earlier_in_month(self, day: Day) -> Bool {
+  claim if succeeds { result == not @is_closed(month_start(day), day) }
+
+  for other in reverse month_start(day)..day + 1 {
+    invariant @is_closed(other, day)
+
+    if @is_business_day(other) { return true }
+  }
+
+  false
+}
+
+// Moves a day to a business day. A modified convention turns back rather than leave the month. It
+// doesn't look into the other month, so it works up to the very end of a calendar.
+pub fn Calendar.adjust(self, day: Day, convention: Convention) -> Day {
+  claim if succeeds {
+    match convention {
+      :following => @is_following(day, result)
+      :preceding => @is_preceding(day, result)
+      :modified_following => if @is_closed(day, month_end(day)) {
+        @is_preceding(day, result)
+      } else {
+        @is_following(day, result) and result <= month_end(day)
+      }
+      :modified_preceding => if @is_closed(month_start(day), day) {
+        @is_following(day, result)
+      } else {
+        @is_preceding(day, result) and result >= month_start(day)
+      }
+    }
+  }
+
+  // Nothing is ever moved onto a closed day, or off a business day.
+  claim if succeeds { @is_open(result) }
+  claim if @is_open(day) { succeeds and result == day }
+
+  goes_forward = match convention {
+    :following => true
+    :preceding => false
+    :modified_following => @opens_later_in_month(day)
+    :modified_preceding => not @opens_earlier_in_month(day)
+  }
+
+  if goes_forward { @following(day) } else { @preceding(day) }
+}
