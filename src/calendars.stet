@@ -159,3 +159,17 @@ pub fn Calendar.adjust(self, day: Day, convention: Convention) -> Day {
 
   if goes_forward { @following(day) } else { @preceding(day) }
 }
+
+// One adjustment that changed a date.
+pub data Move { from: Day, convention: Convention, calendar: Text }
+
+// A date in a contract. Only `day` is ever compared, and `moves` explains how it came about.
+pub data ContractDate { day: Day, moves: List<Move> = [] }
+
+pub fn ContractDate.adjusted(self, convention: Convention, calendar: Calendar) -> ContractDate {
+  claim if succeeds { result.day == calendar.adjust(@day, convention) }
+
+  day = calendar.adjust(@day, convention)
+  if day == @day { return self }
+  ContractDate { day, moves: @moves + [Move { from: @day, convention, calendar: calendar.name }] }
+}

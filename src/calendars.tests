@@ -43,3 +43,11 @@ test "a joint calendar is closed when either one is" {
   riyadh = Calendar { ..london(), weekend: Set.of([:friday, :saturday]), holidays: Set() }
   expect london().join(riyadh).adjust(on("2027-05-28"), :following) == on("2027-06-01")
 }
+
+test "a contract's date remembers only the adjustments that moved it" {
+  moved = ContractDate { day: on("2027-03-26") }.adjusted(:following, london())
+  expect moved.day == on("2027-03-30")
+  expect moved.moves
+    == [Move { from: on("2027-03-26"), convention: :following, calendar: "London" }]
+  expect moved.adjusted(:preceding, london()) == moved
+}

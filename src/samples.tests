@@ -1,6 +1,8 @@
 // Values that the tests of several modules share.
 import time
-import ./calendars { Calendar, Day }
+import ./calendars { Calendar, ContractDate, Day }
+import ./formulas { Fact, Formulas, Id }
+import ./sources { Place }
 
 pub fn on(text: Str) -> Day {
   (time.Date.parse(text) else panic("not a date")).day_number()
@@ -16,4 +18,14 @@ pub fn london() -> Calendar {
     weekend: Set.of([:saturday, :sunday]),
     holidays: Set.of(holidays.map(text => on(text))),
   }
+}
+
+pub const nowhere = Place { file: 0, line: 1, column: 1, start: 0, end: 0 }
+
+pub fn observe(edit formulas: Formulas, day: Day) -> Id {
+  formulas.add(:fact(Fact { subject: :observation("SPX"), date: ContractDate { day } }), nowhere)
+}
+
+pub fn compute(edit formulas: Formulas, operands: [Id]) -> Id {
+  formulas.add(:computed(operands), nowhere)
 }

@@ -1,0 +1,176 @@
+// Amounts and conditions, and the day on which each becomes known.
+//
+// Nothing is priced, so a formula only says what it's worked out from. Formulas refer to earlier
+// ones by number, so one that's used many times is stored and dated once.
+import ./calendars { ContractDate, Day }
+import ./sources { Place }
+
+pub type Id = Size
+
+pub type Subject = observation(observable: Text) | decision(party: Text, options: List<Text>)
+
+// Something that nobody can know before its date.
+pub data Fact { subject: Subject, date: ContractDate }
+
+// A constant is computed from nothing, and an average from all of its observations.
+pub type Formula = fact(Fact) | computed(operands: List<Id>)
+
+// The day on which something becomes known, or none if it's known from the start.
+pub type Known = Day?
+
+pub fn is_by(known: Known, day: Int) -> Bool {
+  if known is some(known_day) { known_day <= day } else { true }
+}
+
+pub fn later(a: Known, b: Known) -> Known {
+  claim every day: Day { is_by(result, day) == (is_by(a, day) and is_by(b, day)) }
+
+  if a is some(day) and is_by(b, day) { a } else { b }
+}
+
+pub data Node { formula: Formula, known: Known, place: Place }
+
+pub type Formulas { pub readonly nodes: List<Node> = [] }
+  claim every id, node in @nodes { is_dated(@nodes[..id], node) }
+
+// Whether a node's date follows from those of the nodes before it.
+spec fn is_dated(earlier: [Node], node: Node) -> Bool {
+  match node.formula {
+    :fact(fact) => node.known == fact.date.day
+    :computed(operands) => (every operand in operands { operand < earlier.size })
+      and every day: Day {
+        is_by(node.known, day) == every operand in operands { is_by(earlier[operand].known, day) }
+      }
+  }
+}
+
+pub fn Formulas.add(edit self, take formula: Formula, place: Place) -> Id {
+  claim result == old @nodes.size and @nodes.size == result + 1
+  claim @nodes[..result] == old @nodes and @nodes[result].formula == old formula
+
+  var known: Known = none
+  match formula {
+    :fact(fact) => known = fact.date.day
+    :computed(operands) => for at, operand in operands {
+      invariant every done in operands[..at] { done < @nodes.size }
+      invariant every day: Day {
+        is_by(known, day) == every done in operands[..at] { is_by(@nodes[done].known, day) }
+      }
+
+      known = later(known, @nodes[operand].known)
+    }
+  }
+
+  @nodes.push(Node { formula, known, place })
+  @nodes.size - 1
+}
+
+// Whether formula `id` is the fact numbered `fact`, or is worked out from it at any remove.
+pub spec fn Formulas.reads(self, id: Int, fact: Int) -> Bool {
+  decreases id
+
+  if not 0 <= id < @nodes.size { return false }
+  match @nodes[id].formula {
+    :fact(_) => id == fact
+    :computed(operands) => any operand in operands { operand < id and @reads(operand, fact) }
+  }
+}
+
+// Whether `fact` is the number of a fact whose date is after `day`.
+pub spec fn Formulas.is_after(self, fact: Int, day: Int) -> Bool {
+  0 <= fact < @nodes.size and @nodes[fact].formula is :fact(found) and found.date.day > day
+}
+
+// A formula is known on a day just if it reads no fact from after that day.
+pub proof fn known_with_last_fact(formulas: Formulas, id: Id, day: Day) {
+  require id < formulas.nodes.size
+  decreases id
+
+  claim is_by(formulas.nodes[id].known, day) == every fact: Id {
+    not (formulas.reads(id, fact) and formulas.is_after(fact, day))
+  }
+
+  if formulas.nodes[id].formula is :computed(operands) {
+    prove every operand in operands {
+      is_by(formulas.nodes[operand].known, day) == every fact: Id {
+        not (formulas.reads(operand, fact) and formulas.is_after(fact, day))
+      }
+    } by {
+      known_with_last_fact(formulas, operand, day)
+    }
+  } else {
+    prove formulas.reads(id, id)
+  }
+}
+
+// The numbers of the facts that any of these formulas read, each once and in no particular order.
+pub fn Formulas.facts_behind(self, roots: [Id]) -> List<Id> {
+  claim every fact: Id {
+    result.has(fact) == any root in roots { @reads(root, fact) }
+  }
+
+  var seen = Set.of(roots), waiting = seen.keys()
+  while waiting.pop() is some(id) {
+    invariant every root in roots { seen.has(root) }
+    invariant every other in waiting { seen.has(other) }
+    invariant every other in seen { waiting.has(other) or @has_operands(seen, other) }
+    invariant every other in seen {
+      every fact: Id {
+        if @reads(other, fact) {
+          any root in roots { @reads(root, fact) }
+        }
+      }
+    }
+
+    if @nodes[id].formula is :computed(operands) {
+      for at, operand in operands {
+        invariant every done in operands[..at] { seen.has(done) }
+        invariant every other in seen {
+          other == id or waiting.has(other) or @has_operands(seen, other)
+        }
+
+        if seen.add(operand) { waiting.push(operand) }
+      }
+    }
+  }
+
+  prove every root in roots {
+    every fact: Id {
+      if @reads(root, fact) { seen.has(fact) and @nodes[fact].formula is :fact(_) }
+    }
+  } by {
+    closed_set_has_facts(self, seen, root)
+  }
+
+  seen.keys().filter(id => @nodes[id].formula is :fact(_))
+}
+
+spec fn Formulas.has_operands(self, set: Set<Id>, id: Id) -> Bool {
+  id < @nodes.size
+    and if @nodes[id].formula is :computed(operands) {
+      every operand in operands { set.has(operand) }
+    } else {
+      true
+    }
+}
+
+proof fn closed_set_has_facts(formulas: Formulas, set: Set<Id>, id: Id) {
+  require set.has(id), every member in set { formulas.has_operands(set, member) }
+  decreases id
+
+  claim every fact: Id {
+    if formulas.reads(id, fact) { set.has(fact) and formulas.nodes[fact].formula is :fact(_) }
+  }
+
+  if formulas.nodes[id].formula is :computed(operands) {
+    prove every operand in operands {
+      every fact: Id {
+        if formulas.reads(operand, fact) {
+          set.has(fact) and formulas.nodes[fact].formula is :fact(_)
+        }
+      }
+    } by {
+      closed_set_has_facts(formulas, set, operand)
+    }
+  }
+}
