@@ -3,6 +3,7 @@ import time
 import ./calendars { Calendar, ContractDate, Day }
 import ./formulas { Fact, Formulas, Id }
 import ./sources { Place }
+import ./terms { Action, Payment, Term }
 
 pub fn on(text: Str) -> Day {
   (time.Date.parse(text) else panic("not a date")).day_number()
@@ -28,4 +29,9 @@ pub fn observe(edit formulas: Formulas, day: Day) -> Id {
 
 pub fn compute(edit formulas: Formulas, operands: [Id]) -> Id {
   formulas.add(:computed(operands), nowhere)
+}
+
+pub fn pay(amount: Id, day: Day) -> Term {
+  payment = Payment { payer: "Bank", receiver: "Client", currency: "USD", amount }
+  :action(Action { act: :payment(payment), date: ContractDate { day }, place: nowhere })
 }

@@ -1,0 +1,258 @@
+// A contract once its names, loops and dates have been worked out, and the tests that decide
+// whether each of its payments and choices takes place.
+import ./calendars { ContractDate }
+import ./formulas { Id }
+import ./sources { Place }
+
+pub data Payment { payer: Text, receiver: Text, currency: Text, amount: Id }
+pub type Act = payment(Payment) | choice(party: Text)
+pub data Action { act: Act, date: ContractDate, place: Place }
+
+// An `if` is a branch on a condition. A choice is an action and then a branch on its decision.
+pub type Term =
+  | action(Action)
+  | sequence(List<Term>)
+  | branch(test: Id, arms: List<Term>)
+  | stop            // Skips the rest of the contract.
+  | included(Term)  // Another contract, whose `stop` ends only itself.
+
+pub spec fn contains(term: Term, action: Action) -> Bool {
+  match term {
+    :action(own) => own == action
+    :sequence(terms) | :branch(_, terms) => any inner in terms { contains(inner, action) }
+    :stop => false
+    :included(inner) => contains(inner, action)
+  }
+}
+
+pub spec fn may_stop(term: Term) -> Bool {
+  match term {
+    :stop => true
+    :sequence(terms) | :branch(_, terms) => any inner in terms { may_stop(inner) }
+    :action(_) | :included(_) => false
+  }
+}
+
+pub spec fn must_stop(term: Term) -> Bool {
+  claim if result { may_stop(term) }
+
+  match term {
+    :stop => true
+    :sequence(terms) => any inner in terms { must_stop(inner) }
+    :branch(_, arms) => arms.size > 0 and every arm in arms { must_stop(arm) }
+    :action(_) | :included(_) => false
+  }
+}
+
+// Whether the test has a say in whether the term stops. None has if it stops either way.
+pub spec fn decides_stop(term: Term, test: Id) -> Bool {
+  claim if result { may_stop(term) }
+
+  not must_stop(term) and match term {
+    :sequence(terms) => any inner in terms { decides_stop(inner, test) }
+    :branch(own, arms) => (own == test and may_stop(term))
+      or any arm in arms { decides_stop(arm, test) }
+    :action(_) | :stop | :included(_) => false
+  }
+}
+
+// Whether the test has a say in whether the action takes place: the action is in one of its arms,
+// or comes after a `stop` that it decides.
+pub spec fn governs(term: Term, test: Id, action: Action) -> Bool {
+  match term {
+    :sequence(terms) => any at, inner in terms {
+      governs(inner, test, action)
+        or (contains(inner, action) and any earlier in 0..at { decides_stop(terms[earlier], test) })
+    }
+    :branch(own, arms) => any arm in arms {
+      governs(arm, test, action) or (own == test and contains(arm, action))
+    }
+    :included(inner) => governs(inner, test, action)
+    :action(_) | :stop => false
+  }
+}
+
+pub type Stopping = never_stops | sometimes | always
+
+pub fn Term.stopping(self) -> Stopping {
+  claim (result is :always) == must_stop(self)
+  claim (result is :never_stops) == not may_stop(self)
+
+  match self {
+    :stop => :always
+    :action(_) | :included(_) => :never_stops
+    :sequence(terms) | :branch(_, terms) => {
+      var some_may = false, some_must = false, all_must = true
+      for at, inner in terms {
+        invariant some_may == any done in terms[..at] { may_stop(done) }
+        invariant some_must == any done in terms[..at] { must_stop(done) }
+        invariant all_must == every done in terms[..at] { must_stop(done) }
+
+        stopping = inner.stopping()
+        some_may = some_may or stopping is not :never_stops
+        some_must = some_must or stopping is :always
+        all_must = all_must and stopping is :always
+      }
+
+      must = if self is :sequence(_) { some_must } else { all_must }
+      if not some_may { :never_stops } else if must { :always } else { :sometimes }
+    }
+  }
+}
+
+// A test that an action depends on, with the arm that has to be taken if only one will do.
+pub data Guard { test: Id, arm: Size? }
+
+// Each round of a Bermudan option has the guards of the round before it and one more. So they're a
+// linked list that the rounds share.
+pub type Guards = empty | link(Guard, outer: Frozen<Guards>)
+
+pub spec fn Guards.has_test(self, test: Id) -> Bool {
+  match self {
+    :empty => false
+    :link(guard, outer) => guard.test == test or outer.has_test(test)
+  }
+}
+
+// The guards from the innermost outward.
+pub fn Guards.list(self) -> List<Guard> {
+  claim every test: Id { result.any(guard => guard.test == test) == @has_test(test) }
+
+  var found = List<Guard>(), rest = Frozen.of(self)
+  while rest.value is :link(guard, outer) {
+    invariant every test: Id {
+      @has_test(test) == (rest.has_test(test) or found.any(done => done.test == test))
+    }
+
+    found.push(guard)
+    rest = outer
+  }
+
+  found
+}
+
+// Adds the guards that whatever follows this term is under.
+fn add_guards_after(term: Term, edit guards: Guards) {
+  claim every test: Id {
+    guards.has_test(test) == ((old guards).has_test(test) or decides_stop(term, test))
+  }
+
+  if term.stopping() is not :sometimes { return }
+  if term is :branch(test, arms) {
+    guards = :link(Guard { test, arm: only_way_on(arms) }, Frozen.of(guards))
+  }
+
+  if term is :sequence(terms) | :branch(_, terms) {
+    spec before = guards
+    for at, inner in terms {
+      invariant every test: Id {
+        guards.has_test(test)
+          == (before.has_test(test) or any done in terms[..at] { decides_stop(done, test) })
+      }
+
+      add_guards_after(inner, edit guards)
+    }
+  }
+}
+
+// The arm after which the contract may go on, if there's just one.
+fn only_way_on(arms: [Term]) -> Size? {
+  first = arms.find_where(arm => arm.stopping() is not :always)
+  if first == arms.find_last_where(arm => arm.stopping() is not :always) { first } else { none }
+}
+
+// A payment or a choice that may take place.
+pub data Event { action: Action, guards: Guards }
+
+pub spec fn lists_action(events: [Event], action: Action) -> Bool {
+  any event in events { event.action == action }
+}
+
+pub spec fn lists_guard(events: [Event], test: Id, action: Action) -> Bool {
+  any event in events { event.action == action and event.guards.has_test(test) }
+}
+
+// Every payment and choice in the order written, with the tests that govern it.
+pub fn Term.events(self) -> List<Event> {
+  claim every action: Action { lists_action(result, action) == contains(self, action) }
+  claim every action: Action {
+    every test: Id {
+      lists_guard(result, test, action) == governs(self, test, action)
+    }
+  }
+
+  var events = List<Event>()
+  add_events(self, :empty, edit events)
+  events
+}
+
+fn add_events(term: Term, guards: Guards, edit events: List<Event>) {
+  claim every action: Action {
+    lists_action(events, action) == (lists_action(old events, action) or contains(term, action))
+  }
+
+  claim every action: Action {
+    every test: Id {
+      lists_guard(events, test, action)
+        == (lists_guard(old events, test, action)
+          or governs(term, test, action)
+          or (guards.has_test(test) and contains(term, action)))
+    }
+  }
+
+  match term {
+    :action(action) => events.push(Event { action, guards })
+    :stop => {}
+    :included(inner) => add_events(inner, guards, edit events)
+    :branch(test, arms) => for at, arm in arms {
+      invariant every action: Action {
+        lists_action(events, action)
+          == (lists_action(old events, action)
+            or any done in 0..at { contains(arms[done], action) })
+      }
+
+      invariant every action: Action {
+        every other: Id {
+          lists_guard(events, other, action)
+            == (lists_guard(old events, other, action) or any done in 0..at {
+              governs(arms[done], other, action)
+                or ((other == test or guards.has_test(other)) and contains(arms[done], action))
+            })
+        }
+      }
+
+      add_events(arm, :link(Guard { test, arm: at }, Frozen.of(guards)), edit events)
+    }
+    :sequence(terms) => {
+      var current = guards
+      for at, inner in terms {
+        invariant every test: Id {
+          current.has_test(test)
+            == (guards.has_test(test)
+              or any earlier in 0..at { decides_stop(terms[earlier], test) })
+        }
+
+        invariant every action: Action {
+          lists_action(events, action)
+            == (lists_action(old events, action)
+              or any done in 0..at { contains(terms[done], action) })
+        }
+
+        invariant every action: Action {
+          every test: Id {
+            lists_guard(events, test, action)
+              == (lists_guard(old events, test, action) or any done in 0..at {
+                governs(terms[done], test, action)
+                  or (contains(terms[done], action)
+                    and (guards.has_test(test)
+                      or any earlier in 0..done { decides_stop(terms[earlier], test) }))
+              })
+          }
+        }
+
+        add_events(inner, current, edit events)
+        add_guards_after(inner, edit current)
+      }
+    }
+  }
+}
