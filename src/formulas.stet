@@ -30,7 +30,7 @@ pub fn later(a: Known, b: Known) -> Known {
 
 pub data Node { formula: Formula, known: Known, place: Place }
 
-pub type Formulas { pub readonly nodes: List<Node> = [] }
+pub type Formulas { pub readonly nodes: List<Node> }
   claim every id, node in @nodes { is_dated(@nodes[..id], node) }
 
 // Whether a node's date follows from those of the nodes before it.
@@ -43,6 +43,8 @@ spec fn is_dated(earlier: [Node], node: Node) -> Bool {
       }
   }
 }
+
+pub fn Formulas.new() -> Formulas { Formulas { nodes: [] } }
 
 pub fn Formulas.add(edit self, take formula: Formula, place: Place) -> Id {
   claim result == old @nodes.size and @nodes.size == result + 1

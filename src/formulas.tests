@@ -1,7 +1,7 @@
 import ./samples { compute, observe }
 
 test "a constant is known from the start" {
-  var formulas = Formulas {}
+  var formulas = Formulas()
   constant = compute(edit formulas, [])
   sum = compute(edit formulas, [constant, constant])
   expect formulas.nodes[sum].known is none
@@ -9,7 +9,7 @@ test "a constant is known from the start" {
 }
 
 test "an average is known on the last of its days, in whatever order they come" (days: List<Day>) {
-  var formulas = Formulas {}
+  var formulas = Formulas()
   fixings = days.map(day => observe(edit formulas, day))
   average = compute(edit formulas, fixings)
   expect formulas.nodes[average].known == days.max()
@@ -17,7 +17,7 @@ test "an average is known on the last of its days, in whatever order they come" 
 }
 
 test "a formula that's shared is visited once" {
-  var formulas = Formulas {}
+  var formulas = Formulas()
   _ = observe(edit formulas, 9)
   price = observe(edit formulas, 5)
   var doubled = price

@@ -1,0 +1,122 @@
+// What each payment and choice needs, and whether any of that comes too late.
+import ./calendars { Day }
+import ./formulas { Formulas, Id, is_by, known_with_last_fact }
+import ./terms { Action, Event, Term, contains, governs, lists_action, lists_guard }
+
+pub fn amount_of(action: Action) -> Id? {
+  match action.act {
+    :payment(payment) => payment.amount
+    :choice(_) => none
+  }
+}
+
+// Whether an action of the contract needs a fact, for its amount or for a test that governs it.
+pub spec fn depends(formulas: Formulas, term: Term, action: Action, fact: Id) -> Bool {
+  any source: Id {
+    is_source(term, action, source) and formulas.reads(source, fact)
+  }
+}
+
+spec fn is_source(term: Term, action: Action, source: Id) -> Bool {
+  governs(term, source, action) or (contains(term, action) and amount_of(action) == source)
+}
+
+pub spec fn depends_backward(formulas: Formulas, term: Term, action: Action, fact: Id) -> Bool {
+  depends(formulas, term, action, fact) and formulas.is_after(fact, action.date.day)
+}
+
+// The formulas that an event uses: its amount and its guards' tests.
+fn sources_of(event: Event) -> List<Id> {
+  claim every source: Id { result.has(source) == uses_source(event, source) }
+
+  var sources = event.guards.list().map(guard => guard.test)
+  if amount_of(event.action) is some(amount) { sources.push(amount) }
+  sources
+}
+
+spec fn uses_source(event: Event, source: Id) -> Bool {
+  event.guards.has_test(source) or amount_of(event.action) == source
+}
+
+// The observations and decisions that an event needs.
+pub fn needs(formulas: Formulas, event: Event) -> List<Id> {
+  claim every fact: Id {
+    result.has(fact)
+      == any source: Id { uses_source(event, source) and formulas.reads(source, fact) }
+  }
+
+  formulas.facts_behind(sources_of(event))
+}
+
+// A fact that comes after the event that needs it, and the amount or the test that reads it.
+pub data Backward { fact: Id, source: Id }
+
+fn late_facts(formulas: Formulas, source: Id, day: Day) -> List<Id> {
+  claim every fact: Id {
+    result.has(fact) == (formulas.reads(source, fact) and formulas.is_after(fact, day))
+  }
+
+  known = formulas.nodes[source].known
+  proof known_with_last_fact(formulas, source, day)
+  if is_by(known, day) { return [] }
+  formulas.facts_behind([source])
+    .filter(fact => formulas.nodes[fact].formula is :fact(found) and found.date.day > day)
+}
+
+fn backward_dependencies(formulas: Formulas, event: Event) -> List<Backward> {
+  claim every found: Backward { result.has(found) == is_backward(formulas, event, found) }
+
+  var all = List<Backward>()
+  sources = sources_of(event)
+  for at, source in sources {
+    invariant every found: Backward {
+      all.has(found) == (sources[..at].has(found.source) and is_backward(formulas, event, found))
+    }
+
+    late = late_facts(formulas, source, event.action.date.day)
+    all.append(late.map(fact => Backward { fact, source }))
+  }
+
+  all
+}
+
+spec fn is_backward(formulas: Formulas, event: Event, found: Backward) -> Bool {
+  uses_source(event, found.source)
+    and formulas.reads(found.source, found.fact)
+    and formulas.is_after(found.fact, event.action.date.day)
+}
+
+pub data Finding { event: Event, backward: List<Backward> }
+pub data Verdict { findings: List<Finding> }
+
+pub fn Verdict.is_accepted(self) -> Bool { @findings.all(finding => finding.backward.is_empty()) }
+
+spec fn Verdict.reports(self, action: Action, fact: Id) -> Bool {
+  any finding in @findings {
+    finding.event.action == action and any found in finding.backward { found.fact == fact }
+  }
+}
+
+pub fn judge(formulas: Formulas, term: Term) -> Verdict {
+  // There's a finding for every payment and choice, and for nothing else.
+  claim every action: Action {
+    result.findings.any(finding => finding.event.action == action) == contains(term, action)
+  }
+
+  // Every backward dependency is reported, and nothing else is.
+  claim every action: Action {
+    every fact: Id {
+      result.reports(action, fact) == depends_backward(formulas, term, action, fact)
+    }
+  }
+
+  // A contract is accepted just if it has none.
+  claim result.is_accepted() == every action: Action {
+    every fact: Id { not depends_backward(formulas, term, action, fact) }
+  }
+
+  Verdict {
+    findings: term.events()
+      .map(event => Finding { event, backward: backward_dependencies(formulas, event) }),
+  }
+}

@@ -1,0 +1,39 @@
+import ./samples { compute, observe, pay }
+
+const nothing: Term = :sequence([])
+
+test "a payment may fall on the day of its observation, but not before" {
+  var formulas = Formulas()
+  price = observe(edit formulas, 10)
+  amount = compute(edit formulas, [price, observe(edit formulas, 3)])
+  expect judge(formulas, pay(amount, each(10, 11))).is_accepted()
+
+  early = judge(formulas, pay(amount, 9))
+  expect not early.is_accepted()
+  expect early.findings[0].backward == [Backward { fact: price, source: amount }]
+}
+
+test "a fixed amount can't be paid under a later condition, on either side of it" {
+  var formulas = Formulas()
+  price = observe(edit formulas, 10)
+  condition = compute(edit formulas, [price])
+  payment = pay(compute(edit formulas, []), 9)
+  term: Term = each(
+    :branch(condition, [payment, nothing]),
+    :branch(condition, [nothing, payment]),
+    :sequence([:branch(condition, [:stop, nothing]), payment]),
+  )
+
+  finding = judge(formulas, term).findings[0]
+  expect finding.backward == [Backward { fact: price, source: condition }]
+  expect needs(formulas, finding.event) == [price]
+}
+
+test "a later observation that a payment doesn't use is no obstacle" {
+  var formulas = Formulas()
+  price = observe(edit formulas, 10)
+  term: Term =
+    :sequence([:branch(price, [pay(price, 10), nothing]), pay(compute(edit formulas, []), 1)])
+  expect judge(formulas, term).is_accepted()
+  expect judge(formulas, nothing).is_accepted()
+}
