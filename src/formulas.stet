@@ -69,6 +69,7 @@ pub fn Formulas.add(edit self, take formula: Formula, place: Place) -> Id {
 
 // Whether formula `id` is the fact numbered `fact`, or is worked out from it at any remove.
 pub spec fn Formulas.reads(self, id: Int, fact: Int) -> Bool {
+  claim if result { 0 <= fact < @nodes.size and @nodes[fact].formula is :fact(_) }
   decreases id
 
   if not 0 <= id < @nodes.size { return false }

@@ -1,0 +1,211 @@
+// What it means to carry a contract out, and the proof that an accepted one can't see ahead.
+//
+// None of this runs. It holds the checker's idea of a dependency to account: if that missed a way
+// for a fact to affect a payment, these claims would be false.
+import ./calendars { Day }
+import ./formulas { Formulas, Id }
+import ./terms { Action, Term, contains, decides_stop, governs, may_stop, must_stop }
+import ./verdicts { amount_of, depends, judge }
+
+// One way that things may turn out: a value for each formula. A test's value is the arm it picks.
+pub spec data World { values: List<Int> }
+
+spec fn World.value(self, id: Int) -> Int { @values.get(id) else 0 }
+
+spec fn World.picks(self, test: Id, arm_count: Int) -> Int {
+  if 0 <= @value(test) < arm_count { @value(test) } else { 0 }
+}
+
+// Whether both worlds value just these formulas, and by the same arithmetic, whatever that is:
+// equal operands give equal results.
+spec fn compute_alike(formulas: Formulas, a: World, b: World) -> Bool {
+  a.values.size == formulas.nodes.size
+    and b.values.size == formulas.nodes.size
+    and every id, node in formulas.nodes {
+      if node.formula is :computed(operands)
+          and every operand in operands { a.value(operand) == b.value(operand) } {
+        a.value(id) == b.value(id)
+      }
+    }
+}
+
+// Whether every observation and decision up to the end of the day is the same in both worlds.
+spec fn agree_until(formulas: Formulas, a: World, b: World, day: Day) -> Bool {
+  every id, node in formulas.nodes {
+    if node.formula is :fact(fact) and fact.date.day <= day { a.value(id) == b.value(id) }
+  }
+}
+
+spec fn World.stops(self, term: Term) -> Bool {
+  claim if must_stop(term) { result }
+  claim if result { may_stop(term) }
+
+  match term {
+    :stop => true
+    :action(_) | :included(_) => false
+    :sequence(terms) => any inner in terms { @stops(inner) }
+    :branch(test, arms) => arms.size > 0 and @stops(arms[@picks(test, arms.size)])
+  }
+}
+
+// How many times the action takes place when the term is carried out.
+spec fn World.times(self, term: Term, action: Action) -> Int {
+  match term {
+    :action(own) => if own == action { 1 } else { 0 }
+    :stop => 0
+    :included(inner) => @times(inner, action)
+    :sequence(terms) => @times_in(terms, terms.size, action)
+    :branch(test, arms) => if arms.size > 0 {
+      @times(arms[@picks(test, arms.size)], action)
+    } else {
+      0
+    }
+  }
+}
+
+// The same for the first `count` terms of a sequence.
+spec fn World.times_in(self, terms: [Term], count: Int, action: Action) -> Int {
+  if not 0 < count <= terms.size { return 0 }
+  has_stopped = any earlier in 0..count - 1 { @stops(terms[earlier]) }
+  @times_in(terms, count - 1, action)
+    + if has_stopped { 0 } else { @times(terms[count - 1], action) }
+}
+
+// Whether the action takes place equally often in both worlds, and for the same amount.
+spec fn turns_out_alike(term: Term, action: Action, a: World, b: World) -> Bool {
+  a.times(term, action) == b.times(term, action)
+    and if a.times(term, action) != 0 and amount_of(action) is some(amount) {
+      a.value(amount) == b.value(amount)
+    } else {
+      true
+    }
+}
+
+// Nothing that happens after the day of an accepted payment or choice can change whether it takes
+// place, or how much is paid.
+pub proof fn accepted_cannot_see_ahead(
+  formulas: Formulas,
+  term: Term,
+  action: Action,
+  a: World,
+  b: World,
+) {
+  require compute_alike(formulas, a, b)
+  require agree_until(formulas, a, b, action.date.day)
+
+  claim if judge(formulas, term) returns verdict and verdict.is_accepted() {
+    turns_out_alike(term, action, a, b)
+  } by {
+    prove every fact: Id {
+      if depends(formulas, term, action, fact) { a.value(fact) == b.value(fact) }
+    }
+
+    needs_are_enough(formulas, term, action, a, b)
+  }
+}
+
+// What a payment or a choice needs is enough to settle it.
+pub proof fn needs_are_enough(formulas: Formulas, term: Term, action: Action, a: World, b: World) {
+  require compute_alike(formulas, a, b)
+  require every fact: Id {
+    if depends(formulas, term, action, fact) { a.value(fact) == b.value(fact) }
+  }
+
+  claim turns_out_alike(term, action, a, b)
+
+  prove every test: Id {
+    if governs(term, test, action) { a.value(test) == b.value(test) }
+  } by {
+    same_value(formulas, test, a, b)
+  }
+
+  same_times(term, action, a, b)
+  if contains(term, action) and amount_of(action) is some(amount) {
+    same_value(formulas, amount, a, b)
+  }
+}
+
+proof fn same_value(formulas: Formulas, id: Id, a: World, b: World) {
+  require compute_alike(formulas, a, b)
+  require every fact: Id {
+    if formulas.reads(id, fact) { a.value(fact) == b.value(fact) }
+  }
+
+  decreases id
+
+  claim a.value(id) == b.value(id)
+
+  if id >= formulas.nodes.size { return }
+  if formulas.nodes[id].formula is :computed(operands) {
+    prove every operand in operands { a.value(operand) == b.value(operand) } by {
+      same_value(formulas, operand, a, b)
+    }
+  } else {
+    prove formulas.reads(id, id)
+  }
+}
+
+proof fn same_stop(term: Term, a: World, b: World) {
+  require every test: Id {
+    if decides_stop(term, test) { a.value(test) == b.value(test) }
+  }
+
+  claim a.stops(term) == b.stops(term)
+
+  if may_stop(term) and not must_stop(term) {
+    if term is :branch(test, _) { prove decides_stop(term, test) }
+    if term is :sequence(terms) | :branch(_, terms) {
+      prove every inner in terms { a.stops(inner) == b.stops(inner) } by { same_stop(inner, a, b) }
+    }
+  }
+}
+
+proof fn same_times(term: Term, action: Action, a: World, b: World) {
+  require every test: Id {
+    if governs(term, test, action) { a.value(test) == b.value(test) }
+  }
+
+  claim a.times(term, action) == b.times(term, action)
+  claim contains(term, action) or a.times(term, action) == 0
+
+  if term is :included(inner) { same_times(inner, action, a, b) }
+  if term is :sequence(terms) | :branch(_, terms) {
+    prove every inner in terms {
+      a.times(inner, action) == b.times(inner, action)
+        and (contains(inner, action) or a.times(inner, action) == 0)
+    } by {
+      same_times(inner, action, a, b)
+    }
+  }
+
+  if term is :branch(test, _) and contains(term, action) { prove governs(term, test, action) }
+  if term is :sequence(terms) {
+    prove every at, inner in terms {
+      every earlier in 0..at {
+        if contains(inner, action) { a.stops(terms[earlier]) == b.stops(terms[earlier]) }
+      }
+    } by {
+      same_stop(terms[earlier], a, b)
+    }
+
+    same_times_in(terms, terms.size, action, a, b)
+  }
+}
+
+proof fn same_times_in(terms: [Term], count: Int, action: Action, a: World, b: World) {
+  require every inner in terms {
+    a.times(inner, action) == b.times(inner, action)
+      and (contains(inner, action) or a.times(inner, action) == 0)
+  }
+
+  require every at, inner in terms {
+    every earlier in 0..at {
+      if contains(inner, action) { a.stops(terms[earlier]) == b.stops(terms[earlier]) }
+    }
+  }
+
+  claim a.times_in(terms, count, action) == b.times_in(terms, count, action)
+  claim terms.any(inner => contains(inner, action)) or a.times_in(terms, count, action) == 0
+
+  if count > 0 { same_times_in(terms, count - 1, action, a, b) }
+}
