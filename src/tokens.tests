@@ -1,0 +1,28 @@
+import ./samples { on }
+
+fn texts(text: Str) -> Text { tokenize(text, 0).map(token => token.text).join("|") }
+
+fn complaint(text: Str) -> Text {
+  _ = tokenize(text, 0) catch e { return "{e.place.line}:{e.place.column} {e.message}" }
+  "none"
+}
+
+test "text is split into tokens, without its comments" {
+  expect texts("\u{feff}if S(d)>=1_000.5*5% # café\r\n\{stop}")
+    == "if|S|(|d|)|>=|1_000.5|*|5%|\{|stop|}|"
+  expect tokenize("iffy if 2027-01-07 10-2", 0).map(token => token.kind)
+    == [:name, :keyword, :date(on("2027-01-07")), :number, :symbol, :number, :end]
+}
+
+test "a token knows its place" {
+  expect tokenize("a\n  bc", 3)[1].place == Place { file: 3, line: 2, column: 3, start: 4, end: 6 }
+}
+
+test "what isn't a token is refused" {
+  expect complaint("\n 2027-02-29") == "2:2 2027-02-29 isn't a date of the form YYYY-MM-DD"
+  expect complaint("2027-1-7") == "1:1 2027-1-7 isn't a date of the form YYYY-MM-DD"
+  expect complaint("1.") == "1:1 expected digits after the decimal point"
+  expect complaint("a $") == "1:3 unexpected character `$`"
+  expect complaint("é") == "1:1 unexpected character U+00E9"
+  expect complaint("# a\rstop") == "1:1 a line has to end with LF or CR LF, and this has a lone CR"
+}
