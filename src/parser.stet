@@ -1,0 +1,70 @@
+// Reads tokens into syntax.
+import ./calendars { Convention }
+import ./schedules { Count, Unit }
+import ./sources { Mistake, Place }
+import ./syntax { Expression, Form, Loop, Name, Operator, Step }
+import ./tokens { Token, tokenize }
+
+part parser/expressions
+
+type Parser { tokens: List<Token>, at: Size = 0 }
+
+fn Parser.peek(self) -> read Token { @tokens[@at] }
+
+// The place from `start` through the last token that was read.
+fn Parser.since(self, start: Place) -> Place { start.through(@tokens[@at - 1].place) }
+
+fn Parser.eat(edit self, text: Str) -> Bool {
+  if @peek().text != text { return false }
+  @at += 1
+  true
+}
+
+fn Parser.expected(self, what: Str) -> Mistake {
+  token = @peek()
+  found = match token.kind {
+    :end => "the end of the file"
+    :keyword => "the keyword `{token.text}`"
+    :name | :number | :date(_) | :symbol => "`{token.text}`"
+  }
+
+  Mistake { place: token.place, message: "expected {what}, but found {found}" }
+}
+
+fn Parser.skip(edit self, text: Str) {
+  if not @eat(text) { fail @expected("`{text}`") }
+}
+
+fn Parser.name(edit self) -> Name {
+  if @peek().kind is not :name { fail @expected("a name") }
+  name = Name { text: @peek().text, place: @peek().place }
+  @at += 1
+  name
+}
+
+fn Parser.names(edit self) -> List<Name> {
+  var names: List<Name> = [@name()]
+  while @eat(",") { names.push(@name()) }
+  names
+}
+
+fn Parser.convention(edit self) -> Convention? {
+  is_modified = @eat("modified")
+  if @eat("following") {
+    return if is_modified { :modified_following } else { :following }
+  }
+
+  if @eat("preceding") {
+    return if is_modified { :modified_preceding } else { :preceding }
+  }
+
+  if is_modified { fail @expected("`following` or `preceding`") }
+  none
+}
+
+// Reads what comes after `for`.
+fn Parser.loop_head(edit self) -> Loop {
+  names = @names()
+  @skip("in")
+  Loop { names, items: @expression() }
+}

@@ -1,0 +1,31 @@
+// The contract language as it's written. LANGUAGE.md describes it.
+import ./calendars { Convention, Day }
+import ./schedules { Count, Unit }
+import ./sources { Place }
+
+pub data Name { text: Text, place: Place }
+pub data Expression { form: Form, place: Place }
+
+pub type Form =
+  | number
+  | date(Day)
+  | name(Text)
+  | tenor(Count, Unit)
+  | business_days(Count, calendar: Expression)
+  | list(List<Expression>)
+  | comprehension(item: Expression, Loop)
+  | schedule(step: Expression, start: Expression, end: Expression)
+  | call(Name, arguments: List<Expression>)
+  | negated(Expression)
+  | opposite(Expression)
+  | conditional(test: Expression, if_true: Expression, if_false: Expression)
+  // The steps apply from left to right. They're a list so that a long sum isn't a deep tree.
+  | chain(first: Expression, steps: List<Step>)
+
+pub data Step { operator: Operator, operand: Expression }
+
+// Operators that differ only in the number that they give are one case, since nothing is priced.
+pub type Operator = logical | comparison | adjust(Convention) | plus | minus | product | join
+
+// `for d in dates`, or `for start, end in periods(dates)`.
+pub data Loop { names: List<Name>, items: Expression }
