@@ -1,13 +1,29 @@
 // Reads tokens into syntax.
-import ./calendars { Convention }
+import ./calendars { Calendar, Convention, Day, Weekday, date_of }
 import ./schedules { Count, Unit }
 import ./sources { Mistake, Place }
-import ./syntax { Expression, Form, Loop, Name, Operator, Step }
+import ./syntax {
+  Adjustment, Binding, Block, Command, Declaration, Expression, Form, Loop, Name, Operator, Option,
+  Statement, Step, Transfer,
+}
 import ./tokens { Token, tokenize }
 
-part parser/expressions
+part parser/declarations, parser/expressions, parser/statements
 
 type Parser { tokens: List<Token>, at: Size = 0 }
+
+pub fn parse(text: Str, file: Size) -> List<Declaration> {
+  var parser = Parser { tokens: tokenize(text, file) }, declarations = List<Declaration>()
+  while parser.peek().kind is not :end {
+    declaration = parser.declaration() catch TooDeep {} {
+      fail Mistake { place: parser.peek().place, message: "this is nested too deeply" }
+    }
+
+    declarations.push(declaration)
+  }
+
+  declarations
+}
 
 fn Parser.peek(self) -> read Token { @tokens[@at] }
 
@@ -67,4 +83,11 @@ fn Parser.loop_head(edit self) -> Loop {
   names = @names()
   @skip("in")
   Loop { names, items: @expression() }
+}
+
+// Reads what comes after `let`.
+fn Parser.binding(edit self) -> Binding {
+  name = @name()
+  @skip("=")
+  Binding { name, value: @expression() }
 }

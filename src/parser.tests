@@ -1,3 +1,5 @@
+import ./samples { on }
+
 fn expression_in(text: Str) -> Expression {
   var parser = Parser { tokens: tokenize(text, 0) }
   parser.expression()
@@ -38,4 +40,58 @@ test "a malformed expression is refused" {
 test "deep nesting is refused, and a long sum isn't" {
   expect expression_in(each("(", "-", "not ", "[").repeat(1000)) fails TooDeep {}
   expect expression_in("1" + " + 1".repeat(5000)).form is :chain(_, steps) and steps.size == 5000
+}
+
+fn complaint(text: Str) -> Text {
+  _ = parse(text, 0) catch e { return e.message }
+  "none"
+}
+
+test "a calendar has a range, a weekend and any number of holidays" {
+  text = `
+    calendar Riyadh from 2027-01-01 to 2027-12-31 {
+      weekend friday, saturday
+      holidays 2027-02-22, 2027-03-09,
+      holidays 2027-09-23
+    }
+    `
+  expected = Calendar {
+    name: "Riyadh",
+    first: on("2027-01-01"),
+    last: on("2027-12-31"),
+    weekend: Set.of([:friday, :saturday]),
+    holidays: Set.of([on("2027-02-22"), on("2027-03-09"), on("2027-09-23")]),
+  }
+
+  expect parse(text, 0) is [:calendar(_, calendar)] and calendar == expected
+}
+
+test "a calendar that's probably mistyped is refused" {
+  head = "calendar C from 2027-01-01 to 2027-12-31"
+  expect complaint(head + `{ weekend none }`) == "none"
+  expect complaint(head + `{ holidays 2027-01-01 }`) == "expected `weekend`, but found `holidays`"
+  expect complaint(head + `{ weekend sun }`)
+    == "expected a weekday, such as `sunday`, but found `sun`"
+  expect complaint(head + `{ weekend none holidays 2072-01-01 }`)
+    == "the calendar C doesn't cover 2072-01-01"
+  expect complaint("calendar C from 2027-01-02 to 2027-01-01")
+    == "this calendar ends before it starts"
+}
+
+test "a contract holds statements" {
+  text = `contract c { if a { stop } else if b { A pays B USD (1 + 2) on d } A chooses on d { x {} y {} } }`
+  :contract(_, body) = parse(text, 0)[0] else panic("not a contract")
+  expect body.size == 2
+  expect body[0].command is :branch(_, [_], [inner]) and inner.command is :branch(_, [_], [])
+  expect body[1].command is :choose(_, _, [_, _])
+}
+
+test "a malformed statement is refused" {
+  expect complaint(`contract c {`) == "expected a statement or `}`, but found the end of the file"
+  expect complaint(`contract c { A pays B 1 on d }`) == "expected a currency, but found `1`"
+  expect complaint(`contract c { A pays B USD 1 }`) == "expected `on`, but found `}`"
+  expect complaint(`contract c { A chooses on d { x {} } }`)
+    == "a choice needs at least two options"
+  expect complaint(`contract c { A chooses on d { x {} x {} } }`) == "there's already an option `x`"
+  expect complaint(`contract c {` + `if a {`.repeat(1000)) == "this is nested too deeply"
 }

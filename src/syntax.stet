@@ -1,5 +1,5 @@
 // The contract language as it's written. LANGUAGE.md describes it.
-import ./calendars { Convention, Day }
+import ./calendars { Calendar, Convention, Day }
 import ./schedules { Count, Unit }
 import ./sources { Place }
 
@@ -29,3 +29,37 @@ pub type Operator = logical | comparison | adjust(Convention) | plus | minus | p
 
 // `for d in dates`, or `for start, end in periods(dates)`.
 pub data Loop { names: List<Name>, items: Expression }
+
+pub data Binding { name: Name, value: Expression }
+
+pub data Statement { command: Command, place: Place }
+pub type Block = List<Statement>
+
+pub type Command =
+  | bind(Binding)
+  | pay(Transfer)
+  | choose(party: Expression, date: Expression, options: List<Option>)
+  | branch(test: Expression, if_true: Block, if_false: Block)
+  | repeat(Loop, body: Block)
+  | stop
+
+pub data Transfer {
+  payer: Expression,
+  receiver: Expression,
+  currency: Expression,
+  amount: Expression,
+  date: Expression,
+}
+
+pub data Option { name: Name, body: Block }
+
+// How every date of an observable or a currency is adjusted, as in `following NewYork`.
+pub data Adjustment { convention: Convention, calendar: Expression }
+
+pub type Declaration =
+  | calendar(Name, Calendar)
+  | parties(List<Name>)
+  | currencies(List<Name>, Adjustment?)
+  | observables(List<Name>, Adjustment?)
+  | bind(Binding)
+  | contract(Name, Block)
