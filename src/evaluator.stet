@@ -7,6 +7,8 @@ import ./sources { Mistake, Place }
 import ./syntax { Expression, Loop, Name, Operator }
 import ./values { Operand, Value, dating, list_of }
 
+part evaluator/builtins
+
 pub data Evaluator {
   formulas: Formulas = Formulas(),
   globals: Scope = Scope(),
@@ -102,6 +104,10 @@ fn Evaluator.conditional(
 }
 
 fn Evaluator.call(edit self, name: Name, arguments: [Operand], place: Place) -> Value {
+  if @find(name.text) is none and Builtin.from_name(name.text) is some(builtin) {
+    return @call_builtin(builtin, name, arguments, place)
+  }
+
   callee = @look_up(name)
   :observable(market) = callee.value else fail callee.is_not("an observable")
   expect_count(name, arguments, 1)

@@ -99,3 +99,35 @@ test "a date that can't be worked out is refused" {
   expect outcome("every 1 business day in L from 2027-03-26 to 2027-03-29")
     == "this schedule has no business days"
 }
+
+test "an average is known on the last of its adjusted dates, wherever that's written" {
+  expect outcome("average(S([2027-03-01, 2027-09-01, 2027-06-01]))") == "known 2027-09-01"
+  expect outcome("average(FTSE([2027-03-26, 2027-03-25]))") == "known 2027-03-30"
+  expect outcome("average(FTSE(every 1 month from 2027-01-31 to 2027-05-31))") == "known 2027-06-01"
+  expect outcome("average([S(d) / FTSE(d) for d in [2027-03-26, 2027-01-04]])")
+    == "known 2027-03-30"
+}
+
+test "every function waits for each of its arguments" {
+  late = "S(2027-06-01)"
+  amounts = each("{late}, 1", "1, {late}", "[1, {late}], 1")
+  expect outcome("{each("average", "sum", "min", "max")}({amounts})") == "known 2027-06-01"
+  expect outcome("{each("any", "all", "count")}([1 > 0], {late} > 0, 1 > 0)") == "known 2027-06-01"
+  expect outcome("{each("abs", "sqrt", "log", "exp")}({late})") == "known 2027-06-01"
+}
+
+test "a schedule can be taken apart" {
+  dates = "[2027-01-04, 2027-02-04, 2027-03-04]"
+  expect outcome("[first({dates}), last({dates})]") == "[2027-01-04, 2027-03-04]"
+  expect outcome("periods({dates})") == "[[2027-01-04, 2027-02-04], [2027-02-04, 2027-03-04]]"
+  expect outcome("[days(a, b) for a, b in periods({dates})]") == "[constant, constant]"
+}
+
+test "a function's arguments are checked" {
+  expect outcome("average([2027-01-04])") == "expected an amount, but this is a date"
+  expect outcome("any(1)") == "expected a condition, but this is an amount"
+  expect outcome("days(2027-01-04, S(2027-01-05))") == "expected a date, but this is an amount"
+  expect outcome("abs(1, S(2027-01-05))") == "`abs` takes 1 argument, not 2"
+  expect outcome("periods([2027-01-04])") == "a period needs two dates, and this has one"
+  expect outcome("median(1)") == "`median` isn't defined"
+}
