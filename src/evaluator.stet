@@ -16,8 +16,6 @@ pub data Evaluator {
 }
 
 pub fn Evaluator.evaluate(edit self, expression: Expression) -> Operand {
-  max_depth 500
-
   place = expression.place
   value: Value = match expression.form {
     :number => :amount(@compute([], place))

@@ -35,3 +35,17 @@ pub fn pay(amount: Id, day: Day) -> Term {
   payment = Payment { payer: "Bank", receiver: "Client", currency: "USD", amount }
   :action(Action { act: :payment(payment), date: ContractDate { day }, place: nowhere })
 }
+
+// Good Friday closes both markets, and Easter Monday only London.
+pub const markets = `
+  calendar London from 2027-01-01 to 2027-12-31 {
+    weekend saturday, sunday
+    holidays 2027-03-26, 2027-03-29
+  }
+  calendar NewYork from 2027-01-01 to 2027-12-31 { weekend saturday, sunday holidays 2027-03-26 }
+  party Bank, Client
+  currency USD following NewYork
+  currency XAU
+  observable FTSE following London
+  observable SPX
+  `

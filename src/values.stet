@@ -21,6 +21,7 @@ pub type Value =
   | currency(Market)
   | observable(Market)
   | list(Frozen<Values>)
+  | contract
 
 fn Value.kind(self) -> Str {
   match self {
@@ -33,6 +34,7 @@ fn Value.kind(self) -> Str {
     :currency(_) => "a currency"
     :observable(_) => "an observable"
     :list(_) => "a list"
+    :contract => "a contract"
   }
 }
 

@@ -1,0 +1,144 @@
+// Turns the declarations in some files into contracts that can be judged.
+import ./evaluator { Evaluator }
+import ./formulas { Fact, Formulas }
+import ./parser { parse }
+import ./sources { Mistake, Place }
+import ./syntax { Adjustment, Declaration, Expression, Loop, Option, Statement, Transfer }
+import ./terms { Action, Payment, Term }
+import ./values { Market, Rule }
+
+pub data Contract { name: Text, term: Term }
+pub data Book { formulas: Formulas, contracts: List<Contract> }
+
+// The files are read in order, and each can use the names that came before.
+pub fn read_book(files: [Str]) -> Book {
+  var evaluator = Evaluator {}, contracts = List<Contract>()
+  for file, text in files {
+    for declaration in parse(text, file) { declare(edit evaluator, declaration, edit contracts) }
+  }
+
+  Book { formulas: evaluator.formulas, contracts }
+}
+
+fn declare(edit evaluator: Evaluator, declaration: Declaration, edit contracts: List<Contract>) {
+  match declaration {
+    :calendar(name, calendar) => evaluator.globals.define(name, :calendar(Frozen.of(calendar)))
+    :parties(names) => for name in names { evaluator.globals.define(name, :party(name.text)) }
+    :currencies(names, adjustment) => {
+      rule = rule_of(edit evaluator, adjustment)
+      for name in names {
+        evaluator.globals.define(name, :currency(Market { name: name.text, rule }))
+      }
+    }
+    :observables(names, adjustment) => {
+      rule = rule_of(edit evaluator, adjustment)
+      for name in names {
+        evaluator.globals.define(name, :observable(Market { name: name.text, rule }))
+      }
+    }
+    :bind(binding) => {
+      operand = evaluator.evaluate(binding.value)
+      evaluator.globals.define(binding.name, operand.value)
+    }
+    :contract(name, body) => {
+      contracts.push(Contract { name: name.text, term: expand_block(edit evaluator, body) })
+      evaluator.globals.define(name, :contract)
+    }
+  }
+}
+
+fn rule_of(edit evaluator: Evaluator, adjustment: Adjustment?) -> Rule? {
+  Adjustment { convention, calendar } = try adjustment
+  Rule { convention, calendar: evaluator.evaluate(calendar).calendar() }
+}
+
+fn expand_block(edit evaluator: Evaluator, statements: [Statement]) -> Term {
+  outer = evaluator.locals.size()
+  var terms = List<Term>()
+  for statement in statements {
+    if has_stopped(terms) {
+      fail Mistake {
+        place: statement.place,
+        message: "this can't be reached, since the contract always stops first",
+      }
+    }
+
+    terms.push(expand(edit evaluator, statement))
+  }
+
+  evaluator.locals.shrink_to(outer)
+  :sequence(terms)
+}
+
+// What follows a certain stop is refused, so that every payment that's listed is a possible one.
+fn has_stopped(terms: [Term]) -> Bool { terms.last() is some(term) and term.stopping() is :always }
+
+fn expand(edit evaluator: Evaluator, statement: Statement) -> Term {
+  match statement.command {
+    :bind(binding) => {
+      operand = evaluator.evaluate(binding.value)
+      evaluator.locals.define(binding.name, operand.value)
+      :sequence([])
+    }
+    :pay(transfer) => expand_payment(edit evaluator, transfer, statement.place)
+    :choose(party, date, options) => expand_choice(edit evaluator, party, date, options)
+    :branch(test, if_true, if_false) => {
+      condition = evaluator.evaluate(test).condition()
+      :branch(condition, [
+        expand_block(edit evaluator, if_true),
+        expand_block(edit evaluator, if_false),
+      ])
+    }
+    :repeat(head, body) => expand_loop(edit evaluator, head, body, statement.place)
+    :stop => :stop
+  }
+}
+
+fn expand_payment(edit evaluator: Evaluator, transfer: Transfer, place: Place) -> Term {
+  payer = evaluator.evaluate(transfer.payer).party()
+  receiver = evaluator.evaluate(transfer.receiver).party()
+  if payer == receiver {
+    fail Mistake { place, message: "{payer} is both the payer and the receiver" }
+  }
+
+  currency = evaluator.evaluate(transfer.currency).currency()
+  amount = evaluator.evaluate(transfer.amount).amount()
+  date = currency.adjust(evaluator.evaluate(transfer.date).date(), transfer.date.place)
+  :action(Action {
+    act: :payment(Payment { payer, receiver, currency: currency.name, amount }),
+    date,
+    place,
+  })
+}
+
+// The choice has to wait for whatever governs it, and its options have to wait for the decision.
+fn expand_choice(
+  edit evaluator: Evaluator,
+  holder: Expression,
+  day: Expression,
+  options: [Option],
+) -> Term {
+  party = evaluator.evaluate(holder).party()
+  date = evaluator.evaluate(day).date()
+  place = holder.place.through(day.place)
+  fact = Fact { subject: :decision(party, options.map(option => option.name.text)), date }
+  decision = evaluator.formulas.add(:fact(fact), place)
+  arms = options.map(option => expand_block(edit evaluator, option.body))
+  :sequence([:action(Action { act: :choice(party), date, place }), :branch(decision, arms)])
+}
+
+fn expand_loop(edit evaluator: Evaluator, head: Loop, body: [Statement], place: Place) -> Term {
+  outer = evaluator.locals.size()
+  var rounds = List<Term>()
+  for item in evaluator.evaluate(head.items).items() {
+    if has_stopped(rounds) {
+      fail Mistake { place, message: "this loop always stops before its next round" }
+    }
+
+    evaluator.bind_item(head.names, item)
+    rounds.push(expand_block(edit evaluator, body))
+    evaluator.locals.shrink_to(outer)
+  }
+
+  :sequence(rounds)
+}

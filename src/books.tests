@@ -1,0 +1,72 @@
+import ./calendars { date_of }
+import ./samples { markets }
+import ./verdicts { judge }
+
+// The date of each event, with a ! if it depends on something later. Or else what's wrong.
+fn outcome_of_file(text: Str) -> Text {
+  book = read_book([markets, text]) catch Mistake(e) { return e.message }
+  findings = book.contracts.flat_map(contract => judge(book.formulas, contract.term).findings)
+  findings
+    .map(finding => {
+      mark = if finding.backward.is_empty() { "" } else { "!" }
+      "{date_of(finding.event.action.date.day)}"[5..] + mark
+    })
+    .join(" ")
+}
+
+fn outcome(body: Str) -> Text { outcome_of_file("contract c \{ {body} }") }
+
+test "a holiday can move a payment before its price, or the price after its payment" {
+  expect outcome("Bank pays Client USD FTSE(2027-03-24) on 2027-03-24") == "03-24"
+  expect outcome("Bank pays Client USD FTSE(2027-03-26) on 2027-03-26") == "03-29!"
+  expect outcome("Bank pays Client USD SPX(2027-03-26) on 2027-03-26 preceding London") == "03-25!"
+  expect outcome("Bank pays Client USD FTSE(2027-03-26) on 2027-03-26 following London") == "03-30"
+}
+
+test "a payment that's written before its price is fine if it's adjusted past it" {
+  expect outcome("Bank pays Client USD SPX(2027-03-28) on 2027-03-26") == "03-29"
+  expect outcome("Bank pays Client XAU SPX(2027-03-28) on 2027-03-26") == "03-26!"
+}
+
+test "a condition holds back both of its sides, and nothing after it" {
+  pay = "Bank pays Client USD 1 on 2027-06-01"
+  expect outcome("if SPX(2027-06-02) > 1 \{ {pay} } else \{ {pay} } {pay}") == "06-01! 06-01! 06-01"
+}
+
+test "a choice waits for its conditions, and its options wait for it" {
+  expect outcome(`if SPX(2027-06-02) > 1 { Bank chooses on 2027-06-01 { a {} b {} } }`) == "06-01!"
+  expect outcome(`Client chooses on 2027-06-02 { a {} b { Bank pays Client USD 1 on 2027-06-01 } }`)
+    == "06-02 06-01!"
+  expect outcome(
+    `Client chooses on 2027-06-02 { a { Bank chooses on 2027-06-01 { a {} b {} } } b {} }`
+  ) == "06-02 06-01!"
+}
+
+test "a choice may come before the price that its payment needs" {
+  expect outcome(
+    `Client chooses on 2027-06-01 { a { Bank pays Client USD SPX(2027-06-02) on 2027-06-02 } b {} }`
+  ) == "06-01 06-02"
+}
+
+test "a stop in one round holds back the later rounds" {
+  body = `for d in DATES { Bank pays Client USD 1 on d if SPX(d) > 1 { stop } }`
+  expect outcome(body.replace("DATES", "[2027-06-01, 2027-06-02]")) == "06-01 06-02"
+  expect outcome(body.replace("DATES", "[2027-06-02, 2027-06-01]")) == "06-02 06-01!"
+}
+
+test "a name carries its dependencies, and lasts to the end of its block" {
+  expect outcome("let SPX = FTSE(2027-06-02) Bank pays Client USD SPX on 2027-06-01") == "06-01!"
+  expect outcome("let x = FTSE(2027-06-02) Bank pays Client USD 1 on 2027-06-01") == "06-01"
+  expect outcome(`if 1 > 0 { let x = 1 } let y = x`) == "`x` isn't defined"
+  expect outcome_of_file(`contract a {} contract a {}`) == "`a` is already defined"
+}
+
+test "what can't take place is refused" {
+  expect outcome("Bank pays Bank USD 1 on 2027-06-01") == "Bank is both the payer and the receiver"
+  expect outcome(`if 1 > 0 { stop } else { stop } stop`)
+    == "this can't be reached, since the contract always stops first"
+  expect outcome(`for x in [1, 2] { stop }`) == "this loop always stops before its next round"
+  expect outcome("Bank pays Client USD 1 on 2072-06-01")
+    == "the calendar NewYork doesn't cover 2072-06-01"
+  expect outcome(`if SPX(2027-06-01) {}`) == "expected a condition, but this is an amount"
+}
