@@ -1,5 +1,7 @@
 // The input files, and places in them.
 
+pub data Source { name: Text, text: Text }
+
 // A stretch of text, from the byte at `start` up to the one at `end`. Files are numbered from 0.
 pub data Place { file: Size, line: Int, column: Int, start: Size, end: Size }
 
@@ -8,3 +10,11 @@ pub fn Place.through(self, last: Place) -> Place { Place { ..self, end: last.end
 
 // Input that can't be understood.
 pub data Mistake { place: Place, message: Text }
+
+pub fn Place.label(self, sources: [Source]) -> Text { "{sources[@file].name}:{@line}:{@column}" }
+
+// The text at this place on one line, without comments.
+pub fn Place.excerpt(self, sources: [Source]) -> Text {
+  lines = sources[@file].text[@start..@end].lines()
+  lines.flat_map(line => line.cut('#').0.words().list()).join(" ")
+}

@@ -38,14 +38,28 @@ spec fn uses_source(event: Event, source: Id) -> Bool {
   event.guards.has_test(source) or amount_of(event.action) == source
 }
 
-// The observations and decisions that an event needs.
-pub fn needs(formulas: Formulas, event: Event) -> List<Id> {
+// The observations and decisions that settle how much is paid, and whether the event takes place.
+pub data Needs { for_amount: List<Id>, for_guards: List<Id> }
+
+pub fn needs(formulas: Formulas, event: Event) -> Needs {
   claim every fact: Id {
-    result.has(fact)
-      == any source: Id { uses_source(event, source) and formulas.reads(source, fact) }
+    result.for_amount.has(fact)
+      == (amount_of(event.action) is some(amount) and formulas.reads(amount, fact))
   }
 
-  formulas.facts_behind(sources_of(event))
+  claim every fact: Id {
+    result.for_guards.has(fact)
+      == any test: Id { event.guards.has_test(test) and formulas.reads(test, fact) }
+  }
+
+  Needs {
+    for_amount: if amount_of(event.action) is some(amount) {
+      formulas.facts_behind([amount])
+    } else {
+      []
+    },
+    for_guards: formulas.facts_behind(event.guards.list().map(guard => guard.test)),
+  }
 }
 
 // A fact that comes after the event that needs it, and the amount or the test that reads it.

@@ -26,7 +26,7 @@ test "a fixed amount can't be paid under a later condition, on either side of it
 
   finding = judge(formulas, term).findings[0]
   expect finding.backward == [Backward { fact: price, source: condition }]
-  expect needs(formulas, finding.event) == [price]
+  expect needs(formulas, finding.event) == Needs { for_amount: [], for_guards: [price] }
 }
 
 test "a later observation that a payment doesn't use is no obstacle" {

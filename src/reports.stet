@@ -1,0 +1,109 @@
+// Puts findings into words.
+import ./calendars { ContractDate, Day, date_of }
+import ./formulas { Fact, Formulas, Id, Known }
+import ./sources { Source }
+import ./terms { Action, Event }
+import ./verdicts { Backward, Finding, amount_of, needs }
+
+pub data Reporter { sources: [Source], formulas: read Formulas }
+
+// A paragraph about one payment or choice. A brief one leaves out what it needs.
+pub fn Reporter.finding(self, finding: Finding, is_brief: Bool) -> Text {
+  action = finding.event.action
+  var text = "\n  {date_of(action.date.day)}  {@action(action)}\n"
+  text.add("    at {action.place.label(@sources)}{moves(action.date)}\n")
+  if not is_brief {
+    if amount_of(action) is some(amount) {
+      text.add("    amount {known(@formulas.nodes[amount].known)}\n")
+    }
+
+    text.add(@needs(finding.event))
+  }
+
+  var backward =
+    finding.backward.sorted_by(found => (@fact(found.fact).date.day, found.fact, found.source))
+  backward.dedup()
+  for found in backward { text.add(@backward(action, found)) }
+  text
+}
+
+fn Reporter.action(self, action: Action) -> Text {
+  match action.act {
+    :payment(payment) =>
+      "{payment.payer} pays {payment.receiver} {payment.currency} {@excerpt(payment.amount)}"
+    :choice(party) => "{party} chooses"
+  }
+}
+
+fn Reporter.excerpt(self, id: Id) -> Text { @formulas.nodes[id].place.excerpt(@sources) }
+fn Reporter.label(self, id: Id) -> Text { @formulas.nodes[id].place.label(@sources) }
+
+fn Reporter.fact(self, id: Id) -> read Fact {
+  :fact(fact) = @formulas.nodes[id].formula else panic("only facts are needed")
+  fact
+}
+
+fn known(day: Known) -> Text {
+  if day is some(last) { "known on {date_of(last)}" } else { "known from the start" }
+}
+
+fn moves(date: ContractDate) -> Text {
+  date.moves
+    .map(
+      move => ", moved from {date_of(move.from)} by {move.convention.name.replace("_", " ")} {move.calendar}"
+    )
+    .join("")
+}
+
+fn fact_text(fact: Fact) -> Text {
+  match fact.subject {
+    :observation(observable) => "{observable} on {date_of(fact.date.day)}"
+    :decision(party, _) => "the decision of {party} on {date_of(fact.date.day)}"
+  }
+}
+
+type Use = amount | condition | both
+
+table use_text(use: Use) -> Str {
+  :amount    => "the amount"
+  :condition => "a condition"
+  :both      => "the amount and a condition"
+}
+
+// One line for each need, by date. An observation that's written in several places is one need.
+fn Reporter.needs(self, event: Event) -> Text {
+  needed = needs(@formulas, event)
+  arms = Map.of(event.guards.list(), guard => (guard.test, guard.arm))
+  var uses = Map<(Day, Text), Use>(), lines = List<(Day, Text)>()
+  for id in needed.for_amount { uses[(@fact(id).date.day, fact_text(@fact(id)))] = :amount }
+  for id in needed.for_guards {
+    fact = @fact(id)
+    if fact.subject is :decision(_, options) {
+      option = if arms[id] is some(arm) { ", to be {options[arm]}" } else { ", not to stop" }
+      lines.push((fact.date.day, fact_text(fact) + option))
+    } else {
+      edit use = uses.get_or_insert((fact.date.day, fact_text(fact)), :condition)
+      if use is :amount { use = :both }
+    }
+  }
+
+  for (day, observation), use in uses { lines.push((day, "{observation}, for {use_text(use)}")) }
+  if lines.is_empty() { return "    needs nothing\n" }
+  lines.sort()
+  lines.map(((_, line)) => "    needs {line}\n").join("")
+}
+
+fn Reporter.backward(self, action: Action, found: Backward) -> Text {
+  fact = @fact(found.fact)
+  gap = (fact.date.day - action.date.day).with_noun("day", "days")
+  headline = "    error: depends on {fact_text(fact)}, {gap} later\n"
+  origin = "at {@label(found.fact)}{moves(fact.date)}\n"
+  if fact.subject is :decision(..) { return "{headline}      decided {origin}" }
+  route = if amount_of(action) == found.source {
+    "the amount"
+  } else {
+    "the condition {@excerpt(found.source)}, at {@label(found.source)}"
+  }
+
+  "{headline}      through {route}\n      observed {origin}"
+}

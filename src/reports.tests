@@ -1,0 +1,67 @@
+import ./books { read_book }
+import ./samples { markets }
+import ./verdicts { judge }
+
+// The paragraph about the last event of a contract.
+fn last_paragraph(body: Str, is_brief: Bool = false) -> List<Text> {
+  sources = [
+    Source { name: "markets", text: markets },
+    Source { name: "c", text: "contract c \{\n{body}\n}" },
+  ]
+  book = read_book(sources.map(source => source.text[..]))
+  finding = judge(book.formulas, book.contracts[0].term).findings.last() else panic("no events")
+  text = Reporter { sources, formulas: book.formulas }.finding(finding, is_brief)
+  text.trim().lines().map(line => Text(line.trim()))
+}
+
+test "a fixed payment needs nothing" {
+  expect last_paragraph("Bank pays Client USD 1 # one\n  + 2 on 2027-03-26") == [
+    "2027-03-29  Bank pays Client USD 1 + 2",
+    "at c:2:1, moved from 2027-03-26 by following NewYork",
+    "amount known from the start",
+    "needs nothing",
+  ]
+}
+
+test "needs are listed once each, by date, with what they're for" {
+  body = `
+    let a = 2027-06-01 let b = 2027-06-02
+    if SPX(b) > FTSE(a) { Bank pays Client USD SPX(b) * SPX(b) / SPX(a) on b }
+    `
+  expect last_paragraph(body)[2..] == [
+    "amount known on 2027-06-02",
+    "needs FTSE on 2027-06-01, for a condition",
+    "needs SPX on 2027-06-01, for the amount",
+    "needs SPX on 2027-06-02, for the amount and a condition",
+  ]
+}
+
+test "a decision is listed with the option that leads to the payment" {
+  body = `
+    Bank chooses on 2027-06-01 { call { stop } wait {} }
+    Bank chooses on 2027-06-02 { call { stop } wait {} extend {} }
+    Client chooses on 2027-06-03 { lapse {} exercise { Bank pays Client USD 1 on 2027-06-03 } }
+    `
+  expect last_paragraph(body)[3..] == [
+    "needs the decision of Bank on 2027-06-01, to be wait",
+    "needs the decision of Bank on 2027-06-02, not to stop",
+    "needs the decision of Client on 2027-06-03, to be exercise",
+  ]
+}
+
+test "a backward dependency says how it arises" {
+  body = `
+    Client chooses on 2027-03-27 modified following NewYork { lapse {} exercise {
+    if FTSE(2027-03-26) > 1 { Bank pays Client XAU SPX(2027-03-27) on 2027-03-26 } } }
+    `
+  expect last_paragraph(body, is_brief: true)[2..] == [
+    "error: depends on SPX on 2027-03-27, 1 day later",
+    "through the amount",
+    "observed at c:3:48",
+    "error: depends on the decision of Client on 2027-03-29, 3 days later",
+    "decided at c:2:1, moved from 2027-03-27 by modified following NewYork",
+    "error: depends on FTSE on 2027-03-30, 4 days later",
+    "through the condition FTSE(2027-03-26) > 1, at c:3:4",
+    "observed at c:3:4, moved from 2027-03-26 by following London",
+  ]
+}
