@@ -3,7 +3,9 @@ import ./evaluator { Evaluator }
 import ./formulas { Fact, Formulas }
 import ./parser { parse }
 import ./sources { Mistake, Place }
-import ./syntax { Adjustment, Declaration, Expression, Loop, Option, Statement, Transfer }
+import ./syntax {
+  Adjustment, Declaration, Expression, Loop, Name, Option, Statement, Template, Transfer,
+}
 import ./terms { Action, Payment, Term }
 import ./values { Market, Rule }
 
@@ -14,7 +16,11 @@ pub data Book { formulas: Formulas, contracts: List<Contract> }
 pub fn read_book(files: [Str]) -> Book {
   var evaluator = Evaluator {}, contracts = List<Contract>()
   for file, text in files {
-    for declaration in parse(text, file) { declare(edit evaluator, declaration, edit contracts) }
+    for declaration in parse(text, file) {
+      declare(edit evaluator, declaration, edit contracts) catch TooDeep {} {
+        panic("only a call nests deeper than the parser allows, and it reports that itself")
+      }
+    }
   }
 
   Book { formulas: evaluator.formulas, contracts }
@@ -40,9 +46,11 @@ fn declare(edit evaluator: Evaluator, declaration: Declaration, edit contracts: 
       operand = evaluator.evaluate(binding.value)
       evaluator.globals.define(binding.name, operand.value)
     }
+    :function(name, function) => evaluator.globals.define(name, :function(Frozen.of(function)))
+    :template(name, template) => evaluator.globals.define(name, :template(Frozen.of(template)))
     :contract(name, body) => {
       contracts.push(Contract { name: name.text, term: expand_block(edit evaluator, body) })
-      evaluator.globals.define(name, :contract)
+      evaluator.globals.define(name, :template(Frozen.of(Template { parameters: [], body })))
     }
   }
 }
@@ -53,6 +61,8 @@ fn rule_of(edit evaluator: Evaluator, adjustment: Adjustment?) -> Rule? {
 }
 
 fn expand_block(edit evaluator: Evaluator, statements: [Statement]) -> Term {
+  max_depth 500
+
   outer = evaluator.locals.size()
   var terms = List<Term>()
   for statement in statements {
@@ -91,6 +101,7 @@ fn expand(edit evaluator: Evaluator, statement: Statement) -> Term {
     }
     :repeat(head, body) => expand_loop(edit evaluator, head, body, statement.place)
     :stop => :stop
+    :include(name, arguments) => expand_include(edit evaluator, name, arguments)
   }
 }
 
@@ -141,4 +152,18 @@ fn expand_loop(edit evaluator: Evaluator, head: Loop, body: [Statement], place: 
   }
 
   :sequence(rounds)
+}
+
+fn expand_include(edit evaluator: Evaluator, name: Name, arguments: [Expression]) -> Term {
+  callee = evaluator.look_up(name)
+  :template(template) = callee.value else fail callee.is_not("a contract or a template")
+  operands = arguments.map(argument => evaluator.evaluate(argument))
+  :included(
+    evaluator.inside_call(
+      name,
+      template.parameters,
+      operands,
+      (edit inner) => expand_block(edit inner, template.body),
+    )
+  )
 }

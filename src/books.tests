@@ -70,3 +70,47 @@ test "what can't take place is refused" {
     == "the calendar NewYork doesn't cover 2072-06-01"
   expect outcome(`if SPX(2027-06-01) {}`) == "expected a condition, but this is an amount"
 }
+
+const library = `
+  let gain(S, start, end) = S(end) / S(start) - 1
+  template forward(amount, date) { Bank pays Client USD amount on date }
+  template knock_out(date) { if SPX(date) > 1 { stop } include forward(1, date) }
+  contract fee { Client pays Bank USD 1 on 2027-06-01 }
+  `
+
+fn outcome_with_library(body: Str) -> Text { outcome_of_file("{library} contract c \{ {body} }") }
+
+test "dependencies pass through functions and templates" {
+  expect outcome_with_library("include forward(gain(FTSE, 2027-01-04, 2027-03-26), 2027-03-29)")
+    == "06-01 03-29!"
+  expect outcome_with_library(`if SPX(2027-06-02) > 1 { include fee }`) == "06-01 06-01!"
+}
+
+test "an included contract stops only itself" {
+  expect outcome_with_library("include knock_out(2027-09-01) include fee") == "06-01 09-01 06-01"
+}
+
+test "a template sees neither its caller's names nor leaves any behind" {
+  expect outcome_of_file(`template t { let y = x } contract c { let x = 1 include t }`)
+    == "`x` isn't defined"
+  expect outcome_with_library(
+    "let date = 2027-02-01 include knock_out(2027-09-01) include forward(1, date)"
+  ) == "06-01 09-01 02-01"
+}
+
+test "a call that can't work is refused" {
+  expect outcome_with_library("include forward(1)") == "`forward` takes 2 arguments, not 1"
+  expect outcome_with_library("include gain")
+    == "expected a contract or a template, but this is a function"
+  expect outcome_of_file(`contract c { include c }`) == "`c` isn't defined"
+  expect outcome_of_file(`template t { include t } contract c { include t }`)
+    == "`t` uses itself, or is nested too deeply"
+  expect outcome_of_file("let f(x) = f(x) + f(x) let y = f(1)")
+    == "`f` uses itself, or is nested too deeply"
+}
+
+test "the deepest nesting that parses can be expanded" {
+  amount = "abs(".repeat(199) + "1" + ") + 1".repeat(199)
+  body = `if 1 > 0 {`.repeat(199) + "Bank pays Client USD {amount} on 2027-06-01" + "}".repeat(199)
+  expect outcome(body) == "06-01"
+}

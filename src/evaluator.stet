@@ -16,6 +16,8 @@ pub data Evaluator {
 }
 
 pub fn Evaluator.evaluate(edit self, expression: Expression) -> Operand {
+  max_depth 500
+
   place = expression.place
   value: Value = match expression.form {
     :number => :amount(@compute([], place))
@@ -107,12 +109,49 @@ fn Evaluator.call(edit self, name: Name, arguments: [Operand], place: Place) -> 
   }
 
   callee = @look_up(name)
-  :observable(market) = callee.value else fail callee.is_not("an observable")
+  if callee.value is :function(function) {
+    return @inside_call(
+      name,
+      function.parameters,
+      arguments,
+      (edit inner) => inner.evaluate(function.body).value,
+    )
+  }
+
+  :observable(market) = callee.value else fail callee.is_not("an observable or a function")
   expect_count(name, arguments, 1)
   arguments[0].map_dates(date => {
     fact = Fact { subject: :observation(market.name), date: market.adjust(date, place) }
     :amount(@formulas.add(:fact(fact), place))
   })
+}
+
+// Runs the body of a function or a template, which sees its parameters and not its caller's names.
+pub fn Evaluator.inside_call<T>(
+  edit self,
+  name: Name,
+  parameters: [Name],
+  arguments: [Operand],
+  body: fn(edit Evaluator) -> T fails Mistake | TooDeep,
+) -> T {
+  expect_count(name, arguments, parameters.size)
+  callers = replace(edit @locals, Scope())
+  for at, parameter in parameters { @locals.define(parameter, arguments[at].value) }
+  outcome = body(edit self) catch e {
+    var mistake = match e {
+      Mistake(inner) => inner
+      TooDeep(_) => Mistake {
+        place: name.place,
+        message: "`{name.text}` uses itself, or is nested too deeply",
+      }
+    }
+
+    if mistake.place != name.place { mistake.calls.push_unique(name.place) }
+    fail mistake
+  }
+
+  @locals = callers
+  outcome
 }
 
 fn expect_count(name: Name, arguments: [Operand], count: Int) {

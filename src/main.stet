@@ -74,7 +74,7 @@ fn run(options: Options) -> Outcome {
   }
 
   book = read_book(sources.map(source => source.text[..])) catch Mistake(e) {
-    return complain(:bad_input, "{e.place.label(sources)}: {e.message}")
+    return complain(:bad_input, e.describe(sources))
   }
 
   // Otherwise a script that forgot a file would pass.

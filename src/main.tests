@@ -79,6 +79,17 @@ test "input that can't be checked exits with 2, and gives no verdict" with scena
   })
 }
 
+test "a mistake in a template says where the template was used" with scenarios {
+  input = `
+    template coupon(date) { Bank pays Client USD 1 on date }
+    contract bond { include coupon(2028-01-05) }
+    `
+  with_tool(() => {
+    expect run_command("markets -", input: input)
+      == refusal("-:1:51: the calendar NewYork doesn't cover 2028-01-05\n  used at -:2:25")
+  })
+}
+
 test "a reader that goes away ends the tool with 141" with scenarios {
   with_tool(() => {
     process = start_command("markets book")

@@ -3,8 +3,8 @@ import ./calendars { Calendar, Convention, Day, Weekday, date_of }
 import ./schedules { Count, Unit }
 import ./sources { Mistake, Place }
 import ./syntax {
-  Adjustment, Binding, Block, Command, Declaration, Expression, Form, Loop, Name, Operator, Option,
-  Statement, Step, Transfer,
+  Adjustment, Binding, Block, Command, Declaration, Expression, Form, Function, Loop, Name,
+  Operator, Option, Statement, Step, Template, Transfer,
 }
 import ./tokens { Token, tokenize }
 
@@ -85,9 +85,8 @@ fn Parser.loop_head(edit self) -> Loop {
   Loop { names, items: @expression() }
 }
 
-// Reads what comes after `let`.
-fn Parser.binding(edit self) -> Binding {
-  name = @name()
+// Reads what comes after the name in a `let`.
+fn Parser.binding(edit self, take name: Name) -> Binding {
   @skip("=")
   Binding { name, value: @expression() }
 }

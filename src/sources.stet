@@ -8,8 +8,9 @@ pub data Place { file: Size, line: Int, column: Int, start: Size, end: Size }
 // From the start of this place to the end of a later one.
 pub fn Place.through(self, last: Place) -> Place { Place { ..self, end: last.end } }
 
-// Input that can't be understood.
-pub data Mistake { place: Place, message: Text }
+// Input that can't be understood. In a template or a function, `calls` says how it was reached,
+// from the innermost call outward.
+pub data Mistake { place: Place, message: Text, calls: List<Place> = [] }
 
 pub fn Place.label(self, sources: [Source]) -> Text { "{sources[@file].name}:{@line}:{@column}" }
 
@@ -17,4 +18,9 @@ pub fn Place.label(self, sources: [Source]) -> Text { "{sources[@file].name}:{@l
 pub fn Place.excerpt(self, sources: [Source]) -> Text {
   lines = sources[@file].text[@start..@end].lines()
   lines.flat_map(line => line.cut('#').0.words().list()).join(" ")
+}
+
+pub fn Mistake.describe(self, sources: [Source]) -> Text {
+  "{@place.label(sources)}: {@message}"
+    + @calls.map(call => "\n  used at {call.label(sources)}").join("")
 }

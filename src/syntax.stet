@@ -42,6 +42,7 @@ pub type Command =
   | branch(test: Expression, if_true: Block, if_false: Block)
   | repeat(Loop, body: Block)
   | stop
+  | include(Name, arguments: List<Expression>)
 
 pub data Transfer {
   payer: Expression,
@@ -56,10 +57,15 @@ pub data Option { name: Name, body: Block }
 // How every date of an observable or a currency is adjusted, as in `following NewYork`.
 pub data Adjustment { convention: Convention, calendar: Expression }
 
+pub data Function { parameters: List<Name>, body: Expression }
+pub data Template { parameters: List<Name>, body: Block }
+
 pub type Declaration =
   | calendar(Name, Calendar)
   | parties(List<Name>)
   | currencies(List<Name>, Adjustment?)
   | observables(List<Name>, Adjustment?)
   | bind(Binding)
+  | function(Name, Function)
+  | template(Name, Template)
   | contract(Name, Block)

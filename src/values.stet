@@ -3,6 +3,7 @@ import ./calendars { Calendar, ContractDate, Convention, Day, Uncovered, date_of
 import ./formulas { Id }
 import ./schedules { OutOfRange, Tenor }
 import ./sources { Mistake, Place }
+import ./syntax { Function, Template }
 
 pub data Rule { convention: Convention, calendar: Frozen<Calendar> }
 
@@ -21,7 +22,8 @@ pub type Value =
   | currency(Market)
   | observable(Market)
   | list(Frozen<Values>)
-  | contract
+  | function(Frozen<Function>)
+  | template(Frozen<Template>)  // A contract is one too, with no parameters.
 
 fn Value.kind(self) -> Str {
   match self {
@@ -34,7 +36,8 @@ fn Value.kind(self) -> Str {
     :currency(_) => "a currency"
     :observable(_) => "an observable"
     :list(_) => "a list"
-    :contract => "a contract"
+    :function(_) => "a function"
+    :template(_) => "a contract or a template"
   }
 }
 

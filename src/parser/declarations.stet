@@ -6,9 +6,28 @@ fn Parser.declaration(edit self) -> Declaration {
   if @eat("party") { return :parties(@names()) }
   if @eat("currency") { return :currencies(@names(), @adjustment()) }
   if @eat("observable") { return :observables(@names(), @adjustment()) }
-  if @eat("let") { return :bind(@binding()) }
+  if @eat("let") { return @binding_or_function() }
+  if @eat("template") {
+    return :template(@name(), Template { parameters: @parameters(), body: @block() })
+  }
+
   if @eat("contract") { return :contract(@name(), @block()) }
   fail @expected("a declaration, such as `contract` or `calendar`")
+}
+
+fn Parser.binding_or_function(edit self) -> Declaration {
+  name = @name()
+  if @peek().text != "(" { return :bind(@binding(name)) }
+  parameters = @parameters()
+  @skip("=")
+  :function(name, Function { parameters, body: @expression() })
+}
+
+fn Parser.parameters(edit self) -> List<Name> {
+  if not @eat("(") { return [] }
+  names = @names()
+  @skip(")")
+  names
 }
 
 fn Parser.adjustment(edit self) -> Adjustment? {

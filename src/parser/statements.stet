@@ -17,10 +17,11 @@ fn Parser.statement(edit self) -> Statement {
 }
 
 fn Parser.command(edit self) -> Command {
-  if @eat("let") { return :bind(@binding()) }
+  if @eat("let") { return :bind(@binding(@name())) }
   if @eat("if") { return :branch(@expression(), @block(), @else_block()) }
   if @eat("for") { return :repeat(@loop_head(), @block()) }
   if @eat("stop") { return :stop }
+  if @eat("include") { return :include(@name(), @arguments()) }
   if @peek().kind is not :name { fail @expected("a statement or `}`") }
 
   party = @reference()
@@ -28,6 +29,10 @@ fn Parser.command(edit self) -> Command {
   if not @eat("chooses") { fail @expected("`pays` or `chooses`") }
   @skip("on")
   :choose(party, @expression(), @options())
+}
+
+fn Parser.arguments(edit self) -> List<Expression> {
+  if @eat("(") { @items_until(")", @expression()) } else { [] }
 }
 
 fn Parser.else_block(edit self) -> Block {
