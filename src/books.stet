@@ -1,6 +1,6 @@
 // Turns the declarations in some files into contracts that can be judged.
 import ./evaluator { Evaluator }
-import ./formulas { Fact, Formulas }
+import ./formulas { Fact, Formulas, Id }
 import ./parser { parse }
 import ./sources { Mistake, Place }
 import ./syntax {
@@ -9,7 +9,8 @@ import ./syntax {
 import ./terms { Action, Payment, Term }
 import ./values { Market, Rule }
 
-pub data Contract { name: Text, term: Term }
+// The formulas from `first_formula` up to `end_formula` are those that were made for this contract.
+pub data Contract { name: Text, term: Term, first_formula: Id, end_formula: Id }
 pub data Book { formulas: Formulas, contracts: List<Contract> }
 
 // The files are read in order, and each can use the names that came before.
@@ -49,7 +50,10 @@ fn declare(edit evaluator: Evaluator, declaration: Declaration, edit contracts: 
     :function(name, function) => evaluator.globals.define(name, :function(Frozen.of(function)))
     :template(name, template) => evaluator.globals.define(name, :template(Frozen.of(template)))
     :contract(name, body) => {
-      contracts.push(Contract { name: name.text, term: expand_block(edit evaluator, body) })
+      first_formula = evaluator.formulas.nodes.size
+      term = expand_block(edit evaluator, body)
+      end_formula = evaluator.formulas.nodes.size
+      contracts.push(Contract { name: name.text, term, first_formula, end_formula })
       evaluator.globals.define(name, :template(Frozen.of(Template { parameters: [], body })))
     }
   }

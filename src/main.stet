@@ -1,4 +1,4 @@
-// foresight [--brief] FILE...
+// foresight [--brief] [--expressions] FILE...
 //
 // Checks that no payment or choice in the files' contracts depends on something later.
 import cli
@@ -12,13 +12,16 @@ import ./verdicts { judge }
 
 // Checks that no payment or choice depends on a later observation or decision.
 data Options {
-  files: Files,  // calendars and contracts, read in order; - is standard input
-  brief: Bool,   // print only the verdicts and the backward dependencies
+  files: Files,       // calendars and contracts, read in order; - is standard input
+  brief: Bool,        // print only the verdicts and the backward dependencies
+  expressions: Bool,  // first print the date on which each expression becomes known
 }
 
 type Files = List<cli.FileOrDash> where it.size > 0
 
-Options is cli.Cli { files as "FILE", brief as "-b --brief" }
+Options is cli.Cli {
+  files as "FILE", brief as "-b --brief", expressions as "-e --expressions"
+}
 
 table Outcome | exit_code: u8 {
   accepted    | 0
@@ -37,6 +40,24 @@ fn read_source(file: cli.FileOrDash) -> Source {
   Source { name: printf.replace_control_chars(file.text()), text }
 }
 
+fn print_expressions(book: Book, reporter: Reporter, add: fn([u8]) fails io.Error) {
+  shared_heading = "expressions outside any contract"
+  var printed: Size = 0
+  for contract in book.contracts {
+    add(reporter.expressions(shared_heading, printed, contract.first_formula))
+    add(
+      reporter.expressions(
+        "expressions of {contract.name}",
+        contract.first_formula,
+        contract.end_formula,
+      )
+    )
+    printed = contract.end_formula
+  }
+
+  add(reporter.expressions(shared_heading, printed, book.formulas.nodes.size))
+}
+
 // Returns how many contracts were rejected.
 fn print_report(
   book: Book,
@@ -45,6 +66,7 @@ fn print_report(
   add: fn([u8]) fails io.Error,
 ) -> Int {
   reporter = Reporter { sources, formulas: book.formulas }
+  if options.expressions { print_expressions(book, reporter, add) }
   var rejected = 0
   for contract in book.contracts {
     verdict = judge(book.formulas, contract.term)

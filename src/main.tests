@@ -64,6 +64,38 @@ test "accepted contracts exit with 0, and may come from standard input" with sce
   })
 }
 
+test "every expression can be listed with the date on which it's known" with scenarios {
+  input = `
+    let mean = average(FTSE([2027-03-26, 2027-03-25]))
+    contract c { for d in [2027-03-01, 2027-04-01] { let x = 2 * mean > SPX(d) } }
+    let unused = 7
+    `
+  expected = `
+    expressions outside any contract
+      known on 2027-03-30   FTSE on 2027-03-30  (-:1:20)
+      known on 2027-03-25   FTSE on 2027-03-25  (-:1:20)
+      known on 2027-03-30   average(FTSE([2027-03-26, 2027-03-25]))  (-:1:12)
+
+    expressions of c
+      known from the start  2  (-:2:58)
+      known on 2027-03-30   2 * mean  (-:2:58)
+      known on 2027-03-01   SPX on 2027-03-01  (-:2:69)
+      known on 2027-03-30   2 * mean > SPX(d)  (-:2:58)
+      known on 2027-04-01   SPX on 2027-04-01  (-:2:69)
+      known on 2027-04-01   2 * mean > SPX(d)  (-:2:58)
+
+    expressions outside any contract
+      known from the start  7  (-:3:14)
+
+    contract c: accepted
+    1 accepted, 0 rejected
+
+    `
+  with_tool(() => {
+    expect run_command("-b -e markets -", input: input) == CommandResult { stdout: expected }
+  })
+}
+
 fn refusal(message: Str) -> CommandResult { CommandResult { exit_code: 2, stderr: "{message}\n" } }
 
 test "input that can't be checked exits with 2, and gives no verdict" with scenarios {

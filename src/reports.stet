@@ -107,3 +107,17 @@ fn Reporter.backward(self, action: Action, found: Backward) -> Text {
 
   "{headline}      through {route}\n      observed {origin}"
 }
+
+// A line for each formula from `first` up to `end`, under a heading. The rounds of a loop often
+// give the same line, which is shown once.
+pub fn Reporter.expressions(self, heading: Str, first: Id, end: Id) -> Text {
+  if first == end { return "" }
+  var lines = Set<Text>()
+  for id in first..end {
+    node = @formulas.nodes[id]
+    what = if node.formula is :fact(fact) { fact_text(fact) } else { @excerpt(id) }
+    lines.add("  {known(node.known).pad_end(20)}  {what}  ({@label(id)})\n")
+  }
+
+  "{heading}\n{lines.keys().join("")}\n"
+}
