@@ -37,8 +37,9 @@ pub fn Calendar.join(self, other: Calendar) -> Calendar {
     result.is_open(day) == (@is_open(day) and other.is_open(day))
   }
 
+  members = Set.of("{@name} & {other.name}".split_text(" & ").map(member => Text(member)))
   Calendar {
-    name: "{@name} & {other.name}",
+    name: members.keys().join(" & "),
     first: max(@first, other.first),
     last: min(@last, other.last),
     weekend: @weekend.union(other.weekend),

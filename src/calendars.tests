@@ -51,3 +51,8 @@ test "a contract's date remembers only the adjustments that moved it" {
     == [Move { from: on("2027-03-26"), convention: :following, calendar: "London" }]
   expect moved.adjusted(:preceding, london()) == moved
 }
+
+test "a joint calendar names each member once" {
+  both = london().join(Calendar { ..london(), name: "Leeds" })
+  expect both.join(both).name == "London & Leeds"
+}
