@@ -129,3 +129,21 @@ test "a reader that goes away ends the tool with 141" with scenarios {
     expect process.wait_for_exit(1m) == 141
   })
 }
+
+const example_markets: [u8] = embed "../examples/markets.txt"
+const example_desk: [u8] = embed "../examples/desk.txt"
+const example_easter: [u8] = embed "../examples/easter.txt"
+
+test "the examples get the verdicts that they speak of" with scenarios {
+  with_tool(() => {
+    write_file("markets", example_markets)
+    write_file("desk", example_desk)
+    write_file("easter", example_easter)
+
+    desk = run_command("--expressions markets desk")
+    expect desk.exit_code == 0 and desk.stdout.ends_with("\n4 accepted, 0 rejected\n")
+    easter = run_command("markets easter")
+    expect easter.exit_code == 1
+      and easter.stdout.contains("error: depends on FTSE on 2027-03-30, 1 day later")
+  })
+}
