@@ -1,0 +1,58 @@
+#!/bin/sh
+# Runs the built program, $PROGRAM, on inputs that are large, long or deep.
+set -eu
+
+cat > markets <<'END'
+calendar C from 2000-01-01 to 2100-12-31 { weekend saturday, sunday }
+party A, B
+currency USD following C
+observable S following C
+END
+
+# Checks the file called input, and compares the exit code and the number of lines with some text.
+expect() {
+  expected_code=$1 expected_count=$2 text=$3
+  shift 3
+  code=0
+  "$PROGRAM" "$@" markets input > out 2>&1 || code=$?
+  count=$(grep -cF -- "$text" out || true)
+  if [ "$code" != "$expected_code" ] || [ "$count" != "$expected_count" ]; then
+    echo "expected code $expected_code and $expected_count of '$text', but got $code and $count"
+    head -n 5 out
+    exit 1
+  fi
+}
+
+# A book of 10,000 ten-year swaps.
+awk 'BEGIN {
+  print "template swap { for s, e in periods(every 3 months from 2027-01-15 to 2037-01-15) {"
+  print "  A pays B USD S(s) * days(s, e) on e  B pays A USD 1 on e } }"
+  for (i = 0; i < 10000; i++) print "contract c" i " { include swap }"
+}' > input
+expect 0 400000 'needs S on'
+
+# Thirty years of daily choices, each of which depends on all those before it.
+cat > input <<'END'
+contract american {
+  for d in every 1 business day in C from 2027-01-01 to 2057-01-01 {
+    A chooses on d { exercise { B pays A USD S(d) on d  stop } wait {} }
+  }
+  B pays A USD 1 on 2056-12-29
+}
+END
+expect 1 1 'error: depends on the decision of A on 2057-01-01' --brief
+
+# Written out in full, this amount would have 2^100000 terms.
+awk 'BEGIN {
+  print "let x0 = S(2027-01-05)"
+  for (i = 0; i < 100000; i++) print "let x" i + 1 " = x" i " + x" i
+  print "contract c { A pays B USD x100000 on 2027-01-04 }"
+}' > input
+expect 1 1 'error: depends on S on 2027-01-05'
+
+# Recursion is refused before the stack runs out.
+echo 'let f(x) = max([f(y) for y in [x]])  let z = f(1)' > input
+expect 2 1 'uses itself'
+echo 'template t { for x in [1] { A chooses on 2027-01-04 { a { include t } b {} } } }
+contract c { include t }' > input
+expect 2 1 'uses itself'
