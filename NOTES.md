@@ -13,3 +13,18 @@
 4. An expression is known on the day of the last observation in it, and no sooner. So an average is known only on the last of its dates, in whatever order they're written.
 5. Every possible payment is listed, with all the observations and decisions that it needs, and no others.
 6. Input that can't be understood is refused with its place, and is never accepted on a guess.
+
+## Other rules that a user would notice
+LANGUAGE.md has the rules of the language.
+- The first mistake in the input ends the run, and no contract gets a verdict. So does input that has no contract at all.
+- Payments and choices are listed in the order written, and their needs by date.
+- A payment to oneself is refused, and so is a statement or a loop's round that comes after a certain `stop`.
+- If two dates of a schedule are adjusted to the same day, both are kept.
+- Monthly steps have no end-of-month rule: a schedule from February 28 stays on the 28th.
+- An observation is known on its own date. A rate that's published a day later has to be written with that later date.
+- A holiday outside its calendar's range is refused, as a likely typing mistake.
+- Three numbers joined by `-` with no spaces have to be a date, so `10-2-3` is refused.
+- A name inside a contract, a template or a function may hide a top-level one, but no other. The names of the built-in functions can be taken too.
+- A template or a function looks up top-level names when it's used, so they only have to be declared by then.
+- Blocks and expressions may each be written 200 deep, and reach 500 deep through templates and functions.
+- There's no limit on how far loops and templates expand, other than memory.
