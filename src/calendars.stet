@@ -71,11 +71,7 @@ fn Calendar.following(self, day: Day) -> Day {
   }
 
   var found: Int = day
-  while not @is_business_day(found) {
-    invariant day <= found and @is_closed(day, found - 1)
-
-    found += 1
-  }
+  while not @is_business_day(found) { found += 1 }
 
   found
 }
@@ -87,11 +83,7 @@ fn Calendar.preceding(self, day: Day) -> Day {
   }
 
   var found: Int = day
-  while not @is_business_day(found) {
-    invariant found <= day and @is_closed(found + 1, day)
-
-    found -= 1
-  }
+  while not @is_business_day(found) { found -= 1 }
 
   found
 }
@@ -119,8 +111,6 @@ fn Calendar.opens_earlier_in_month(self, day: Day) -> Bool {
   claim if succeeds { result == not @is_closed(month_start(day), day) }
 
   for other in reverse month_start(day)..day + 1 {
-    invariant @is_closed(other, day)
-
     if @is_business_day(other) { return true }
   }
 

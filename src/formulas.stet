@@ -54,7 +54,6 @@ pub fn Formulas.add(edit self, take formula: Formula, place: Place) -> Id {
   match formula {
     :fact(fact) => known = fact.date.day
     :computed(operands) => for at, operand in operands {
-      invariant every done in operands[..at] { done < @nodes.size }
       invariant every day: Day {
         is_by(known, day) == every done in operands[..at] { is_by(@nodes[done].known, day) }
       }
@@ -101,8 +100,6 @@ pub proof fn known_with_last_fact(formulas: Formulas, id: Id, day: Day) {
     } by {
       known_with_last_fact(formulas, operand, day)
     }
-  } else {
-    prove formulas.reads(id, id)
   }
 }
 

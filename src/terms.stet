@@ -86,7 +86,6 @@ pub fn Term.stopping(self) -> Stopping {
       for at, inner in terms {
         invariant some_may == any done in terms[..at] { may_stop(done) }
         invariant some_must == any done in terms[..at] { must_stop(done) }
-        invariant all_must == every done in terms[..at] { must_stop(done) }
 
         stopping = inner.stopping()
         some_may = some_may or stopping is not :never_stops
@@ -206,12 +205,6 @@ fn add_events(term: Term, guards: Guards, edit events: List<Event>) {
     :included(inner) => add_events(inner, guards, edit events)
     :branch(test, arms) => for at, arm in arms {
       invariant every action: Action {
-        lists_action(events, action)
-          == (lists_action(old events, action)
-            or any done in 0..at { contains(arms[done], action) })
-      }
-
-      invariant every action: Action {
         every other: Id {
           lists_guard(events, other, action)
             == (lists_guard(old events, other, action) or any done in 0..at {
@@ -230,12 +223,6 @@ fn add_events(term: Term, guards: Guards, edit events: List<Event>) {
           current.has_test(test)
             == (guards.has_test(test)
               or any earlier in 0..at { decides_stop(terms[earlier], test) })
-        }
-
-        invariant every action: Action {
-          lists_action(events, action)
-            == (lists_action(old events, action)
-              or any done in 0..at { contains(terms[done], action) })
         }
 
         invariant every action: Action {

@@ -96,6 +96,7 @@ pub proof fn accepted_cannot_see_ahead(
   claim if judge(formulas, term) returns verdict and verdict.is_accepted() {
     turns_out_alike(term, action, a, b)
   } by {
+    // No need is late, so the worlds agree on all of them.
     prove every fact: Id {
       if depends(formulas, term, action, fact) { a.value(fact) == b.value(fact) }
     }
@@ -120,6 +121,8 @@ pub proof fn needs_are_enough(formulas: Formulas, term: Term, action: Action, a:
   }
 
   same_times(term, action, a, b)
+
+  // The amount reads only facts that the action depends on.
   if contains(term, action) and amount_of(action) is some(amount) {
     same_value(formulas, amount, a, b)
   }
@@ -140,8 +143,6 @@ proof fn same_value(formulas: Formulas, id: Id, a: World, b: World) {
     prove every operand in operands { a.value(operand) == b.value(operand) } by {
       same_value(formulas, operand, a, b)
     }
-  } else {
-    prove formulas.reads(id, id)
   }
 }
 
@@ -153,7 +154,6 @@ proof fn same_stop(term: Term, a: World, b: World) {
   claim a.stops(term) == b.stops(term)
 
   if may_stop(term) and not must_stop(term) {
-    if term is :branch(test, _) { prove decides_stop(term, test) }
     if term is :sequence(terms) | :branch(_, terms) {
       prove every inner in terms { a.stops(inner) == b.stops(inner) } by { same_stop(inner, a, b) }
     }
@@ -178,7 +178,6 @@ proof fn same_times(term: Term, action: Action, a: World, b: World) {
     }
   }
 
-  if term is :branch(test, _) and contains(term, action) { prove governs(term, test, action) }
   if term is :sequence(terms) {
     prove every at, inner in terms {
       every earlier in 0..at {
@@ -187,25 +186,5 @@ proof fn same_times(term: Term, action: Action, a: World, b: World) {
     } by {
       same_stop(terms[earlier], a, b)
     }
-
-    same_times_in(terms, terms.size, action, a, b)
   }
-}
-
-proof fn same_times_in(terms: [Term], count: Int, action: Action, a: World, b: World) {
-  require every inner in terms {
-    a.times(inner, action) == b.times(inner, action)
-      and (contains(inner, action) or a.times(inner, action) == 0)
-  }
-
-  require every at, inner in terms {
-    every earlier in 0..at {
-      if contains(inner, action) { a.stops(terms[earlier]) == b.stops(terms[earlier]) }
-    }
-  }
-
-  claim a.times_in(terms, count, action) == b.times_in(terms, count, action)
-  claim terms.any(inner => contains(inner, action)) or a.times_in(terms, count, action) == 0
-
-  if count > 0 { same_times_in(terms, count - 1, action, a, b) }
 }
