@@ -209,3 +209,5 @@ test "the report agrees with the model, on accepted and rejected contracts alike
   accepted = List.filled_by(1000, seed => compare_with_model(seed)).count(is_sound => is_sound)
   expect 100 < accepted < 900
 }
+
+test "the report agrees with the model for any seed" (seed: Int) { _ = compare_with_model(seed) }

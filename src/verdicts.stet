@@ -117,6 +117,15 @@ pub fn judge(formulas: Formulas, term: Term) -> Verdict {
     result.findings.any(finding => finding.event.action == action) == contains(term, action)
   }
 
+  // The findings have just the guards that govern their actions, so their needs are the right ones.
+  claim every action: Action {
+    every test: Id {
+      result.findings.any(
+        finding => finding.event.action == action and finding.event.guards.has_test(test)
+      ) == governs(term, test, action)
+    }
+  }
+
   // Every backward dependency is reported, and nothing else is.
   claim every action: Action {
     every fact: Id {

@@ -74,8 +74,8 @@ spec fn World.times_in(self, terms: [Term], count: Int, action: Action) -> Int {
 // Whether the action takes place equally often in both worlds, and for the same amount.
 spec fn turns_out_alike(term: Term, action: Action, a: World, b: World) -> Bool {
   a.times(term, action) == b.times(term, action)
-    and if a.times(term, action) != 0 and amount_of(action) is some(amount) {
-      a.value(amount) == b.value(amount)
+    and if a.times(term, action) != 0 and action.act is :payment(payment) {
+      a.value(payment.amount) == b.value(payment.amount)
     } else {
       true
     }
