@@ -24,6 +24,8 @@ contract tracker { include forward(FTSE, expiry) }
 
 A calendar can only be asked about the dates that it covers. Each `contract` gets a verdict. A template is checked wherever it's included, and not by itself. Neither a template nor a function can use itself.
 
+You may take the name of a built-in function, such as `average`. That hides it only from what's written after your declaration, so an earlier contract, template or function keeps its meaning.
+
 ## Statements
 
 | Statement | Meaning |

@@ -5,6 +5,7 @@
 - **Is a later decision as bad as a later observation?** The spec's rule names only observations. Nobody can know a decision before it's made either, so both are rejected.
 - **What counts as depending?** Nothing is priced, so numbers are never worked out. `0 * price` depends on the price, and both sides of every condition count as possible.
 - **What is known of a date that a calendar doesn't reach?** Nothing. Each calendar says which dates it covers, and asking it about any other is an error, since a missing holiday could hide a backward dependency.
+- **Which `average` does a template mean, if that name is declared between the template and its use?** The built-in one, as it did where the template was written. A later file would otherwise change what an earlier one says.
 
 ## Rules that must always hold
 1. No accepted payment or choice depends on an observation or a decision made after it, whether through its amount or through a condition.
@@ -13,6 +14,7 @@
 4. An expression is known on the day of the last observation in it, and no sooner. So an average is known only on the last of its dates, in whatever order they're written.
 5. Every possible payment is listed, with all the observations and decisions that it needs, and no others.
 6. Input that can't be understood is refused with its place, and is never accepted on a guess.
+7. A contract means the same wherever it's included as it did when it got its verdict, whatever has been declared since.
 
 ## Other rules that a user would notice
 LANGUAGE.md has the rules of the language.
@@ -24,7 +26,7 @@ LANGUAGE.md has the rules of the language.
 - An observation is known on its own date. A rate that's published a day later has to be written with that later date.
 - A holiday outside its calendar's range is refused, as a likely typing mistake.
 - Three numbers joined by `-` with no spaces have to be a date, so `10-2-3` is refused.
-- A name inside a contract, a template or a function may hide a top-level one, but no other. The names of the built-in functions can be taken too.
-- A template or a function looks up top-level names when it's used, so they only have to be declared by then.
+- A name inside a contract, a template or a function may hide a top-level one, but no other.
+- A template or a function looks up top-level names when it's used, so they only have to be declared by then. A call of a built-in function is the exception, as LANGUAGE.md says.
 - Blocks and expressions may each be written 200 deep, and reach 500 deep through templates and functions.
 - There's no limit on how far loops and templates expand, other than memory.

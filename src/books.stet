@@ -7,7 +7,7 @@ import ./syntax {
   Adjustment, Declaration, Expression, Loop, Name, Option, Statement, Template, Transfer,
 }
 import ./terms { Action, Payment, Term }
-import ./values { Market, Rule }
+import ./values { Declared, Market, Rule }
 
 // The formulas from `first_formula` up to `end_formula` are those that were made for this contract.
 pub data Contract { name: Text, term: Term, first_formula: Id, end_formula: Id }
@@ -28,6 +28,8 @@ pub fn read_book(files: [Str]) -> Book {
 }
 
 fn declare(edit evaluator: Evaluator, declaration: Declaration, edit contracts: List<Contract>) {
+  earlier_names = evaluator.globals.size()
+  evaluator.earlier_names = earlier_names
   match declaration {
     :calendar(name, calendar) => evaluator.globals.define(name, :calendar(Frozen.of(calendar)))
     :parties(names) => for name in names { evaluator.globals.define(name, :party(name.text)) }
@@ -47,14 +49,21 @@ fn declare(edit evaluator: Evaluator, declaration: Declaration, edit contracts: 
       operand = evaluator.evaluate(binding.value)
       evaluator.globals.define(binding.name, operand.value)
     }
-    :function(name, function) => evaluator.globals.define(name, :function(Frozen.of(function)))
-    :template(name, template) => evaluator.globals.define(name, :template(Frozen.of(template)))
+    :function(name, function) => evaluator.globals.define(name, :function(Declared {
+      definition: Frozen.of(function),
+      earlier_names,
+    }))
+    :template(name, template) => evaluator.globals.define(name, :template(Declared {
+      definition: Frozen.of(template),
+      earlier_names,
+    }))
     :contract(name, body) => {
       first_formula = evaluator.formulas.nodes.size
       term = expand_block(edit evaluator, body)
       end_formula = evaluator.formulas.nodes.size
       contracts.push(Contract { name: name.text, term, first_formula, end_formula })
-      evaluator.globals.define(name, :template(Frozen.of(Template { parameters: [], body })))
+      definition = Frozen.of(Template { parameters: [], body })
+      evaluator.globals.define(name, :template(Declared { definition, earlier_names }))
     }
   }
 }
@@ -165,9 +174,10 @@ fn expand_include(edit evaluator: Evaluator, name: Name, arguments: [Expression]
   :included(
     evaluator.inside_call(
       name,
-      template.parameters,
+      template.definition.parameters,
+      template.earlier_names,
       operands,
-      (edit inner) => expand_block(edit inner, template.body),
+      (edit inner) => expand_block(edit inner, template.definition.body),
     )
   )
 }

@@ -98,6 +98,39 @@ test "a template sees neither its caller's names nor leaves any behind" {
   ) == "06-01 09-01 02-01"
 }
 
+const early_average = "Bank pays Client USD average(SPX([2027-01-04, 2027-12-01])) on 2027-03-02"
+const own_average = "let average(x) = first(x)"
+
+test "a later declaration can't change what a contract means" {
+  use = each(
+    "contract a \{ {early_average} }",
+    "template t \{ {early_average} } contract a \{ include t }",
+    "let mean(x) = average(x) contract a \{ {early_average.replace("average", "mean")} }",
+  )
+  later = each(own_average, "let average = 1", "observable average", "party average")
+  expect outcome_of_file("{use} {later} contract b \{ include a }") == "03-02! 03-02!"
+}
+
+test "a built-in function is hidden only after the declaration that takes its name" {
+  expect outcome_of_file("{own_average} contract a \{ {early_average} } contract b \{ include a }")
+    == "03-02 03-02"
+  expect outcome_of_file("contract average \{ {early_average} } contract b \{ include average }")
+    == "03-02! 03-02!"
+  expect outcome_of_file("let average(x) = 2 * average(x) contract a \{ {early_average} }")
+    == "03-02!"
+  expect outcome_of_file(
+    "template t \{ {early_average} } {own_average} contract a \{ include t {early_average} }"
+  ) == "03-02! 03-02"
+  expect outcome("let average = 1 {early_average}")
+    == "expected an observable or a function, but this is an amount"
+}
+
+test "any other top-level name only has to be declared before a template is used" {
+  expect outcome_of_file(
+    `template t { Bank pays Client USD 1 on due } let due = 2027-06-01 contract c { include t }`
+  ) == "06-01"
+}
+
 test "a call that can't work is refused" {
   expect outcome_with_library("include forward(1)") == "`forward` takes 2 arguments, not 1"
   expect outcome_with_library("include gain")

@@ -13,6 +13,8 @@ pub data Evaluator {
   formulas: Formulas = Formulas(),
   globals: Scope = Scope(),
   locals: Scope = Scope(),
+  // How many globals were declared before the text that's being evaluated.
+  earlier_names: Size = 0,
 }
 
 pub fn Evaluator.evaluate(edit self, expression: Expression) -> Operand {
@@ -51,6 +53,14 @@ pub fn Evaluator.evaluate(edit self, expression: Expression) -> Operand {
 }
 
 fn Evaluator.find(self, name: Str) -> Value? { @locals.get(name) else @globals.get(name) }
+
+// A name hides a built-in function only from the text that comes after its declaration. Otherwise
+// it could change the meaning of a contract that already has its verdict.
+fn Evaluator.find_builtin(self, name: Str) -> Builtin? {
+  builtin = try Builtin.from_name(name)
+  is_hidden = @locals.get(name) is not none or @globals.has_among_first(@earlier_names, name)
+  if is_hidden { none } else { builtin }
+}
 
 pub fn Evaluator.look_up(self, name: Name) -> Operand {
   value = @find(name.text)
@@ -104,7 +114,7 @@ fn Evaluator.conditional(
 }
 
 fn Evaluator.call(edit self, name: Name, arguments: [Operand], place: Place) -> Value {
-  if @find(name.text) is none and Builtin.from_name(name.text) is some(builtin) {
+  if @find_builtin(name.text) is some(builtin) {
     return @call_builtin(builtin, name, arguments, place)
   }
 
@@ -112,9 +122,10 @@ fn Evaluator.call(edit self, name: Name, arguments: [Operand], place: Place) -> 
   if callee.value is :function(function) {
     return @inside_call(
       name,
-      function.parameters,
+      function.definition.parameters,
+      function.earlier_names,
       arguments,
-      (edit inner) => inner.evaluate(function.body).value,
+      (edit inner) => inner.evaluate(function.definition.body).value,
     )
   }
 
@@ -131,11 +142,13 @@ pub fn Evaluator.inside_call<T>(
   edit self,
   name: Name,
   parameters: [Name],
+  earlier_names: Size,
   arguments: [Operand],
   body: fn(edit Evaluator) -> T fails Mistake | TooDeep,
 ) -> T {
   expect_count(name, arguments, parameters.size)
-  callers = replace(edit @locals, Scope())
+  callers_locals = replace(edit @locals, Scope())
+  callers_earlier_names = replace(edit @earlier_names, earlier_names)
   for at, parameter in parameters { @locals.define(parameter, arguments[at].value) }
   outcome = body(edit self) catch e {
     var mistake = match e {
@@ -150,7 +163,8 @@ pub fn Evaluator.inside_call<T>(
     fail mistake
   }
 
-  @locals = callers
+  @locals = callers_locals
+  @earlier_names = callers_earlier_names
   outcome
 }
 

@@ -4,11 +4,16 @@ import ./sources { Mistake }
 import ./syntax { Name }
 import ./values { Value }
 
-pub type Scope { values: Map<Text, Value>, order: List<Text> }
+// The map has the names in the order that they were defined.
+pub type Scope { values: Map<Text, Value> }
 
-pub fn Scope.new() -> Scope { Scope { values: Map(), order: [] } }
+pub fn Scope.new() -> Scope { Scope { values: Map() } }
 
 pub fn Scope.get(self, name: Str) -> Value? { @values.get(name) }
+
+pub fn Scope.has_among_first(self, count: Size, name: Str) -> Bool {
+  @values.position(name) is some(position) and position < count
+}
 
 pub fn Scope.define(edit self, name: Name, take value: Value) {
   if @values.has(name.text) {
@@ -16,12 +21,11 @@ pub fn Scope.define(edit self, name: Name, take value: Value) {
   }
 
   @values[name.text] = value
-  @order.push(name.text)
 }
 
-pub fn Scope.size(self) -> Size { @order.size }
+pub fn Scope.size(self) -> Size { @values.size }
 
 // Forgets the names that were defined since the scope had this size.
 pub fn Scope.shrink_to(edit self, size: Size) {
-  for name in @order.split_off(size) { _ = @values.swap_remove(name) }
+  while @values.size > size { @values.swap_remove(@values.key_at(@values.size - 1)) }
 }

@@ -10,6 +10,9 @@ pub data Rule { convention: Convention, calendar: Frozen<Calendar> }
 // An observable or a currency, and the rule that adjusts every date that it's used on.
 pub data Market { name: Text, rule: Rule? }
 
+// A function or a template, and the number of top-level names that were declared before it.
+pub data Declared<T: Owned> { definition: Frozen<T>, earlier_names: Size }
+
 pub type Values = List<Value> where it.size > 0
 
 pub type Value =
@@ -22,8 +25,8 @@ pub type Value =
   | currency(Market)
   | observable(Market)
   | list(Frozen<Values>)
-  | function(Frozen<Function>)
-  | template(Frozen<Template>)  // A contract is one too, with no parameters.
+  | function(Declared<Function>)
+  | template(Declared<Template>)  // A contract is one too, with no parameters.
 
 fn Value.kind(self) -> Str {
   match self {
