@@ -8,7 +8,12 @@ pub fn date_of(day: Day) -> time.Date { time.Date.from_day_number(day) }
 
 pub type Weekday = monday | tuesday | wednesday | thursday | friday | saturday | sunday
 
-fn weekday_of(day: Day) -> Weekday { Weekday.all[date_of(day).weekday() - 1] }
+fn weekday_of(day: Day) -> Weekday {
+  // Day 0 was a Thursday.
+  claim Int(result) == (Int(Weekday.thursday) + day).floor_mod(7)
+
+  Weekday.all[date_of(day).weekday() - 1]
+}
 
 // A calendar speaks only for the days from `first` to `last`, since its holidays end somewhere.
 pub data Calendar { name: Text, first: Day, last: Day, weekend: Set<Weekday>, holidays: Set<Day> }
@@ -64,6 +69,23 @@ spec fn Calendar.is_preceding(self, day: Int, adjusted: Int) -> Bool {
   adjusted <= day and @is_open(adjusted) and @is_closed(adjusted + 1, day)
 }
 
+// The first day from this one on that's a business day, or else isn't covered.
+spec fn Calendar.roll_forward(self, day: Int) -> Int {
+  claim day <= result and @is_closed(day, result - 1) and (@is_open(result) or not @covers(result))
+  claim result == day or result <= @last + 1
+  decreases max(@last + 1 - day, 0)
+
+  if @covers(day) and not @is_open(day) { @roll_forward(day + 1) } else { day }
+}
+
+spec fn Calendar.roll_back(self, day: Int) -> Int {
+  claim result <= day and @is_closed(result + 1, day) and (@is_open(result) or not @covers(result))
+  claim result == day or result >= @first - 1
+  decreases max(day + 1 - @first, 0)
+
+  if @covers(day) and not @is_open(day) { @roll_back(day - 1) } else { day }
+}
+
 fn Calendar.following(self, day: Day) -> Day {
   claim if succeeds { @is_following(day, result) }
   claim if fails {
@@ -88,15 +110,42 @@ fn Calendar.preceding(self, day: Day) -> Day {
   found
 }
 
-fn month_start(day: Day) -> Int { day - date_of(day).day + 1 }
+// The months are numbered in order, across the years.
+pub spec fn month_of(day: Int) -> Int {
+  date = time.date_of_epoch_day(day)
+  12 * date.year + date.month
+}
 
-fn month_end(day: Day) -> Int {
+fn month_start(day: Day) -> Day {
+  claim every other: Day { (other < result) == (month_of(other) < month_of(day)) } by {
+    time.date_round_trip_from_day(other)
+    time.epoch_day_is_monotonic(date_of(other), time.Date { ..date_of(day), day: 1 })
+  }
+
+  proof time.date_round_trip_from_day(day)
+  day - date_of(day).day + 1
+}
+
+fn month_end(day: Day) -> Day {
+  claim every other: Day { (other > result) == (month_of(other) > month_of(day)) } by {
+    date = date_of(day)
+    time.date_round_trip_from_day(day)
+    time.date_round_trip_from_day(other)
+    time.epoch_day_is_monotonic(
+      time.Date { ..date, day: time.month_length(date.year, date.month) },
+      date_of(other),
+    )
+  }
+
   date = date_of(day)
   day + time.days_in_month(date.year, date.month) - date.day
 }
 
 fn Calendar.opens_later_in_month(self, day: Day) -> Bool {
   claim if succeeds { result == not @is_closed(day, month_end(day)) }
+  claim if fails {
+    @roll_forward(day) <= month_end(day) and not @covers(@roll_forward(day))
+  }
 
   for other in day..=month_end(day) {
     invariant @is_closed(day, other - 1)
@@ -109,12 +158,26 @@ fn Calendar.opens_later_in_month(self, day: Day) -> Bool {
 
 fn Calendar.opens_earlier_in_month(self, day: Day) -> Bool {
   claim if succeeds { result == not @is_closed(month_start(day), day) }
+  claim if fails {
+    @roll_back(day) >= month_start(day) and not @covers(@roll_back(day))
+  }
 
   for other in reverse month_start(day)..day + 1 {
     if @is_business_day(other) { return true }
   }
 
   false
+}
+
+// The day that a convention names, or else the first uncovered day on the way to it.
+pub spec fn Calendar.adjusted_day(self, day: Day, convention: Convention) -> Int {
+  (next, previous) = (@roll_forward(day), @roll_back(day))
+  match convention {
+    :following => next
+    :preceding => previous
+    :modified_following => if next <= month_end(day) { next } else { previous }
+    :modified_preceding => if previous >= month_start(day) { previous } else { next }
+  }
 }
 
 // Moves a day to a business day. A modified convention turns back rather than leave the month. It
@@ -141,6 +204,15 @@ pub fn Calendar.adjust(self, day: Day, convention: Convention) -> Day {
   claim if succeeds { @is_open(result) }
   claim if @is_open(day) { succeeds and result == day }
 
+  // It's refused only if the answer lies beyond the calendar, and so never between business days.
+  claim fails == not @covers(@adjusted_day(day, convention))
+  claim if succeeds { result == @adjusted_day(day, convention) }
+  claim every earlier: Day {
+    every later: Day {
+      if earlier <= day <= later and @is_open(earlier) and @is_open(later) { succeeds }
+    }
+  }
+
   goes_forward = match convention {
     :following => true
     :preceding => false
@@ -158,6 +230,7 @@ pub data Move { from: Day, convention: Convention, calendar: Text }
 pub data ContractDate { day: Day, moves: List<Move> = [] }
 
 pub fn ContractDate.adjusted(self, convention: Convention, calendar: Calendar) -> ContractDate {
+  claim fails == not calendar.covers(calendar.adjusted_day(@day, convention))
   claim if succeeds { result.day == calendar.adjust(@day, convention) }
 
   day = calendar.adjust(@day, convention)
