@@ -72,6 +72,51 @@ pub spec fn governs(term: Term, test: Id, action: Action) -> Bool {
   }
 }
 
+// Whether every arm but this one is certain to stop.
+spec fn is_only_way_on(arms: [Term], way: Int) -> Bool {
+  0 <= way < arms.size and every at, arm in arms { must_stop(arm) == (at != way) }
+}
+
+// Whether getting past the term needs the test to take one particular arm, which isn't this one.
+pub spec fn needs_other_arm(term: Term, test: Id, arm: Size) -> Bool {
+  claim if result { may_stop(term) }
+
+  not must_stop(term) and match term {
+    :sequence(terms) => any inner in terms { needs_other_arm(inner, test, arm) }
+    :branch(own, arms) => (own == test
+        and may_stop(term)
+        and any way in 0..arms.size { way != arm and is_only_way_on(arms, way) })
+      or any inner in arms { needs_other_arm(inner, test, arm) }
+    :action(_) | :stop | :included(_) => false
+  }
+}
+
+// Whether the action stands somewhere that needs no other arm of the test than this one.
+pub spec fn allows_arm(term: Term, test: Id, arm: Size, action: Action) -> Bool {
+  match term {
+    :action(own) => own == action
+    :sequence(terms) => any at, inner in terms {
+      allows_arm(inner, test, arm, action)
+        and not any earlier in 0..at { needs_other_arm(terms[earlier], test, arm) }
+    }
+    :branch(own, arms) => any at, inner in arms {
+      allows_arm(inner, test, arm, action) and (own != test or at == arm)
+    }
+    :included(inner) => allows_arm(inner, test, arm, action)
+    :stop => false
+  }
+}
+
+// The actions in the order written, each as often as it occurs.
+pub spec fn actions_in(term: Term) -> List<Action> {
+  match term {
+    :action(action) => [action]
+    :sequence(terms) | :branch(_, terms) => terms.flat_map(inner => actions_in(inner))
+    :included(inner) => actions_in(inner)
+    :stop => []
+  }
+}
+
 pub type Stopping = never_stops | sometimes | always
 
 pub fn Term.stopping(self) -> Stopping {
@@ -102,6 +147,10 @@ pub fn Term.stopping(self) -> Stopping {
 // A test that an action depends on, with the arm that has to be taken if only one will do.
 pub data Guard { test: Id, arm: Size? }
 
+pub spec fn Guard.allows(self, test: Id, arm: Size) -> Bool {
+  @test != test or @arm is none or @arm == arm
+}
+
 // Each round of a Bermudan option has the guards of the round before it and one more. So they're a
 // linked list that the rounds share.
 pub type Guards = empty | link(Guard, outer: Frozen<Guards>)
@@ -113,14 +162,33 @@ pub spec fn Guards.has_test(self, test: Id) -> Bool {
   }
 }
 
+// Whether no guard names another arm of the test.
+pub spec fn Guards.allows(self, test: Id, arm: Size) -> Bool {
+  match self {
+    :empty => true
+    :link(guard, outer) => guard.allows(test, arm) and outer.allows(test, arm)
+  }
+}
+
 // The guards from the innermost outward.
 pub fn Guards.list(self) -> List<Guard> {
   claim every test: Id { result.any(guard => guard.test == test) == @has_test(test) }
+  claim every test: Id {
+    every arm: Size {
+      result.all(guard => guard.allows(test, arm)) == @allows(test, arm)
+    }
+  }
 
   var found = List<Guard>(), rest = Frozen.of(self)
   while rest.value is :link(guard, outer) {
     invariant every test: Id {
       @has_test(test) == (rest.has_test(test) or found.any(done => done.test == test))
+    }
+
+    invariant every test: Id {
+      every arm: Size {
+        @allows(test, arm) == (rest.allows(test, arm) and found.all(done => done.allows(test, arm)))
+      }
     }
 
     found.push(guard)
@@ -136,6 +204,13 @@ fn add_guards_after(term: Term, edit guards: Guards) {
     guards.has_test(test) == ((old guards).has_test(test) or decides_stop(term, test))
   }
 
+  claim every test: Id {
+    every arm: Size {
+      guards.allows(test, arm)
+        == ((old guards).allows(test, arm) and not needs_other_arm(term, test, arm))
+    }
+  }
+
   if term.stopping() is not :sometimes { return }
   if term is :branch(test, arms) {
     guards = :link(Guard { test, arm: only_way_on(arms) }, Frozen.of(guards))
@@ -149,6 +224,14 @@ fn add_guards_after(term: Term, edit guards: Guards) {
           == (before.has_test(test) or any done in terms[..at] { decides_stop(done, test) })
       }
 
+      invariant every test: Id {
+        every arm: Size {
+          guards.allows(test, arm)
+            == (before.allows(test, arm)
+              and not any done in terms[..at] { needs_other_arm(done, test, arm) })
+        }
+      }
+
       add_guards_after(inner, edit guards)
     }
   }
@@ -156,6 +239,8 @@ fn add_guards_after(term: Term, edit guards: Guards) {
 
 // The arm after which the contract may go on, if there's just one.
 fn only_way_on(arms: [Term]) -> Size? {
+  claim every way: Size { (result == way) == is_only_way_on(arms, way) }
+
   first = arms.find_where(arm => arm.stopping() is not :always)
   if first == arms.find_last_where(arm => arm.stopping() is not :always) { first } else { none }
 }
@@ -171,6 +256,10 @@ pub spec fn lists_guard(events: [Event], test: Id, action: Action) -> Bool {
   any event in events { event.action == action and event.guards.has_test(test) }
 }
 
+pub spec fn lists_arm(events: [Event], test: Id, arm: Size, action: Action) -> Bool {
+  any event in events { event.action == action and event.guards.allows(test, arm) }
+}
+
 // Every payment and choice in the order written, with the tests that govern it.
 pub fn Term.events(self) -> List<Event> {
   claim every action: Action { lists_action(result, action) == contains(self, action) }
@@ -179,6 +268,16 @@ pub fn Term.events(self) -> List<Event> {
       lists_guard(result, test, action) == governs(self, test, action)
     }
   }
+
+  claim every action: Action {
+    every test: Id {
+      every arm: Size {
+        lists_arm(result, test, arm, action) == allows_arm(self, test, arm, action)
+      }
+    }
+  }
+
+  claim result.map(event => event.action) == actions_in(self)
 
   var events = List<Event>()
   add_events(self, :empty, edit events)
@@ -199,6 +298,19 @@ fn add_events(term: Term, guards: Guards, edit events: List<Event>) {
     }
   }
 
+  claim every action: Action {
+    every test: Id {
+      every arm: Size {
+        lists_arm(events, test, arm, action)
+          == (lists_arm(old events, test, arm, action)
+            or (guards.allows(test, arm) and allows_arm(term, test, arm, action)))
+      }
+    }
+  }
+
+  claim events.map(event => event.action)
+    == (old events).map(event => event.action) + actions_in(term)
+
   match term {
     :action(action) => events.push(Event { action, guards })
     :stop => {}
@@ -213,6 +325,21 @@ fn add_events(term: Term, guards: Guards, edit events: List<Event>) {
             })
         }
       }
+
+      invariant every action: Action {
+        every other: Id {
+          every taken: Size {
+            lists_arm(events, other, taken, action)
+              == (lists_arm(old events, other, taken, action)
+                or (guards.allows(other, taken) and any done in 0..at {
+                  allows_arm(arms[done], other, taken, action) and (other != test or done == taken)
+                }))
+          }
+        }
+      }
+
+      invariant events.map(event => event.action)
+        == (old events).map(event => event.action) + arms[..at].flat_map(done => actions_in(done))
 
       add_events(arm, :link(Guard { test, arm: at }, Frozen.of(guards)), edit events)
     }
@@ -236,6 +363,31 @@ fn add_events(term: Term, guards: Guards, edit events: List<Event>) {
               })
           }
         }
+
+        invariant every test: Id {
+          every arm: Size {
+            current.allows(test, arm)
+              == (guards.allows(test, arm)
+                and not any earlier in 0..at { needs_other_arm(terms[earlier], test, arm) })
+          }
+        }
+
+        invariant every action: Action {
+          every test: Id {
+            every arm: Size {
+              lists_arm(events, test, arm, action)
+                == (lists_arm(old events, test, arm, action)
+                  or (guards.allows(test, arm) and any done in 0..at {
+                    allows_arm(terms[done], test, arm, action)
+                      and not any earlier in 0..done { needs_other_arm(terms[earlier], test, arm) }
+                  }))
+            }
+          }
+        }
+
+        invariant events.map(event => event.action)
+          == (old events).map(event => event.action)
+            + terms[..at].flat_map(done => actions_in(done))
 
         add_events(inner, current, edit events)
         add_guards_after(inner, edit current)

@@ -1,7 +1,9 @@
 // What each payment and choice needs, and whether any of that comes too late.
 import ./calendars { Day }
 import ./formulas { Formulas, Id, is_by, known_with_last_fact }
-import ./terms { Action, Event, Term, contains, governs, lists_action, lists_guard }
+import ./terms {
+  Action, Event, Term, actions_in, allows_arm, contains, governs, lists_action, lists_guard,
+}
 
 pub fn amount_of(action: Action) -> Id? {
   match action.act {
@@ -111,11 +113,21 @@ spec fn Verdict.reports(self, action: Action, fact: Id) -> Bool {
   }
 }
 
+// Whether some finding for the action names no other arm of the test than this one.
+pub spec fn Verdict.allows(self, test: Id, arm: Size, action: Action) -> Bool {
+  any finding in @findings {
+    finding.event.action == action and finding.event.guards.allows(test, arm)
+  }
+}
+
 pub fn judge(formulas: Formulas, term: Term) -> Verdict {
   // There's a finding for every payment and choice, and for nothing else.
   claim every action: Action {
     result.findings.any(finding => finding.event.action == action) == contains(term, action)
   }
+
+  // They're in the order written, and a payment that's made twice is listed twice.
+  claim result.findings.map(finding => finding.event.action) == actions_in(term)
 
   // The findings have just the guards that govern their actions, so their needs are the right ones.
   claim every action: Action {
@@ -123,6 +135,15 @@ pub fn judge(formulas: Formulas, term: Term) -> Verdict {
       result.findings.any(
         finding => finding.event.action == action and finding.event.guards.has_test(test)
       ) == governs(term, test, action)
+    }
+  }
+
+  // Their guards name just the arms that have to be taken.
+  claim every action: Action {
+    every test: Id {
+      every arm: Size {
+        result.allows(test, arm, action) == allows_arm(term, test, arm, action)
+      }
     }
   }
 

@@ -4,7 +4,9 @@
 // for a fact to affect a payment, these claims would be false.
 import ./calendars { Day }
 import ./formulas { Formulas, Id }
-import ./terms { Action, Term, contains, decides_stop, governs, may_stop, must_stop }
+import ./terms {
+  Action, Term, allows_arm, contains, decides_stop, governs, may_stop, must_stop, needs_other_arm,
+}
 import ./verdicts { amount_of, depends, judge }
 
 // One way that things may turn out: a value for each formula. A test's value is the arm it picks.
@@ -125,6 +127,92 @@ pub proof fn needs_are_enough(formulas: Formulas, term: Term, action: Action, a:
   // The amount reads only facts that the action depends on.
   if contains(term, action) and amount_of(action) is some(amount) {
     same_value(formulas, amount, a, b)
+  }
+}
+
+spec fn branches_on(term: Term, test: Id) -> Bool {
+  match term {
+    :sequence(terms) => any inner in terms { branches_on(inner, test) }
+    :branch(own, arms) => own == test or any inner in arms { branches_on(inner, test) }
+    :included(inner) => branches_on(inner, test)
+    :action(_) | :stop => false
+  }
+}
+
+// Whether the test takes this arm, and isn't inside an arm that's passed over.
+spec fn World.takes(self, term: Term, test: Id, arm: Size) -> Bool {
+  match term {
+    :sequence(terms) => every inner in terms { @takes(inner, test, arm) }
+    :branch(own, arms) => (own != test or @picks(own, arms.size) == arm)
+      and every at, inner in arms {
+        if at == @picks(own, arms.size) {
+          @takes(inner, test, arm)
+        } else {
+          not branches_on(inner, test)
+        }
+      }
+    :included(inner) => @takes(inner, test, arm)
+    :action(_) | :stop => true
+  }
+}
+
+// If the findings say which option a decision has to be, and another is chosen, the payment or the
+// choice doesn't take place.
+pub proof fn named_option_is_needed(
+  formulas: Formulas,
+  term: Term,
+  action: Action,
+  decision: Id,
+  chosen: Size,
+  world: World,
+) {
+  require world.takes(term, decision, chosen)
+
+  claim if judge(formulas, term) returns verdict and not verdict.allows(decision, chosen, action) {
+    world.times(term, action) == 0
+  }
+
+  only_allowed_arms_lead_on(term, action, decision, chosen, world)
+}
+
+proof fn only_allowed_arms_lead_on(term: Term, action: Action, test: Id, arm: Size, world: World) {
+  require world.takes(term, test, arm)
+
+  claim allows_arm(term, test, arm, action) or world.times(term, action) == 0
+
+  if term is :included(inner) { only_allowed_arms_lead_on(inner, action, test, arm, world) }
+  if term is :branch(own, arms) and arms.size > 0 {
+    only_allowed_arms_lead_on(arms[world.picks(own, arms.size)], action, test, arm, world)
+  }
+
+  if term is :sequence(terms) {
+    prove every inner in terms {
+      allows_arm(inner, test, arm, action) or world.times(inner, action) == 0
+    } by {
+      only_allowed_arms_lead_on(inner, action, test, arm, world)
+    }
+
+    prove every inner in terms {
+      if needs_other_arm(inner, test, arm) { world.stops(inner) }
+    } by {
+      other_arms_stop(inner, test, arm, world)
+    }
+  }
+}
+
+proof fn other_arms_stop(term: Term, test: Id, arm: Size, world: World) {
+  claim if needs_other_arm(term, test, arm) {
+    branches_on(term, test) and (world.stops(term) or not world.takes(term, test, arm))
+  }
+
+  if term is :sequence(terms) | :branch(_, terms) {
+    prove every inner in terms {
+      if needs_other_arm(inner, test, arm) {
+        branches_on(inner, test) and (world.stops(inner) or not world.takes(inner, test, arm))
+      }
+    } by {
+      other_arms_stop(inner, test, arm, world)
+    }
   }
 }
 
