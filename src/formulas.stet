@@ -12,6 +12,11 @@ pub type Subject = observation(observable: Text) | decision(party: Text, options
 // Something that nobody can know before its date.
 pub data Fact { subject: Subject, date: ContractDate }
 
+// A fact without the story of how its date came about.
+pub data Need { subject: Subject, day: Day }
+
+pub fn Fact.need(self) -> Need { Need { subject: @subject, day: @date.day } }
+
 // A constant is computed from nothing, and an average from all of its observations.
 pub type Formula = fact(Fact) | computed(operands: List<Id>)
 
@@ -64,6 +69,18 @@ pub fn Formulas.add(edit self, take formula: Formula, place: Place) -> Id {
 
   @nodes.push(Node { formula, known, place })
   @nodes.size - 1
+}
+
+pub fn Formulas.fact(self, id: Id) -> read Fact {
+  :fact(fact) = @nodes[id].formula else panic("only facts are needed")
+  fact
+}
+
+pub spec fn Formulas.is_need(self, id: Id, need: Need) -> Bool {
+  id < @nodes.size
+    and @nodes[id].formula is :fact(fact)
+    and fact.subject == need.subject
+    and fact.date.day == need.day
 }
 
 // Whether formula `id` is the fact numbered `fact`, or is worked out from it at any remove.

@@ -1,6 +1,7 @@
 // Puts findings into words.
 import ./calendars { ContractDate, Day, date_of }
-import ./formulas { Fact, Formulas, Id, Known }
+import ./formulas { Formulas, Id, Known, Need }
+import ./purposes { Use, decision_guards, observation_uses }
 import ./sources { Source }
 import ./terms { Action, Event }
 import ./verdicts { Backward, Finding, amount_of, needs }
@@ -20,8 +21,9 @@ pub fn Reporter.finding(self, finding: Finding, is_brief: Bool) -> Text {
     text.add(@needs(finding.event))
   }
 
-  var backward =
-    finding.backward.sorted_by(found => (@fact(found.fact).date.day, found.fact, found.source))
+  var backward = finding.backward.sorted_by(
+    found => (@formulas.fact(found.fact).date.day, found.fact, found.source)
+  )
   backward.dedup()
   for found in backward { text.add(@backward(action, found)) }
   text
@@ -38,11 +40,6 @@ fn Reporter.action(self, action: Action) -> Text {
 fn Reporter.excerpt(self, id: Id) -> Text { @formulas.nodes[id].place.excerpt(@sources) }
 fn Reporter.label(self, id: Id) -> Text { @formulas.nodes[id].place.label(@sources) }
 
-fn Reporter.fact(self, id: Id) -> read Fact {
-  :fact(fact) = @formulas.nodes[id].formula else panic("only facts are needed")
-  fact
-}
-
 fn known(day: Known) -> Text {
   if day is some(last) { "known on {date_of(last)}" } else { "known from the start" }
 }
@@ -55,14 +52,12 @@ fn moves(date: ContractDate) -> Text {
     .join("")
 }
 
-fn fact_text(fact: Fact) -> Text {
-  match fact.subject {
-    :observation(observable) => "{observable} on {date_of(fact.date.day)}"
-    :decision(party, _) => "the decision of {party} on {date_of(fact.date.day)}"
+fn need_text(need: Need) -> Text {
+  match need.subject {
+    :observation(observable) => "{observable} on {date_of(need.day)}"
+    :decision(party, _) => "the decision of {party} on {date_of(need.day)}"
   }
 }
-
-type Use = amount | condition | both
 
 table use_text(use: Use) -> Str {
   :amount    => "the amount"
@@ -70,33 +65,27 @@ table use_text(use: Use) -> Str {
   :both      => "the amount and a condition"
 }
 
-// One line for each need, by date. An observation that's written in several places is one need.
+// One line for each need, by date.
 fn Reporter.needs(self, event: Event) -> Text {
   needed = needs(@formulas, event)
-  arms = Map.of(event.guards.list(), guard => (guard.test, guard.arm))
-  var uses = Map<(Day, Text), Use>(), lines = List<(Day, Text)>()
-  for id in needed.for_amount { uses[(@fact(id).date.day, fact_text(@fact(id)))] = :amount }
-  for id in needed.for_guards {
-    fact = @fact(id)
-    if fact.subject is :decision(_, options) {
-      option = if arms[id] is some(arm) { ", to be {options[arm]}" } else { ", not to stop" }
-      lines.push((fact.date.day, fact_text(fact) + option))
-    } else {
-      edit use = uses.get_or_insert((fact.date.day, fact_text(fact)), :condition)
-      if use is :amount { use = :both }
-    }
+  var lines = observation_uses(@formulas, needed)
+    .map((need, use) => (need.day, "{need_text(need)}, for {use_text(use)}"))
+  for guard in decision_guards(@formulas, needed, event.guards.list()) {
+    need = @formulas.fact(guard.test).need()
+    :decision(_, options) = need.subject else panic("these are the guards of decisions")
+    option = if guard.arm is some(arm) { "to be {options[arm]}" } else { "not to stop" }
+    lines.push((need.day, "{need_text(need)}, {option}"))
   }
 
-  for (day, observation), use in uses { lines.push((day, "{observation}, for {use_text(use)}")) }
   if lines.is_empty() { return "    needs nothing\n" }
   lines.sort()
   lines.map(((_, line)) => "    needs {line}\n").join("")
 }
 
 fn Reporter.backward(self, action: Action, found: Backward) -> Text {
-  fact = @fact(found.fact)
+  fact = @formulas.fact(found.fact)
   gap = (fact.date.day - action.date.day).with_noun("day", "days")
-  headline = "    error: depends on {fact_text(fact)}, {gap} later\n"
+  headline = "    error: depends on {need_text(fact.need())}, {gap} later\n"
   origin = "at {@label(found.fact)}{moves(fact.date)}\n"
   if fact.subject is :decision(..) { return "{headline}      decided {origin}" }
   route = if amount_of(action) == found.source {
@@ -115,7 +104,7 @@ pub fn Reporter.expressions(self, heading: Str, first: Id, end: Id) -> Text {
   var lines = Set<Text>()
   for id in first..end {
     node = @formulas.nodes[id]
-    what = if node.formula is :fact(fact) { fact_text(fact) } else { @excerpt(id) }
+    what = if node.formula is :fact(fact) { need_text(fact.need()) } else { @excerpt(id) }
     lines.add("  {known(node.known).pad_end(20)}  {what}  ({@label(id)})\n")
   }
 
