@@ -130,49 +130,78 @@ fn every_way(tests: [ModelTest]) -> List<List<Int>> {
   ways
 }
 
-data Run { events: List<Size> = [], is_stopped: Bool = false }
+// The events that take place, and the tests that are reached.
+data Run { events: List<Size> = [], tests: List<Size> = [], is_stopped: Bool = false }
 
 fn carry_out(steps: [Step], picks: [Int]) -> Run {
   var run = Run {}
   for step in steps {
     inner = match step {
       :event(number) => Run { events: [number] }
-      :branch(test, arms) => carry_out(arms[picks[test]], picks)
+      :branch(test, arms) => {
+        run.tests.push(test)
+        carry_out(arms[picks[test]], picks)
+      }
       :stop => Run { is_stopped: true }
-      :include(included) => Run { events: carry_out(included, picks).events }
+      :include(included) => Run { ..carry_out(included, picks), is_stopped: false }
     }
 
-    run = Run { events: run.events + inner.events, is_stopped: inner.is_stopped }
-    if run.is_stopped { break }
+    run.events.extend(inner.events)
+    run.tests.extend(inner.tests)
+    if inner.is_stopped { return Run { ..run, is_stopped: true } }
   }
 
   run
 }
 
-// An event needs a test's facts if changing that test alone can change whether it takes place.
-fn model_needs(made: Generator, runs: Map<List<Int>, Run>, event: Size) -> List<Need> {
-  var needs = made.events[event].amount_needs
-  for number, test in made.tests {
-    matters = runs.any((picks, run) => {
-      var changed = picks
-      changed[number] = 0
-      run.events.has(event) != runs[changed].events.has(event)
-    })
+type Runs = Map<List<Int>, Run>
 
-    if matters { needs.extend(test.needs) }
+// An event needs a test's facts if changing that test alone can change whether it takes place.
+fn matters(runs: Runs, test: Size, event: Size) -> Bool {
+  runs.any((picks, run) => {
+    var changed = picks
+    changed[test] = 0
+    run.events.has(event) != runs[changed].events.has(event)
+  })
+}
+
+// An option is named if it's the only one that's ever chosen on the way to the event.
+fn option_needed(runs: Runs, decision: Size, event: Size) -> Text {
+  var chosen = Set<Int>()
+  for picks, run in runs {
+    if run.events.has(event) and run.tests.has(decision) { chosen.add(picks[decision]) }
+  }
+
+  if chosen.keys() is [only] { "to be option{only}" } else { "not to stop" }
+}
+
+// Each need of an event, with what the report should say that it's for.
+fn model_needs(made: Generator, runs: Runs, event: Size) -> List<(Need, Text)> {
+  in_amount = Set.of(made.events[event].amount_needs)
+  var needs = List<(Need, Text)>(), in_conditions = Set<Need>()
+  for number, test in made.tests {
+    if not matters(runs, number, event) { continue }
+    if test.needs is [need] and need.subject.starts_with("the decision") {
+      needs.push((need, option_needed(runs, number, event)))
+    } else {
+      in_conditions.extend(test.needs)
+    }
+  }
+
+  for need in in_amount.difference(in_conditions) { needs.push((need, "for the amount")) }
+  for need in in_conditions.difference(in_amount) { needs.push((need, "for a condition")) }
+  for need in in_amount.intersection(in_conditions) {
+    needs.push((need, "for the amount and a condition"))
   }
 
   needs
 }
 
-fn in_words(needs: [Need]) -> Set<Text> {
-  Set.of(needs.map(need => "{need.subject} on 2027-03-{need.day}"))
-}
+fn in_words(need: Need) -> Text { "{need.subject} on 2027-03-{need.day}" }
 
-// What a paragraph of the report names after this prefix.
-fn named_after(paragraph: Str, prefix: Str) -> Set<Text> {
-  rests = paragraph.lines().filter_map(line => line.trim().strip_prefix(prefix))
-  Set.of(rests.filter(rest => rest != "nothing").map(rest => Text(rest.cut(',').0)))
+// The rest of each line of a paragraph that has this prefix.
+fn lines_after(paragraph: Str, prefix: Str) -> List<Text> {
+  paragraph.lines().filter_map(line => line.trim().strip_prefix(prefix)).map(rest => Text(rest))
 }
 
 fn compare_with_model(seed: Int) -> Bool {
@@ -191,12 +220,14 @@ fn compare_with_model(seed: Int) -> Bool {
   var is_sound = true
   for number, event in made.events {
     needs = model_needs(made, runs, number)
-    late = needs.filter(need => need.day > event.day)
+    late = needs.map(((need, _)) => need).filter(need => need.day > event.day)
     paragraph = reporter.finding(verdict.findings[number], false)
     expect runs.any((_, run) => run.events.has(number))
     expect paragraph.trim().starts_with("2027-03-{event.day} ")
-    expect named_after(paragraph, "needs ") == in_words(needs)
-    expect named_after(paragraph, "error: depends on ") == in_words(late)
+    expect lines_after(paragraph, "needs ").filter(rest => rest != "nothing").sorted()
+      == needs.map(((need, purpose)) => "{in_words(need)}, {purpose}").sorted()
+    expect Set.of(lines_after(paragraph, "error: depends on ").map(rest => Text(rest.cut(',').0)))
+      == Set.of(late.map(need => in_words(need)))
     if not late.is_empty() { is_sound = false }
   }
 
