@@ -1,123 +1,76 @@
 // Compares the checker with a model, on generated contracts. The model knows no rule for what
 // governs a payment. It carries the contract out in every possible way, and sees which tests make a
 // difference.
-import random { Rng }
 import ./books { read_book }
+import ./model/dates { Date, Refused }
+import ./model/expressions { Names, Need }
+import ./model/statements { Block, Declaration, Statement, any_file }
 import ./reports { Reporter }
-import ./samples { markets }
-import ./sources { Source }
-import ./verdicts { judge }
+import ./sources { Mistake, Source }
+import ./verdicts { Verdict, judge }
 
-// Every date is a day of March 2027, near Easter.
-const closed_in_london = [26, 27, 28, 29]
-const closed_in_new_york = [26, 27, 28]
-
-fn roll(day: Int, step: Int, closed: [Int]) -> Int {
-  var rolled = day
-  while closed.has(rolled) { rolled += step }
-  rolled
-}
-
-// An observation or a decision, in the words of the report.
-data Need { subject: Text, day: Int }
-
-data ModelEvent { day: Int, amount_needs: List<Need> }
+data ModelEvent { title: Text, date: Date, amount_needs: List<Need>? }
 data ModelTest { arm_count: Int, needs: List<Need> }
 
 // Events and tests are numbered in the order written.
 type Step = event(Size) | branch(test: Size, arms: List<List<Step>>) | stop | include(List<Step>)
 
-data Generator {
-  rng: Rng,
-  events: List<ModelEvent> = [],
-  tests: List<ModelTest> = [],
-  templates: List<Text> = [],
-}
+// A contract with its loops and templates written out.
+data Model { steps: List<Step> = [], events: List<ModelEvent> = [], tests: List<ModelTest> = [] }
 
-// Each of these methods returns the text of what it makes, and the model's view of it.
-fn Generator.date(edit self) -> (Text, Int) {
-  day = 24 + @rng.below(8)
-  match @rng.below(4) {
-    0 => ("2027-03-{day} preceding London", roll(day, -1, closed_in_london))
-    1 => ("2027-03-{day} following NewYork & London", roll(day, 1, closed_in_london))
-    else => ("2027-03-{day}", day)
-  }
-}
-
-fn Generator.amount(edit self) -> (Text, List<Need>) {
-  (date, day) = @date()
-  match @rng.below(8) {
-    0 => ("SPX({date})", [Need { subject: "SPX", day }])
-    1 => ("FTSE({date})", [Need { subject: "FTSE", day: roll(day, 1, closed_in_london) }])
-    2 => {
-      (other_date, other_day) = @date()
-      (
-        "average(SPX([{date}, {other_date}]))",
-        [day, other_day].map(each_day => Need { subject: "SPX", day: each_day }),
-      )
-    }
-    3 => {
-      (a, b) = (@amount(), @amount())
-      ("(if {a.0} > 0 then 1 else {b.0})", a.1 + b.1)
-    }
-    else => ("1", [])
-  }
-}
-
-fn Generator.block(edit self, depth: Int) -> (Text, List<Step>) {
-  var text = "", steps = List<Step>()
-  for _ in 0..@rng.below(3) + if depth == 0 { 2 } else { 0 } {
-    (more_text, more_steps) = @statement(depth)
-    text.add("{more_text}\n")
-    steps.append(more_steps)
-    if every_way(@tests).all(picks => carry_out(steps, picks).is_stopped) { break }
-  }
-
-  ("\{\n{text}}", steps)
-}
-
-fn Generator.statement(edit self, depth: Int) -> (Text, List<Step>) {
-  may_nest = depth < 4 and @tests.size < 5
-  match @rng.below(8) {
-    0 | 1 if may_nest => {
-      (amount, needs) = @amount()
-      (texts, branch) = @branch(ModelTest { arm_count: 2, needs }, depth)
-      ("if {amount} > 0 {texts[0]} else {texts[1]}", [branch])
-    }
-    2 if may_nest => {
-      (date, day) = @date()
-      party = "Holder{@tests.size}"
-      event = @add_event(ModelEvent { day, amount_needs: [] })
-      needs: List<Need> = [Need { subject: "the decision of {party}", day }]
-      (texts, branch) = @branch(ModelTest { arm_count: 2 + @rng.below(2), needs }, depth)
-      options = List.filled_by(texts.size, at => "option{at} {texts[at]}")
-      ("{party} chooses on {date} \{ {options.join(" ")} }", [event, branch])
-    }
-    3 if may_nest => {
-      (text, steps) = @block(depth + 1)
-      name = "part{@templates.size}"
-      @templates.push("template {name} {text}")
-      ("include {name}", [:include(steps)])
-    }
-    4 | 5 if depth > 0 => ("stop", [:stop])
-    else => {
-      ((amount, amount_needs), (date, day)) = (@amount(), @date())
-      event = @add_event(ModelEvent { day: roll(day, 1, closed_in_new_york), amount_needs })
-      ("Bank pays Client USD {amount} on {date}", [event])
+fn models_of(declarations: [Declaration]) -> List<Model> {
+  var names = Names {}, models = List<Model>()
+  for declaration in declarations {
+    match declaration {
+      :bind(name, form) => names.globals[name] = names.evaluate(form)
+      :contract(body) => {
+        var model = Model {}
+        model.steps = model.write_out(body, names)
+        models.push(model)
+      }
     }
   }
+
+  models
 }
 
-fn Generator.add_event(edit self, take event: ModelEvent) -> Step {
+fn Model.write_out(edit self, block: [Statement], take names: Names) -> List<Step> {
+  var steps = List<Step>()
+  for statement in block {
+    match statement {
+      :bind(name, form) => names.locals[name] = names.evaluate(form)
+      :pay(parties, currency, amount, date) => steps.push(@add_event(ModelEvent {
+        title: "{parties} {currency.name}",
+        amount_needs: names.evaluate(amount).all_needs(),
+        date: names.evaluate(date).as_date().adjusted(currency.rule),
+      }))
+      :choose(party, day, options) => {
+        date = names.evaluate(day).as_date()
+        steps.push(@add_event(ModelEvent { title: "{party} chooses", date, amount_needs: none }))
+        steps.push(@add_branch([Need { subject: "the decision of {party}", date }], options, names))
+      }
+      :branch(test, arms) => steps.push(@add_branch(names.evaluate(test).all_needs(), arms, names))
+      :repeat(loop_names, items, body) => for item in names.evaluate(items).items() {
+        steps.append(@write_out(body, names.with_item(loop_names, item)))
+      }
+      :stop => steps.push(:stop)
+      :include(parameters, arguments, body) =>
+        steps.push(:include(@write_out(body, names.for_call(parameters, arguments))))
+    }
+  }
+
+  steps
+}
+
+fn Model.add_event(edit self, take event: ModelEvent) -> Step {
   @events.push(event)
   :event(@events.size - 1)
 }
 
-fn Generator.branch(edit self, test: ModelTest, depth: Int) -> (List<Text>, Step) {
+fn Model.add_branch(edit self, needs: [Need], arms: [Block], names: Names) -> Step {
   number = @tests.size
-  @tests.push(test)
-  arms = List.filled_by(test.arm_count, _ => @block(depth + 1))
-  (arms.map(arm => arm.0), :branch(number, arms.map(arm => arm.1)))
+  @tests.push(ModelTest { arm_count: arms.size, needs })
+  :branch(number, arms.map(arm => @write_out(arm, names)))
 }
 
 // Every way to pick an arm for each test.
@@ -176,10 +129,10 @@ fn option_needed(runs: Runs, decision: Size, event: Size) -> Text {
 }
 
 // Each need of an event, with what the report should say that it's for.
-fn model_needs(made: Generator, runs: Runs, event: Size) -> List<(Need, Text)> {
-  in_amount = Set.of(made.events[event].amount_needs)
+fn model_needs(model: Model, runs: Runs, event: Size) -> List<(Need, Text)> {
+  in_amount = Set.of(model.events[event].amount_needs else [])
   var needs = List<(Need, Text)>(), in_conditions = Set<Need>()
-  for number, test in made.tests {
+  for number, test in model.tests {
     if not matters(runs, number, event) { continue }
     if test.needs is [need] and need.subject.starts_with("the decision") {
       needs.push((need, option_needed(runs, number, event)))
@@ -197,48 +150,87 @@ fn model_needs(made: Generator, runs: Runs, event: Size) -> List<(Need, Text)> {
   needs
 }
 
-fn in_words(need: Need) -> Text { "{need.subject} on 2027-03-{need.day}" }
+fn in_words(need: Need) -> Text { "{need.subject} on {need.date}" }
 
 // The rest of each line of a paragraph that has this prefix.
 fn lines_after(paragraph: Str, prefix: Str) -> List<Text> {
   paragraph.lines().filter_map(line => line.trim().strip_prefix(prefix)).map(rest => Text(rest))
 }
 
-fn compare_with_model(seed: Int) -> Bool {
-  var made = Generator { rng: random.new(seed) }
-  (body, steps) = made.block(0)
-  runs = Map.of(every_way(made.tests), picks => (picks, carry_out(steps, picks)))
-  holders = "party Holder0, Holder1, Holder2, Holder3, Holder4"
-  text = [markets, holders, made.templates.join("\n"), "contract c {body}"].join("\n")
+// Returns whether the event depends on nothing later.
+fn compare_event(paragraph: Str, event: ModelEvent, needs: [(Need, Text)]) -> Bool {
+  expect paragraph.trim().starts_with("{event.date}  {event.title}")
+  if event.amount_needs is some(amount_needs) {
+    last = amount_needs.map(need => need.date).max()
+    expect lines_after(paragraph, "amount known ")
+      == [last.map(date => "on {date}") else "from the start"]
+  }
 
-  book = read_book([text])
-  verdict = judge(book.formulas, book.contracts[0].term)
-  sources = [Source { name: "generated", text }]
-  reporter = Reporter { sources, formulas: book.formulas }
-  expect verdict.findings.size == made.events.size
+  lines = needs.map(((need, purpose)) => (need.date, "{in_words(need)}, {purpose}")).sorted()
+  expected: List<Text> = if lines.is_empty() { ["nothing"] } else { lines.map(line => line.1) }
+  expect lines_after(paragraph, "needs ") == expected
+
+  var late = Set<Text>()
+  for (need, _) in needs {
+    gap = need.date.number() - event.date.number()
+    if gap > 0 {
+      late.add("{in_words(need)}, {gap.with_noun("day", "days")} later")
+    }
+  }
+
+  expect Set.of(lines_after(paragraph, "error: depends on ")) == late
+  late.is_empty()
+}
+
+fn compare_contract(reporter: Reporter, verdict: Verdict, model: Model) {
+  runs = Map.of(every_way(model.tests), picks => (picks, carry_out(model.steps, picks)))
+  expect verdict.findings.size == model.events.size
 
   var is_sound = true
-  for number, event in made.events {
-    needs = model_needs(made, runs, number)
-    late = needs.map(((need, _)) => need).filter(need => need.day > event.day)
-    paragraph = reporter.finding(verdict.findings[number], false)
+  for number, event in model.events {
     expect runs.any((_, run) => run.events.has(number))
-    expect paragraph.trim().starts_with("2027-03-{event.day} ")
-    expect lines_after(paragraph, "needs ").filter(rest => rest != "nothing").sorted()
-      == needs.map(((need, purpose)) => "{in_words(need)}, {purpose}").sorted()
-    expect Set.of(lines_after(paragraph, "error: depends on ").map(rest => Text(rest.cut(',').0)))
-      == Set.of(late.map(need => in_words(need)))
-    if not late.is_empty() { is_sound = false }
+    paragraph = reporter.finding(verdict.findings[number], false)
+    if not compare_event(paragraph, event, model_needs(model, runs, number)) { is_sound = false }
   }
 
   expect verdict.is_accepted() == is_sound
-  is_sound
+}
+
+// What became of a file, or of its last contract. Loops can give too many ways to try.
+type Outcome = accepted | rejected | refused | too_many_ways
+
+fn compare_with_model(seed: Int) -> Outcome {
+  (text, declarations) = any_file(seed)
+  book = read_book([text]) catch Mistake(mistake) {
+    _ = models_of(declarations) catch Refused(refusal) {
+      expect mistake.message.contains(refusal.words)
+      return :refused
+    }
+
+    fail mistake
+  }
+
+  models = models_of(declarations)
+  expect book.contracts.size == models.size
+  sources = [Source { name: "generated", text }]
+  reporter = Reporter { sources, formulas: book.formulas }
+  var is_accepted = false
+  for at, model in models {
+    if model.tests.size > 7 { return :too_many_ways }
+    verdict = judge(book.formulas, book.contracts[at].term)
+    compare_contract(reporter, verdict, model)
+    is_accepted = verdict.is_accepted()
+  }
+
+  if is_accepted { :accepted } else { :rejected }
 }
 
 test "the report agrees with the model, on accepted and rejected contracts alike" {
   set_time_limit(120s)
-  accepted = List.filled_by(1000, seed => compare_with_model(seed)).count(is_sound => is_sound)
-  expect 100 < accepted < 900
+  outcomes = List.filled_by(3000, seed => compare_with_model(seed))
+  counts = Map.of(Outcome.all, kind => (kind, outcomes.count(outcome => outcome == kind)))
+  expect counts[:accepted] > 300 and counts[:rejected] > 300 and counts[:refused] > 300
+  expect counts[:accepted] + counts[:rejected] > 2000
 }
 
 test "the report agrees with the model for any seed" (seed: Int) { _ = compare_with_model(seed) }
