@@ -1,11 +1,15 @@
 // Works out what each expression stands for, and checks that its parts are of the right kinds.
 import ./calendars { ContractDate }
-import ./formulas { Fact, Formulas, Id }
+import ./formulas { Fact, Formulas, Id, needs_of_computed }
+import ./meanings {
+  builtin_meaning, moved, observation, observed, operator_meaning, schedule_meaning,
+  worked_out_from,
+}
 import ./schedules { Tenor, schedule }
 import ./scopes { Scope }
 import ./sources { Mistake, Place }
-import ./syntax { Expression, Loop, Name, Operator }
-import ./values { Operand, Value, dating, list_of }
+import ./syntax { Builtin, Expression, Loop, Name, Operator }
+import ./values { Market, Operand, Value, dating, list_of, meanings_of }
 
 part evaluator/builtins
 
@@ -15,6 +19,12 @@ pub data Evaluator {
   locals: Scope = Scope(),
   // How many globals were declared before the text that's being evaluated.
   earlier_names: Size = 0,
+}
+
+// Whether nothing has changed, except that formulas were added.
+pub spec fn Evaluator.follows(self, earlier: Evaluator) -> Bool {
+  @formulas.extends(earlier.formulas)
+    and identical(self, Evaluator { ..earlier, formulas: @formulas })
 }
 
 pub fn Evaluator.evaluate(edit self, expression: Expression) -> Operand {
@@ -69,6 +79,15 @@ pub fn Evaluator.look_up(self, name: Name) -> Operand {
 }
 
 fn Evaluator.compute(edit self, take operands: List<Id>, place: Place) -> Id {
+  claim @follows(old self)
+  claim every all: Formulas {
+    if all.extends(@formulas) {
+      all.needs_of(result) == operands.flat_map(id => all.needs_of(id))
+    }
+  } by {
+    needs_of_computed(all, result)
+  }
+
   @formulas.add(:computed(operands), place)
 }
 
@@ -79,23 +98,61 @@ fn Evaluator.apply(
   right: Operand,
   place: Place,
 ) -> Value {
-  match operator {
-    :plus | :minus if left.value is :date(_) | :list(_) => {
-      tenor = right.tenor()
-      times = if operator is :plus { 1 } else { -1 }
-      left.map_dates(date => :date(ContractDate {
-        day: dating(place, () => tenor.shift(date.day, times)),
-      }))
+  claim @follows(old self)
+  claim every all: Formulas {
+    if succeeds and all.extends(@formulas) {
+      identical(
+        result.meaning(all),
+        operator_meaning(operator, left.meaning(all), right.meaning(all)),
+      )
     }
+  }
+
+  match operator {
+    :plus | :minus if left.value is :date(_) | :list(_) => move_dates(operator, left, right, place)
     :plus | :minus | :product => :amount(@compute([left.amount(), right.amount()], place))
     :comparison => :condition(@compute([left.amount(), right.amount()], place))
     :logical => :condition(@compute([left.condition(), right.condition()], place))
     :join => :calendar(Frozen.of(left.calendar().join(right.calendar())))
-    :adjust(convention) => {
-      calendar = right.calendar()
-      left.map_dates(date => :date(dating(place, () => date.adjusted(convention, calendar))))
+    :adjust(_) => move_dates(operator, left, right, place)
+  }
+}
+
+// Shifts or adjusts a date, or each date of a schedule.
+fn move_dates(operator: Operator, dates: Operand, right: Operand, place: Place) -> Value {
+  claim every all: Formulas {
+    if succeeds {
+      identical(
+        result.meaning(all),
+        operator_meaning(operator, dates.meaning(all), right.meaning(all)),
+      )
     }
   }
+
+  if dates.value is not :list(_) { return move_date(operator, dates, right, place) }
+  list_of(dates.items().map(date => move_date(operator, date, right, place)))
+}
+
+fn move_date(operator: Operator, left: Operand, right: Operand, place: Place) -> Value {
+  claim every all: Formulas {
+    if succeeds {
+      identical(result.meaning(all), moved(operator, left.meaning(all), right.meaning(all)))
+    }
+  }
+
+  if operator is :adjust(convention) {
+    (calendar, date) = (right.calendar(), left.date())
+    return :date(dating(place, () => date.adjusted(convention, calendar)))
+  }
+
+  (tenor, date) = (right.tenor(), left.date())
+  times = match operator {
+    :plus => 1
+    :minus => -1
+    else => panic("no other operator moves a date")
+  }
+
+  :date(ContractDate { day: dating(place, () => tenor.shift(date.day, times)) })
 }
 
 // Either side may be the one that's used, so the result needs both of them, and the test.
@@ -106,6 +163,16 @@ fn Evaluator.conditional(
   if_false: Operand,
   place: Place,
 ) -> Value {
+  claim @follows(old self)
+  claim every all: Formulas {
+    if succeeds and all.extends(@formulas) {
+      identical(
+        result.meaning(all),
+        worked_out_from([test.meaning(all), if_true.meaning(all), if_false.meaning(all)]),
+      )
+    }
+  }
+
   if if_true.value is :condition(id) {
     :condition(@compute([test.condition(), id, if_false.condition()], place))
   } else {
@@ -131,10 +198,46 @@ fn Evaluator.call(edit self, name: Name, arguments: [Operand], place: Place) -> 
 
   :observable(market) = callee.value else fail callee.is_not("an observable or a function")
   expect_count(name, arguments, 1)
-  arguments[0].map_dates(date => {
-    fact = Fact { subject: :observation(market.name), date: market.adjust(date, place) }
-    :amount(@formulas.add(:fact(fact), place))
-  })
+  @observe(market, arguments[0], place)
+}
+
+fn Evaluator.observe(edit self, market: Market, dates: Operand, place: Place) -> Value {
+  claim @follows(old self)
+  claim every all: Formulas {
+    if succeeds and all.extends(@formulas) {
+      identical(result.meaning(all), observed(market, dates.meaning(all)))
+    }
+  }
+
+  if dates.value is not :list(_) { return @observe_once(market, dates, place) }
+  items = dates.items()
+  var values = List<Value>()
+  for at, date in items {
+    invariant @follows(old self) and values.size == at
+    invariant every all: Formulas {
+      if all.extends(@formulas) {
+        every done, value in values {
+          identical(value.meaning(all), observation(market, items[done].meaning(all)))
+        }
+      }
+    }
+
+    values.push(@observe_once(market, date, place))
+  }
+
+  list_of(values)
+}
+
+fn Evaluator.observe_once(edit self, market: Market, date: Operand, place: Place) -> Value {
+  claim @follows(old self)
+  claim every all: Formulas {
+    if succeeds and all.extends(@formulas) {
+      identical(result.meaning(all), observation(market, date.meaning(all)))
+    }
+  }
+
+  fact = Fact { subject: :observation(market.name), date: market.adjust(date.date(), place) }
+  :amount(@formulas.add(:fact(fact), place))
 }
 
 // Runs the body of a function or a template, which sees its parameters and not its caller's names.
@@ -175,6 +278,15 @@ fn expect_count(name: Name, arguments: [Operand], count: Int) {
 }
 
 fn schedule_of(step: Operand, start: Operand, end: Operand, place: Place) -> Value {
+  claim every all: Formulas {
+    if succeeds {
+      identical(
+        result.meaning(all),
+        schedule_meaning(step.meaning(all), start.meaning(all), end.meaning(all)),
+      )
+    }
+  }
+
   (tenor, first, last) = (step.tenor(), start.date().day, end.date().day)
   if tenor.count == 0 {
     fail Mistake { place: step.place, message: "a schedule's step can't be 0" }

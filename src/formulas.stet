@@ -83,6 +83,45 @@ pub spec fn Formulas.is_need(self, id: Id, need: Need) -> Bool {
     and fact.date.day == need.day
 }
 
+// Whether these are the earlier formulas, and perhaps more.
+pub spec fn Formulas.extends(self, earlier: Formulas) -> Bool { earlier.nodes.is_prefix_of(@nodes) }
+
+// The facts that a formula is worked out from, as if it were written out in full.
+pub spec fn Formulas.needs_of(self, id: Int) -> List<Need> {
+  decreases (id, 1, 0)
+
+  if not 0 <= id < @nodes.size { return [] }
+  match @nodes[id].formula {
+    :fact(fact) => [Need { subject: fact.subject, day: fact.date.day }]
+    :computed(operands) => @needs_of_operands(id, operands)
+  }
+}
+
+spec fn Formulas.needs_of_operands(self, id: Int, operands: [Id]) -> List<Need> {
+  decreases (id, 0, operands.size)
+
+  last = operands.last() else return []
+  @needs_of_operands(id, operands[..operands.size - 1])
+    + if last < id { @needs_of(last) } else { [] }
+}
+
+pub proof fn needs_of_computed(formulas: Formulas, id: Id) {
+  claim if id < formulas.nodes.size and formulas.nodes[id].formula is :computed(operands) {
+    formulas.needs_of(id) == operands.flat_map(operand => formulas.needs_of(operand))
+  }
+
+  if id < formulas.nodes.size and formulas.nodes[id].formula is :computed(operands) {
+    needs_are_joined(formulas, id, operands)
+  }
+}
+
+proof fn needs_are_joined(formulas: Formulas, id: Id, operands: [Id]) {
+  require every operand in operands { operand < id }
+
+  claim formulas.needs_of_operands(id, operands)
+    == operands.flat_map(operand => formulas.needs_of(operand))
+}
+
 // Whether formula `id` is the fact numbered `fact`, or is worked out from it at any remove.
 pub spec fn Formulas.reads(self, id: Int, fact: Int) -> Bool {
   claim if result { 0 <= fact < @nodes.size and @nodes[fact].formula is :fact(_) }

@@ -27,6 +27,23 @@ pub data Step { operator: Operator, operand: Expression }
 // Operators that differ only in the number that they give are one case, since nothing is priced.
 pub type Operator = logical | comparison | adjust(Convention) | plus | minus | product | join
 
+pub type Builtin =
+  | average
+  | sum
+  | min
+  | max
+  | any
+  | all
+  | count
+  | abs
+  | sqrt
+  | log
+  | exp
+  | days
+  | first
+  | last
+  | periods
+
 // `for d in dates`, or `for start, end in periods(dates)`.
 pub data Loop { names: List<Name>, items: Expression }
 

@@ -1,6 +1,7 @@
 // What an expression stands for. Dates are worked out in full, and amounts only as formulas.
 import ./calendars { Calendar, ContractDate, Convention, Day, Uncovered, date_of }
-import ./formulas { Id }
+import ./formulas { Formulas, Id }
+import ./meanings { Meaning, market_day }
 import ./schedules { OutOfRange, Tenor }
 import ./sources { Mistake, Place }
 import ./syntax { Function, Template }
@@ -28,6 +29,16 @@ pub type Value =
   | function(Declared<Function>)
   | template(Declared<Template>)  // A contract is one too, with no parameters.
 
+// An amount or a condition is only a number, so its meaning depends on the book's formulas.
+pub spec fn Value.meaning(self, all: Formulas) -> Meaning {
+  match self {
+    :amount(id) | :condition(id) => :formula(all.needs_of(id))
+    :date(date) => :date(date.day)
+    :list(items) => :list(items.map(item => item.meaning(all)))
+    else => :fixed(self)
+  }
+}
+
 fn Value.kind(self) -> Str {
   match self {
     :amount(_) => "an amount"
@@ -48,6 +59,12 @@ pub fn list_of(take items: Values) -> Value { :list(Frozen.of(items)) }
 
 // A value, and the place to blame if it's of the wrong kind.
 pub data Operand { value: Value, place: Place }
+
+pub spec fn Operand.meaning(self, all: Formulas) -> Meaning { @value.meaning(all) }
+
+pub spec fn meanings_of(operands: [Operand], all: Formulas) -> List<Meaning> {
+  operands.map(operand => operand.meaning(all))
+}
 
 pub fn Operand.is_not(self, wanted: Str) -> Mistake {
   Mistake { place: @place, message: "expected {wanted}, but this is {@value.kind()}" }
@@ -89,13 +106,12 @@ pub fn Operand.currency(self) -> Market {
 }
 
 pub fn Operand.items(self) -> List<Operand> {
+  claim every all: Formulas {
+    if succeeds { identical(@meaning(all), :list(meanings_of(result, all))) }
+  }
+
   :list(items) = @value else fail @is_not("a list")
   items.map(value => Operand { value, place: @place })
-}
-
-// Applies `f` to a date, or to each date of a schedule.
-pub fn Operand.map_dates<E>(self, f: fn(ContractDate) -> Value fails E) -> Value {
-  if @value is :list(_) { list_of(@items().map(item => f(item.date()))) } else { f(@date()) }
 }
 
 // Runs some date arithmetic, and blames `place` if it leaves a calendar or the range of dates.
@@ -112,6 +128,8 @@ pub fn dating<T>(place: Place, work: fn() -> T fails Uncovered | OutOfRange) -> 
 }
 
 pub fn Market.adjust(self, date: ContractDate, place: Place) -> ContractDate {
+  claim if succeeds { market_day(self, :date(date.day)) == result.day }
+
   rule = @rule else return date
   dating(place, () => date.adjusted(rule.convention, rule.calendar))
 }

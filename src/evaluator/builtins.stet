@@ -1,23 +1,6 @@
 // The functions that come with the language. Their names aren't reserved.
 part of evaluator
 
-type Builtin =
-  | average
-  | sum
-  | min
-  | max
-  | any
-  | all
-  | count
-  | abs
-  | sqrt
-  | log
-  | exp
-  | days
-  | first
-  | last
-  | periods
-
 fn Evaluator.call_builtin(
   edit self,
   builtin: Builtin,
@@ -25,11 +8,17 @@ fn Evaluator.call_builtin(
   arguments: [Operand],
   place: Place,
 ) -> Value {
+  claim @follows(old self)
+  claim every all: Formulas {
+    if succeeds and all.extends(@formulas) {
+      identical(result.meaning(all), builtin_meaning(builtin, meanings_of(arguments, all)))
+    }
+  }
+
   match builtin {
-    :average | :sum | :min | :max =>
-      :amount(@compute(spread(arguments).map(item => item.amount()), place))
-    :any | :all => :condition(@compute(spread(arguments).map(item => item.condition()), place))
-    :count => :amount(@compute(spread(arguments).map(item => item.condition()), place))
+    :average | :sum | :min | :max => :amount(@compute(amounts(spread(arguments)), place))
+    :any | :all => :condition(@compute(conditions(spread(arguments)), place))
+    :count => :amount(@compute(conditions(spread(arguments)), place))
     :abs | :sqrt | :log | :exp => {
       expect_count(name, arguments, 1)
       :amount(@compute([arguments[0].amount()], place))
@@ -55,6 +44,15 @@ fn Evaluator.call_builtin(
 
 // The arguments, with each list replaced by its items.
 fn spread(arguments: [Operand]) -> List<Operand> {
+  claim every all: Formulas {
+    if succeeds {
+      identical(
+        worked_out_from(meanings_of(result, all)),
+        worked_out_from(meanings_of(arguments, all)),
+      )
+    }
+  }
+
   arguments.flat_map(argument => if argument.value is :list(_) {
     argument.items()
   } else {
@@ -62,8 +60,34 @@ fn spread(arguments: [Operand]) -> List<Operand> {
   })
 }
 
+fn amounts(operands: [Operand]) -> List<Id> {
+  claim every all: Formulas {
+    if succeeds {
+      result.flat_map(id => all.needs_of(id)) == worked_out_from(meanings_of(operands, all)).needs()
+    }
+  }
+
+  operands.map(operand => operand.amount())
+}
+
+fn conditions(operands: [Operand]) -> List<Id> {
+  claim every all: Formulas {
+    if succeeds {
+      result.flat_map(id => all.needs_of(id)) == worked_out_from(meanings_of(operands, all)).needs()
+    }
+  }
+
+  operands.map(operand => operand.condition())
+}
+
 // Pairs each date of a schedule with the next.
 fn periods_of(dates: Operand) -> Value {
+  claim every all: Formulas {
+    if succeeds {
+      identical(result.meaning(all), builtin_meaning(:periods, [dates.meaning(all)]))
+    }
+  }
+
   ends = dates.items().map(item => Value.date(item.date()))
   if ends.size < 2 {
     fail Mistake { place: dates.place, message: "a period needs two dates, and this has one" }
