@@ -1,5 +1,6 @@
 // Works out what each expression stands for, and checks that its parts are of the right kinds.
 import ./calendars { ContractDate }
+import ./contexts { Context, Named }
 import ./formulas { Fact, Formulas, Id, needs_of_computed }
 import ./meanings {
   builtin_meaning, moved, observation, observed, operator_meaning, schedule_meaning,
@@ -8,7 +9,7 @@ import ./meanings {
 import ./schedules { Tenor, schedule }
 import ./scopes { Scope }
 import ./sources { Mistake, Place }
-import ./syntax { Builtin, Expression, Loop, Name, Operator }
+import ./syntax { Builtin, Expression, Name, Operator, Step }
 import ./values { Market, Operand, Value, dating, list_of, meanings_of }
 
 part evaluator/builtins
@@ -19,16 +20,59 @@ pub data Evaluator {
   locals: Scope = Scope(),
   // How many globals were declared before the text that's being evaluated.
   earlier_names: Size = 0,
+  open_calls: Int where 0 <= it <= most_open_calls = 0,
+}
+
+// Each open call is inside an expression or a block of its own, and those both stop at 500 deep.
+pub const most_open_calls = 1000
+
+// The book as it may stand once more of it has been read. The claims hold for every such book, so
+// nothing that's declared later can change what an expression means.
+pub spec data Whole { formulas: Formulas, globals: List<Named>, call_limit: Int }
+
+pub spec fn Whole.continues(self, evaluator: Evaluator) -> Bool {
+  @formulas.extends(evaluator.formulas)
+    and @starts_with(evaluator.globals)
+    and evaluator.earlier_names <= evaluator.globals.size()
+    and @call_limit >= most_open_calls
+}
+
+pub spec fn Whole.starts_with(self, globals: Scope) -> Bool {
+  globals.size() <= @globals.size
+    and identical(@globals[..globals.size()], globals.meanings(@formulas))
+}
+
+pub spec fn Whole.context(self, evaluator: Evaluator) -> Context {
+  Context {
+    globals: @globals,
+    locals: evaluator.locals.meanings(@formulas),
+    earlier_names: evaluator.earlier_names,
+    calls_left: @call_limit - evaluator.open_calls,
+  }
+}
+
+// Whether nothing has changed, except for the locals and that formulas were added.
+pub spec fn Evaluator.is_in_same_call(self, earlier: Evaluator) -> Bool {
+  @formulas.extends(earlier.formulas)
+    and identical(@globals, earlier.globals)
+    and @earlier_names == earlier.earlier_names
+    and @open_calls == earlier.open_calls
 }
 
 // Whether nothing has changed, except that formulas were added.
 pub spec fn Evaluator.follows(self, earlier: Evaluator) -> Bool {
-  @formulas.extends(earlier.formulas)
-    and identical(self, Evaluator { ..earlier, formulas: @formulas })
+  @is_in_same_call(earlier) and identical(@locals.entries(), earlier.locals.entries())
 }
 
 pub fn Evaluator.evaluate(edit self, expression: Expression) -> Operand {
   max_depth 500
+
+  claim if succeeds { @follows(old self) }
+  claim every whole: Whole {
+    if succeeds and whole.continues(self) {
+      identical(result.meaning(whole.formulas), whole.context(old self).meaning(expression))
+    }
+  }
 
   place = expression.place
   value: Value = match expression.form {
@@ -38,41 +82,102 @@ pub fn Evaluator.evaluate(edit self, expression: Expression) -> Operand {
     :tenor(count, unit) => :tenor(Tenor { count, unit })
     :business_days(count, calendar) =>
       :tenor(Tenor { count, unit: :business_days(@evaluate(calendar).calendar()) })
-    :list(items) => list_of(items.map(item => @evaluate(item).value))
-    :comprehension(item, head) => @comprehension(item, head)
+    :list(items) => list_of(@evaluate_all(items).map(item => item.value))
+    :comprehension(item, head) =>
+      list_of(@comprehension(item, head.names, @evaluate(head.items).items()))
     :schedule(step, start, end) =>
       schedule_of(@evaluate(step), @evaluate(start), @evaluate(end), place)
-    :call(name, arguments) => @call(name, arguments.map(argument => @evaluate(argument)), place)
+    :call(name, arguments) => @call(name, @evaluate_all(arguments), place)
     :negated(operand) => :amount(@compute([@evaluate(operand).amount()], place))
     :opposite(operand) => :condition(@compute([@evaluate(operand).condition()], place))
     :conditional(test, if_true, if_false) =>
       @conditional(@evaluate(test), @evaluate(if_true), @evaluate(if_false), place)
-    :chain(first, steps) => {
-      var left = @evaluate(first)
-      for step in steps {
-        right = @evaluate(step.operand)
-        so_far = first.place.through(right.place)
-        left = Operand { value: @apply(step.operator, left, right, so_far), place: so_far }
-      }
-
-      left.value
-    }
+    :chain(first, steps) => @chain(@evaluate(first), steps)
   }
 
   Operand { value, place }
+}
+
+pub fn Evaluator.evaluate_all(edit self, expressions: [Expression]) -> List<Operand> {
+  claim if succeeds { @follows(old self) }
+  claim every whole: Whole {
+    if succeeds and whole.continues(self) {
+      identical(meanings_of(result, whole.formulas), whole.context(old self).meanings(expressions))
+    }
+  }
+
+  var operands = List<Operand>()
+  operands.reserve(expressions.size)
+  for at, expression in expressions {
+    invariant @follows(old self)
+    invariant every whole: Whole {
+      if whole.continues(self) {
+        identical(
+          meanings_of(operands, whole.formulas),
+          whole.context(old self).meanings(expressions[..at]),
+        )
+      }
+    }
+
+    operands.push(@evaluate(expression))
+  }
+
+  operands
+}
+
+fn Evaluator.chain(edit self, take first: Operand, steps: [Step]) -> Value {
+  claim if succeeds { @follows(old self) }
+  claim every whole: Whole {
+    if succeeds and whole.continues(self) {
+      identical(
+        result.meaning(whole.formulas),
+        whole.context(old self).after_steps(first.meaning(whole.formulas), steps, steps.size),
+      )
+    }
+  }
+
+  var left = first
+  for at, step in steps {
+    invariant @follows(old self)
+    invariant every whole: Whole {
+      if whole.continues(self) {
+        identical(
+          left.meaning(whole.formulas),
+          whole.context(old self).after_steps((old first).meaning(whole.formulas), steps, at),
+        )
+      }
+    }
+
+    right = @evaluate(step.operand)
+    so_far = left.place.through(right.place)
+    left = Operand { value: @apply(step.operator, left, right, so_far), place: so_far }
+  }
+
+  left.value
 }
 
 fn Evaluator.find(self, name: Str) -> Value? { @locals.get(name) else @globals.get(name) }
 
 // A name hides a built-in function only from the text that comes after its declaration. Otherwise
 // it could change the meaning of a contract that already has its verdict.
-fn Evaluator.find_builtin(self, name: Str) -> Builtin? {
-  builtin = try Builtin.from_name(name)
-  is_hidden = @locals.get(name) is not none or @globals.has_among_first(@earlier_names, name)
+fn Evaluator.find_builtin(self, name: Name) -> Builtin? {
+  claim every whole: Whole {
+    if whole.continues(self) { result == whole.context(self).builtin(name) }
+  }
+
+  builtin = try Builtin.from_name(name.text)
+  is_hidden =
+    @locals.get(name.text) is not none or @globals.has_among_first(@earlier_names, name.text)
   if is_hidden { none } else { builtin }
 }
 
 pub fn Evaluator.look_up(self, name: Name) -> Operand {
+  claim every whole: Whole {
+    if succeeds and whole.continues(self) {
+      identical(result.meaning(whole.formulas), whole.context(self).look_up(name.text))
+    }
+  }
+
   value = @find(name.text)
     else fail Mistake { place: name.place, message: "`{name.text}` isn't defined" }
   Operand { value, place: name.place }
@@ -181,9 +286,17 @@ fn Evaluator.conditional(
 }
 
 fn Evaluator.call(edit self, name: Name, arguments: [Operand], place: Place) -> Value {
-  if @find_builtin(name.text) is some(builtin) {
-    return @call_builtin(builtin, name, arguments, place)
+  claim if succeeds { @follows(old self) }
+  claim every whole: Whole {
+    if succeeds and whole.continues(self) {
+      identical(
+        result.meaning(whole.formulas),
+        whole.context(old self).call(name, meanings_of(arguments, whole.formulas)),
+      )
+    }
   }
+
+  if @find_builtin(name) is some(builtin) { return @call_builtin(builtin, name, arguments, place) }
 
   callee = @look_up(name)
   if callee.value is :function(function) {
@@ -241,7 +354,7 @@ fn Evaluator.observe_once(edit self, market: Market, date: Operand, place: Place
 }
 
 // Runs the body of a function or a template, which sees its parameters and not its caller's names.
-pub fn Evaluator.inside_call<T>(
+pub inline fn Evaluator.inside_call<T>(
   edit self,
   name: Name,
   parameters: [Name],
@@ -249,10 +362,13 @@ pub fn Evaluator.inside_call<T>(
   arguments: [Operand],
   body: fn(edit Evaluator) -> T fails Mistake | TooDeep,
 ) -> T {
+  require earlier_names <= @globals.size()
+
   expect_count(name, arguments, parameters.size)
   callers_locals = replace(edit @locals, Scope())
   callers_earlier_names = replace(edit @earlier_names, earlier_names)
-  for at, parameter in parameters { @locals.define(parameter, arguments[at].value) }
+  @open_calls += 1
+  @locals.define_each(parameters, arguments)
   outcome = body(edit self) catch e {
     var mistake = match e {
       Mistake(inner) => inner
@@ -268,6 +384,7 @@ pub fn Evaluator.inside_call<T>(
 
   @locals = callers_locals
   @earlier_names = callers_earlier_names
+  @open_calls -= 1
   outcome
 }
 
@@ -304,20 +421,55 @@ fn schedule_of(step: Operand, start: Operand, end: Operand, place: Place) -> Val
   list_of(days.map(day => Value.date(ContractDate { day })))
 }
 
-fn Evaluator.comprehension(edit self, body: Expression, head: Loop) -> Value {
+fn Evaluator.comprehension(
+  edit self,
+  body: Expression,
+  names: [Name],
+  items: [Operand],
+) -> List<Value> {
+  claim if succeeds { @follows(old self) }
+  claim every whole: Whole {
+    if succeeds and whole.continues(self) {
+      identical(
+        result.map(value => value.meaning(whole.formulas)),
+        whole.context(old self).rounds(body, names, meanings_of(items, whole.formulas)),
+      )
+    }
+  }
+
   var values = List<Value>()
   outer = @locals.size()
-  for item in @evaluate(head.items).items() {
-    @bind_item(head.names, item)
+  for at, item in items {
+    invariant @follows(old self)
+    invariant every whole: Whole {
+      if whole.continues(self) {
+        identical(
+          values.map(value => value.meaning(whole.formulas)),
+          whole.context(old self).rounds(body, names, meanings_of(items, whole.formulas)[..at]),
+        )
+      }
+    }
+
+    @bind_item(names, item)
     values.push(@evaluate(body).value)
     @locals.shrink_to(outer)
   }
 
-  list_of(values)
+  values
 }
 
 // Gives a loop's names their values for one round. Several names take the item apart.
 pub fn Evaluator.bind_item(edit self, names: [Name], item: Operand) {
+  claim if succeeds { @is_in_same_call(old self) and @locals.extends(old @locals) }
+  claim every whole: Whole {
+    if succeeds {
+      identical(
+        whole.context(self),
+        whole.context(old self).with_item(names, item.meaning(whole.formulas)),
+      )
+    }
+  }
+
   if names is [name] { return @locals.define(name, item.value) }
   parts = item.items()
   if parts.size != names.size {
@@ -327,5 +479,5 @@ pub fn Evaluator.bind_item(edit self, names: [Name], item: Operand) {
     }
   }
 
-  for at, name in names { @locals.define(name, parts[at].value) }
+  @locals.define_each(names, parts)
 }
