@@ -1,13 +1,15 @@
 // Turns the declarations in some files into contracts that can be judged.
-import ./evaluator { Evaluator }
+import ./evaluator { Evaluator, Whole }
 import ./formulas { Fact, Formulas, Id }
 import ./parser { parse }
-import ./sources { Mistake, Place }
-import ./syntax {
-  Adjustment, Declaration, Expression, Loop, Name, Option, Statement, Template, Transfer,
+import ./plans {
+  after_all, after_statement, block_plans, choice_plan, include_plan, option_plans, payment_plan,
+  plan_of, plans_of, round_plans, statement_plan,
 }
+import ./sources { Mistake, Place }
+import ./syntax { Adjustment, Declaration, Expression, Name, Option, Statement, Template, Transfer }
 import ./terms { Action, Payment, Term }
-import ./values { Declared, Market, Rule }
+import ./values { Declared, Market, Operand, Rule, meanings_of }
 
 // The formulas from `first_formula` up to `end_formula` are those that were made for this contract.
 pub data Contract { name: Text, term: Term, first_formula: Id, end_formula: Id }
@@ -76,9 +78,34 @@ fn rule_of(edit evaluator: Evaluator, adjustment: Adjustment?) -> Rule? {
 fn expand_block(edit evaluator: Evaluator, statements: [Statement]) -> Term {
   max_depth 500
 
+  claim if succeeds { evaluator.follows(old evaluator) }
+  claim every whole: Whole {
+    if succeeds and whole.continues(evaluator) {
+      identical(
+        plan_of(result, whole.formulas),
+        :sequence(block_plans(whole.context(old evaluator), statements)),
+      )
+    }
+  }
+
   outer = evaluator.locals.size()
   var terms = List<Term>()
-  for statement in statements {
+  for at, statement in statements {
+    invariant evaluator.is_in_same_call(old evaluator)
+      and evaluator.locals.extends(old evaluator.locals)
+    invariant every whole: Whole {
+      if whole.continues(evaluator) {
+        identical(
+          whole.context(evaluator),
+          after_all(whole.context(old evaluator), statements[..at]),
+        )
+          and identical(
+            plans_of(terms, whole.formulas),
+            block_plans(whole.context(old evaluator), statements[..at]),
+          )
+      }
+    }
+
     if has_stopped(terms) {
       fail Mistake {
         place: statement.place,
@@ -97,6 +124,23 @@ fn expand_block(edit evaluator: Evaluator, statements: [Statement]) -> Term {
 fn has_stopped(terms: [Term]) -> Bool { terms.last() is some(term) and term.stopping() is :always }
 
 fn expand(edit evaluator: Evaluator, statement: Statement) -> Term {
+  claim if succeeds {
+    evaluator.is_in_same_call(old evaluator) and evaluator.locals.extends(old evaluator.locals)
+  }
+
+  claim every whole: Whole {
+    if succeeds and whole.continues(evaluator) {
+      identical(
+        plan_of(result, whole.formulas),
+        statement_plan(whole.context(old evaluator), statement),
+      )
+        and identical(
+          whole.context(evaluator),
+          after_statement(whole.context(old evaluator), statement),
+        )
+    }
+  }
+
   match statement.command {
     :bind(binding) => {
       operand = evaluator.evaluate(binding.value)
@@ -112,13 +156,26 @@ fn expand(edit evaluator: Evaluator, statement: Statement) -> Term {
         expand_block(edit evaluator, if_false),
       ])
     }
-    :repeat(head, body) => expand_loop(edit evaluator, head, body, statement.place)
+    :repeat(head, body) => {
+      items = evaluator.evaluate(head.items).items()
+      expand_loop(edit evaluator, body, head.names, items, statement.place)
+    }
     :stop => :stop
     :include(name, arguments) => expand_include(edit evaluator, name, arguments)
   }
 }
 
 fn expand_payment(edit evaluator: Evaluator, transfer: Transfer, place: Place) -> Term {
+  claim if succeeds { evaluator.follows(old evaluator) }
+  claim every whole: Whole {
+    if succeeds and whole.continues(evaluator) {
+      identical(
+        plan_of(result, whole.formulas),
+        payment_plan(whole.context(old evaluator), transfer),
+      )
+    }
+  }
+
   payer = evaluator.evaluate(transfer.payer).party()
   receiver = evaluator.evaluate(transfer.receiver).party()
   if payer == receiver {
@@ -142,24 +199,97 @@ fn expand_choice(
   day: Expression,
   options: [Option],
 ) -> Term {
+  claim if succeeds { evaluator.follows(old evaluator) }
+  claim every whole: Whole {
+    if succeeds and whole.continues(evaluator) {
+      identical(
+        plan_of(result, whole.formulas),
+        choice_plan(whole.context(old evaluator), holder, day, options),
+      )
+    }
+  }
+
   party = evaluator.evaluate(holder).party()
   date = evaluator.evaluate(day).date()
   place = holder.place.through(day.place)
   fact = Fact { subject: :decision(party, options.map(option => option.name.text)), date }
   decision = evaluator.formulas.add(:fact(fact), place)
-  arms = options.map(option => expand_block(edit evaluator, option.body))
+  arms = expand_options(edit evaluator, options)
   :sequence([:action(Action { act: :choice(party), date, place }), :branch(decision, arms)])
 }
 
-fn expand_loop(edit evaluator: Evaluator, head: Loop, body: [Statement], place: Place) -> Term {
+fn expand_options(edit evaluator: Evaluator, options: [Option]) -> List<Term> {
+  claim if succeeds { evaluator.follows(old evaluator) }
+  claim every whole: Whole {
+    if succeeds and whole.continues(evaluator) {
+      identical(
+        plans_of(result, whole.formulas),
+        option_plans(whole.context(old evaluator), options),
+      )
+    }
+  }
+
+  var arms = List<Term>()
+  arms.reserve(options.size)
+  for at, option in options {
+    invariant evaluator.follows(old evaluator)
+    invariant every whole: Whole {
+      if whole.continues(evaluator) {
+        identical(
+          plans_of(arms, whole.formulas),
+          option_plans(whole.context(old evaluator), options[..at]),
+        )
+      }
+    }
+
+    arms.push(expand_block(edit evaluator, option.body))
+  }
+
+  arms
+}
+
+fn expand_loop(
+  edit evaluator: Evaluator,
+  body: [Statement],
+  names: [Name],
+  items: [Operand],
+  place: Place,
+) -> Term {
+  claim if succeeds { evaluator.follows(old evaluator) }
+  claim every whole: Whole {
+    if succeeds and whole.continues(evaluator) {
+      identical(
+        plan_of(result, whole.formulas),
+        :sequence(
+          round_plans(whole.context(old evaluator), body, names, meanings_of(items, whole.formulas))
+        ),
+      )
+    }
+  }
+
   outer = evaluator.locals.size()
   var rounds = List<Term>()
-  for item in evaluator.evaluate(head.items).items() {
+  for at, item in items {
+    invariant evaluator.follows(old evaluator)
+    invariant every whole: Whole {
+      if whole.continues(evaluator) {
+        identical(
+          plans_of(rounds, whole.formulas),
+          round_plans(
+            whole.context(old evaluator),
+            body,
+            names,
+            meanings_of(items, whole.formulas)[..at],
+          ),
+        )
+      }
+    }
+
     if has_stopped(rounds) {
       fail Mistake { place, message: "this loop always stops before its next round" }
     }
 
-    evaluator.bind_item(head.names, item)
+    evaluator.bind_item(names, item)
     rounds.push(expand_block(edit evaluator, body))
     evaluator.locals.shrink_to(outer)
   }
@@ -168,9 +298,19 @@ fn expand_loop(edit evaluator: Evaluator, head: Loop, body: [Statement], place: 
 }
 
 fn expand_include(edit evaluator: Evaluator, name: Name, arguments: [Expression]) -> Term {
+  claim if succeeds { evaluator.follows(old evaluator) }
+  claim every whole: Whole {
+    if succeeds and whole.continues(evaluator) {
+      identical(
+        plan_of(result, whole.formulas),
+        include_plan(whole.context(old evaluator), name, arguments),
+      )
+    }
+  }
+
   callee = evaluator.look_up(name)
   :template(template) = callee.value else fail callee.is_not("a contract or a template")
-  operands = arguments.map(argument => evaluator.evaluate(argument))
+  operands = evaluator.evaluate_all(arguments)
   :included(
     evaluator.inside_call(
       name,
