@@ -1,11 +1,12 @@
 // Turns the declarations in some files into contracts that can be judged.
-import ./evaluator { Evaluator, Whole }
+import ./evaluator { Evaluator, Whole, most_open_calls }
 import ./formulas { Fact, Formulas, Id }
 import ./parser { parse }
 import ./plans {
   after_all, after_statement, block_plans, choice_plan, include_plan, option_plans, payment_plan,
   plan_of, plans_of, round_plans, statement_plan,
 }
+import ./readings { PlannedContract, Reading, reading_of }
 import ./sources { Mistake, Place }
 import ./syntax { Adjustment, Declaration, Expression, Name, Option, Statement, Template, Transfer }
 import ./terms { Action, Payment, Term }
@@ -15,11 +16,54 @@ import ./values { Declared, Market, Operand, Rule, meanings_of }
 pub data Contract { name: Text, term: Term, first_formula: Id, end_formula: Id }
 pub data Book { formulas: Formulas, contracts: List<Contract> }
 
+spec fn planned(contracts: [Contract], all: Formulas) -> List<PlannedContract> {
+  contracts.map(contract => PlannedContract {
+    name: contract.name,
+    plan: plan_of(contract.term, all),
+  })
+}
+
+spec fn read_so_far(evaluator: Evaluator, contracts: [Contract], all: Formulas) -> Reading {
+  Reading { globals: evaluator.globals.meanings(all), contracts: planned(contracts, all) }
+}
+
+spec fn is_at_top_level(evaluator: Evaluator) -> Bool {
+  evaluator.locals.size() == 0 and evaluator.open_calls == 0
+}
+
+// The book as it would stand if no more names were declared.
+spec fn whole_so_far(evaluator: Evaluator, all: Formulas) -> Whole {
+  Whole { formulas: all, globals: evaluator.globals.meanings(all), call_limit: most_open_calls }
+}
+
 // The files are read in order, and each can use the names that came before.
 pub fn read_book(files: [Str]) -> Book {
+  // The book has just the contracts that the files declare, and each is what its text means.
+  claim if succeeds {
+    identical(planned(result.contracts, result.formulas), reading_of(files).contracts)
+  }
+
   var evaluator = Evaluator {}, contracts = List<Contract>()
   for file, text in files {
-    for declaration in parse(text, file) {
+    invariant is_at_top_level(evaluator)
+    invariant every all: Formulas {
+      if all.extends(evaluator.formulas) {
+        identical(read_so_far(evaluator, contracts, all), reading_of(files[..file]))
+      }
+    }
+
+    declarations = parse(text, file)
+    for at, declaration in declarations {
+      invariant is_at_top_level(evaluator)
+      invariant every all: Formulas {
+        if all.extends(evaluator.formulas) {
+          identical(
+            read_so_far(evaluator, contracts, all),
+            reading_of(files[..file]).after_all(declarations[..at]),
+          )
+        }
+      }
+
       declare(edit evaluator, declaration, edit contracts) catch TooDeep {} {
         panic("only a call nests deeper than the parser allows, and it reports that itself")
       }
@@ -30,22 +74,47 @@ pub fn read_book(files: [Str]) -> Book {
 }
 
 fn declare(edit evaluator: Evaluator, declaration: Declaration, edit contracts: List<Contract>) {
+  proved require is_at_top_level(evaluator)
+
+  claim if succeeds {
+    is_at_top_level(evaluator) and evaluator.formulas.extends(old evaluator.formulas)
+  }
+
+  claim every all: Formulas {
+    if succeeds and all.extends(evaluator.formulas) {
+      identical(
+        read_so_far(evaluator, contracts, all),
+        read_so_far(old evaluator, old contracts, all).after(declaration),
+      )
+    }
+  } by {
+    prove identical(
+      whole_so_far(old evaluator, all).context(evaluator),
+      read_so_far(old evaluator, old contracts, all).context(),
+    )
+  }
+
   earlier_names = evaluator.globals.size()
   evaluator.earlier_names = earlier_names
   match declaration {
     :calendar(name, calendar) => evaluator.globals.define(name, :calendar(Frozen.of(calendar)))
-    :parties(names) => for name in names { evaluator.globals.define(name, :party(name.text)) }
+    :parties(names) => evaluator.globals.define_each(names, names.map(name => Operand {
+      value: :party(name.text),
+      place: name.place,
+    }))
     :currencies(names, adjustment) => {
       rule = rule_of(edit evaluator, adjustment)
-      for name in names {
-        evaluator.globals.define(name, :currency(Market { name: name.text, rule }))
-      }
+      evaluator.globals.define_each(names, names.map(name => Operand {
+        value: :currency(Market { name: name.text, rule }),
+        place: name.place,
+      }))
     }
     :observables(names, adjustment) => {
       rule = rule_of(edit evaluator, adjustment)
-      for name in names {
-        evaluator.globals.define(name, :observable(Market { name: name.text, rule }))
-      }
+      evaluator.globals.define_each(names, names.map(name => Operand {
+        value: :observable(Market { name: name.text, rule }),
+        place: name.place,
+      }))
     }
     :bind(binding) => {
       operand = evaluator.evaluate(binding.value)
