@@ -1,4 +1,5 @@
 // Turns the declarations in some files into contracts that can be judged.
+import ./contexts { Context, meaning_in }
 import ./evaluator { Evaluator, Whole, most_open_calls }
 import ./formulas { Fact, Formulas, Id }
 import ./parser { parse }
@@ -28,12 +29,31 @@ spec fn read_so_far(evaluator: Evaluator, contracts: [Contract], all: Formulas) 
 }
 
 spec fn is_at_top_level(evaluator: Evaluator) -> Bool {
-  evaluator.locals.size() == 0 and evaluator.open_calls == 0
+  evaluator.locals.size() == 0
+    and evaluator.open_calls == 0
+    and evaluator.earlier_names <= evaluator.globals.size()
 }
 
 // The book as it would stand if no more names were declared.
 spec fn whole_so_far(evaluator: Evaluator, all: Formulas) -> Whole {
   Whole { formulas: all, globals: evaluator.globals.meanings(all), call_limit: most_open_calls }
+}
+
+// Whether an `include` of the contract gives just the payments and choices that it was judged on.
+spec fn means_the_same(whole: Whole, contract: Contract) -> Bool {
+  some(:fixed(:template(template))) = meaning_in(whole.globals, contract.name) else return false
+  inside = Context {
+    globals: whole.globals,
+    locals: [],
+    earlier_names: template.earlier_names,
+    calls_left: whole.call_limit,
+  }
+
+  template.definition.parameters.is_empty()
+    and identical(
+      plan_of(contract.term, whole.formulas),
+      :sequence(block_plans(inside, template.definition.body)),
+    )
 }
 
 // The files are read in order, and each can use the names that came before.
@@ -43,12 +63,26 @@ pub fn read_book(files: [Str]) -> Book {
     identical(planned(result.contracts, result.formulas), reading_of(files).contracts)
   }
 
+  // No later declaration changes what a contract means, however deeply it's included.
+  claim every call_limit: Int {
+    if succeeds and call_limit >= most_open_calls {
+      whole = Whole { formulas: result.formulas, globals: reading_of(files).globals, call_limit }
+      every contract in result.contracts { means_the_same(whole, contract) }
+    }
+  }
+
   var evaluator = Evaluator {}, contracts = List<Contract>()
   for file, text in files {
     invariant is_at_top_level(evaluator)
     invariant every all: Formulas {
       if all.extends(evaluator.formulas) {
         identical(read_so_far(evaluator, contracts, all), reading_of(files[..file]))
+      }
+    }
+
+    invariant every whole: Whole {
+      if whole.continues(evaluator) {
+        every contract in contracts { means_the_same(whole, contract) }
       }
     }
 
@@ -61,6 +95,12 @@ pub fn read_book(files: [Str]) -> Book {
             read_so_far(evaluator, contracts, all),
             reading_of(files[..file]).after_all(declarations[..at]),
           )
+        }
+      }
+
+      invariant every whole: Whole {
+        if whole.continues(evaluator) {
+          every contract in contracts { means_the_same(whole, contract) }
         }
       }
 
@@ -92,6 +132,17 @@ fn declare(edit evaluator: Evaluator, declaration: Declaration, edit contracts: 
       whole_so_far(old evaluator, all).context(evaluator),
       read_so_far(old evaluator, old contracts, all).context(),
     )
+  }
+
+  claim every whole: Whole {
+    if succeeds and whole.continues(evaluator) {
+      whole.continues(old evaluator)
+        and if every contract in old contracts { means_the_same(whole, contract) } {
+          every contract in contracts { means_the_same(whole, contract) }
+        } else {
+          true
+        }
+    }
   }
 
   earlier_names = evaluator.globals.size()
