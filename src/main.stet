@@ -6,9 +6,11 @@ import error
 import io
 import printf
 import ./books { Book, read_book }
+import ./formulas { Formulas, Id }
 import ./reports { Reporter }
 import ./sources { Mistake, Source }
-import ./verdicts { judge }
+import ./terms { Action, Term }
+import ./verdicts { depends_backward, judge }
 
 // Checks that no payment or choice depends on a later observation or decision.
 data Options {
@@ -58,6 +60,12 @@ fn print_expressions(book: Book, reporter: Reporter, add: fn([u8]) fails io.Erro
   add(reporter.expressions(shared_heading, printed, book.formulas.nodes.size))
 }
 
+spec fn is_sound(formulas: Formulas, term: Term) -> Bool {
+  every action: Action {
+    every fact: Id { not depends_backward(formulas, term, action, fact) }
+  }
+}
+
 // Returns how many contracts were rejected.
 fn print_report(
   book: Book,
@@ -65,10 +73,18 @@ fn print_report(
   options: Options,
   add: fn([u8]) fails io.Error,
 ) -> Int {
+  claim if succeeds {
+    (result == 0) == every contract in book.contracts { is_sound(book.formulas, contract.term) }
+  }
+
   reporter = Reporter { sources, formulas: book.formulas }
   if options.expressions { print_expressions(book, reporter, add) }
   var rejected = 0
-  for contract in book.contracts {
+  for at, contract in book.contracts {
+    invariant rejected >= 0
+      and (rejected == 0)
+        == every done in book.contracts[..at] { is_sound(book.formulas, done.term) }
+
     verdict = judge(book.formulas, contract.term)
     is_accepted = verdict.is_accepted()
     if not is_accepted { rejected += 1 }
@@ -91,6 +107,19 @@ fn complain(outcome: Outcome, message: Str) -> Outcome {
 }
 
 fn run(options: Options) -> Outcome {
+  // A script can rely on the outcome: it's about every contract, and there's at least one.
+  claim if result is :accepted | :rejected {
+    any read_book(_) returned book {
+      book.contracts.size > 0
+        and (result is :accepted)
+          == every contract in book.contracts { is_sound(book.formulas, contract.term) }
+    }
+  }
+
+  claim if result is :bad_input {
+    every read_book(_) returned book { book.contracts.is_empty() }
+  }
+
   sources = options.files.map(file => read_source(file)) catch e {
     return complain(:bad_input, "foresight: {e}")
   }
