@@ -71,6 +71,35 @@ test "what can't take place is refused" {
   expect outcome(`if SPX(2027-06-01) {}`) == "expected a condition, but this is an amount"
 }
 
+test "a value in the wrong place is refused" {
+  expect outcome("USD pays Client USD 1 on 2027-06-01")
+    == "expected a party, but this is a currency"
+  expect outcome(`London chooses on 2027-06-01 { a {} b {} }`)
+    == "expected a party, but this is a calendar"
+  expect outcome("Bank pays Client Bank 1 on 2027-06-01")
+    == "expected a currency, but this is a party"
+  expect outcome("Bank pays Client USD SPX([2027-06-02]) on 2027-06-01")
+    == "expected an amount, but this is a list"
+  expect outcome("Bank pays Client USD 1 on [2027-06-01]") == "expected a date, but this is a list"
+  expect outcome("let x = [[2027-06-01]] {each("+ 1 day", "following London")}")
+    == "expected a date, but this is a list"
+  expect outcome(each(`for d in 2027-06-01 {}`, "let d = last(2027-06-01)"))
+    == "expected a list, but this is a date"
+  expect outcome_of_file("currency EUR following 2 days")
+    == "expected a calendar, but this is a length of time"
+  expect outcome_of_file(`contract a {} let x = a + 1`)
+    == "expected an amount, but this is a contract or a template"
+}
+
+test "text that's out of place is refused, and not skipped" {
+  expect outcome_of_file(`contract c {} Bank pays Client USD 1 on 2027-06-01`)
+    == "expected a declaration, such as `contract` or `calendar`, but found `Bank`"
+  expect outcome("Bank owes Client USD 1 on 2027-06-01")
+    == "expected `pays` or `chooses`, but found `owes`"
+  expect outcome_of_file(`calendar C from 2027 to 2028 { weekend none }`)
+    == "expected a date, but found `2027`"
+}
+
 const library = `
   let gain(S, start, end) = S(end) / S(start) - 1
   template forward(amount, date) { Bank pays Client USD amount on date }
@@ -146,4 +175,17 @@ test "the deepest nesting that parses can be expanded" {
   amount = "abs(".repeat(199) + "1" + ") + 1".repeat(199)
   body = `if 1 > 0 {`.repeat(199) + "Bank pays Client USD {amount} on 2027-06-01" + "}".repeat(199)
   expect outcome(body) == "06-01"
+}
+
+test "templates and functions can both be at their deepest at once" {
+  var text =
+    `let f0(x) = x template t0 { Bank pays Client USD f498(SPX(2027-06-02)) on 2027-06-01 }`
+  for n in 1..=498 {
+    text.add(" let f{n}(x) = f{n - 1}(x) template t{n} \{ include t{n - 1} }")
+  }
+
+  expect outcome_of_file("{text} contract c \{ include t498 }") == "06-01!"
+  expect outcome_of_file(
+    "{text.replace("f0(x) = x", "f0(x) = f0(1)")} contract c \{ include t498 }"
+  ) == "`f0` uses itself, or is nested too deeply"
 }
