@@ -88,19 +88,12 @@ pub fn read_book(files: [Str]) -> Book {
 
     declarations = parse(text, file)
     for at, declaration in declarations {
-      invariant is_at_top_level(evaluator)
       invariant every all: Formulas {
         if all.extends(evaluator.formulas) {
           identical(
             read_so_far(evaluator, contracts, all),
             reading_of(files[..file]).after_all(declarations[..at]),
           )
-        }
-      }
-
-      invariant every whole: Whole {
-        if whole.continues(evaluator) {
-          every contract in contracts { means_the_same(whole, contract) }
         }
       }
 
@@ -351,16 +344,8 @@ fn expand_options(edit evaluator: Evaluator, options: [Option]) -> List<Term> {
 
   var arms = List<Term>()
   arms.reserve(options.size)
-  for at, option in options {
+  for option in options {
     invariant evaluator.follows(old evaluator)
-    invariant every whole: Whole {
-      if whole.continues(evaluator) {
-        identical(
-          plans_of(arms, whole.formulas),
-          option_plans(whole.context(old evaluator), options[..at]),
-        )
-      }
-    }
 
     arms.push(expand_block(edit evaluator, option.body))
   }

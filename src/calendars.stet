@@ -118,19 +118,15 @@ pub spec fn month_of(day: Int) -> Int {
 
 fn month_start(day: Day) -> Day {
   claim every other: Day { (other < result) == (month_of(other) < month_of(day)) } by {
-    time.date_round_trip_from_day(other)
     time.epoch_day_is_monotonic(date_of(other), time.Date { ..date_of(day), day: 1 })
   }
 
-  proof time.date_round_trip_from_day(day)
   day - date_of(day).day + 1
 }
 
 fn month_end(day: Day) -> Day {
   claim every other: Day { (other > result) == (month_of(other) > month_of(day)) } by {
     date = date_of(day)
-    time.date_round_trip_from_day(day)
-    time.date_round_trip_from_day(other)
     time.epoch_day_is_monotonic(
       time.Date { ..date, day: time.month_length(date.year, date.month) },
       date_of(other),
@@ -148,8 +144,6 @@ fn Calendar.opens_later_in_month(self, day: Day) -> Bool {
   }
 
   for other in day..=month_end(day) {
-    invariant @is_closed(day, other - 1)
-
     if @is_business_day(other) { return true }
   }
 

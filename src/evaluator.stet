@@ -108,19 +108,7 @@ pub fn Evaluator.evaluate_all(edit self, expressions: [Expression]) -> List<Oper
 
   var operands = List<Operand>()
   operands.reserve(expressions.size)
-  for at, expression in expressions {
-    invariant @follows(old self)
-    invariant every whole: Whole {
-      if whole.continues(self) {
-        identical(
-          meanings_of(operands, whole.formulas),
-          whole.context(old self).meanings(expressions[..at]),
-        )
-      }
-    }
-
-    operands.push(@evaluate(expression))
-  }
+  for expression in expressions { operands.push(@evaluate(expression)) }
 
   operands
 }

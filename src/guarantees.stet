@@ -56,18 +56,14 @@ pub proof fn reads_what_is_written(all: Formulas, id: Id, need: Need) {
 
   claim all.needs_of(id).has(need) == reads_need(all, id, need)
 
-  needs_of_computed(all, id)
   if id >= all.nodes.size { return }
   if all.nodes[id].formula is :computed(operands) {
     prove all.needs_of(id).has(need) == any operand in operands { all.needs_of(operand).has(need) }
-    prove reads_need(all, id, need) == any operand in operands { reads_need(all, operand, need) }
     prove every operand in operands {
       all.needs_of(operand).has(need) == reads_need(all, operand, need)
     } by {
       reads_what_is_written(all, operand, need)
     }
-  } else {
-    prove all.reads(id, id)
   }
 }
 
@@ -188,7 +184,6 @@ proof fn same_later_facts(all: Formulas, id: Id, day: Day) {
 proof fn same_actions(all: Formulas, term: Term, day: Day) {
   claim acts_on(plan_of(term, all), day) == has_action_on(term, day)
 
-  if term is :action(action) { prove contains(term, action) }
   if term is :included(inner) { same_actions(all, inner, day) }
   if term is :sequence(terms) | :branch(_, terms) {
     prove every inner in terms {
@@ -219,7 +214,6 @@ proof fn same_backward(all: Formulas, term: Term, day: Day) {
   claim sees_ahead_on(plan_of(term, all), day) == has_backward_on(all, term, day)
 
   if term is :action(action) and action.act is :payment(paid) {
-    same_later_facts(all, paid.amount, day)
     prove is_backward(all, term, action, day) == reads_later(all, paid.amount, day)
   }
 

@@ -174,8 +174,6 @@ fn every_period(step: Tenor, start: Day, end: Day) -> List<Day> {
     and result.last() == end
 
   var days = List<Day>()
-  proof time.date_round_trip_from_day(start)
-  prove step.shifted_day(start, 0) == start
   loop {
     invariant days + periods_after(days.size, step, start, end)
       == periods_after(0, step, start, end)
@@ -207,9 +205,6 @@ fn every_business_day(count: Count, calendar: Calendar, start: Day, end: Day) ->
   var days = List<Day>(), seen = 0
   for day in start..=end {
     invariant seen == open_days(calendar, start, day - 1).size
-    invariant days == open_days(calendar, start, day - 1)
-      .filter(done => open_days(calendar, start, done - 1).size % max(count, 1) == 0)
-    invariant rises_within(days, start, day - 1)
     invariant day == start or calendar.covers(start)
 
     if not calendar.is_business_day(day) { continue }
@@ -239,18 +234,5 @@ proof fn shifts_rise(step: Tenor, start: Day, times: Int) {
 
   claim if step.shifted_day(start, times + 1) is some(next) {
     step.shifted_day(start, times) is some(day) and day < next
-  }
-
-  (count, more) = (step.count * times, step.count * (times + 1))
-  prove 0 <= count < more
-  months_rise(start, count, more)
-  months_rise(start, 12 * count, 12 * more)
-}
-
-proof fn months_rise(start: Day, count: Int, more: Int) {
-  require 0 <= count < more
-
-  claim if months_later(start, more) is some(next) {
-    months_later(start, count) is some(day) and day < next
   }
 }

@@ -67,7 +67,6 @@ pub fn Scope.define_each(edit self, names: [Name], operands: [Operand]) {
   }
 
   for at, name in names {
-    invariant @extends(old self)
     invariant every all: Formulas {
       identical(
         @meanings(all),
@@ -85,10 +84,5 @@ pub fn Scope.size(self) -> Size { @values.size }
 pub fn Scope.shrink_to(edit self, size: Size) {
   claim identical(@entries(), (old self).entries().first_items(size))
 
-  while @values.size > size {
-    invariant min(size, (old @values).size) <= @values.size <= (old @values).size
-    invariant identical(@entries(), (old self).entries()[..@values.size])
-
-    @values.swap_remove(@values.key_at(@values.size - 1))
-  }
+  while @values.size > size { @values.swap_remove(@values.key_at(@values.size - 1)) }
 }
