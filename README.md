@@ -36,19 +36,37 @@ It exits with 0 if every contract is accepted, 1 if any is rejected, 2 if the in
 
 ## What's proved
 
-These hold for a contract once its text has been read, its loops and templates expanded, and its dates worked out.
+The proofs begin with what the parser gives, and end before the report is put into words. They're about input that isn't refused. What a contract means is restated from LANGUAGE.md in src/meanings.stet, src/contexts.stet, src/plans.stet and src/readings.stet, so a change to the language has to be made there too.
 
+**The verdict**
+- A contract is accepted exactly when none of its payments and choices, as written and after adjustment, depends on a later observation or decision (src/guarantees.stet). All of those dependencies are found, and no others (src/verdicts.stet).
 - Nothing observed or decided after the day of an accepted payment or choice can change whether it takes place, or how much is paid, whatever the arithmetic is (src/worlds.stet).
-- A contract is accepted exactly when it has no backward dependency, and all of those are found, and no others (src/verdicts.stet).
-- Every payment and choice is found. Its needs are exactly the observations and decisions in its amount and in the conditions and choices that govern it, and those are enough to settle it (src/terms.stet, src/verdicts.stet, src/worlds.stet).
-- An amount or a condition is known on the day of the last observation that it's worked out from, and no sooner (src/formulas.stet).
+- A run that finishes its report counts as accepted exactly when every contract is (src/main.stet).
 
-Also, when a date is adjusted, the result is the business day that the convention names, and a business day is never moved (src/calendars.stet). Telling a date's weekday and the ends of its month is only tested.
+**Reading a contract**
+- Names, functions, loops and templates expand into just the payments and choices that are written. No operand is dropped, and every payment and observation gets the adjustment of its currency or observable (src/evaluator.stet, src/books.stet).
+- An amount or a condition is known on the day of the last observation in it, and no sooner. So an average waits for every one of its adjusted dates (src/guarantees.stet).
+- No later declaration changes what an included contract means (src/books.stet).
+
+**Dates**
+- An adjusted date is the business day that its convention names, and a business day is never moved. An adjustment is refused only if it reaches a day that the calendar doesn't cover (src/calendars.stet).
+- A shift leads to the day that LANGUAGE.md says, and a schedule has just its dates, in order. They fail only by leaving their calendar, or for a shift, the years 0 to 9999. Refusing a schedule that's empty, backward or has a step of 0 is only tested (src/schedules.stet).
+
+**Needs**
+- Every payment and choice is found, in the order written and as often as it occurs. Its needs are exactly the observations and decisions in its amount and in the conditions and choices that govern it, and those are enough to settle it (src/terms.stet, src/verdicts.stet, src/worlds.stet).
+- A decision's option is named exactly when the payment is inside it, or it's the only one that isn't certain to stop the contract first. If another is chosen, the payment doesn't take place (src/terms.stet, src/worlds.stet).
+- Each observation is rightly marked as being for the amount, a condition or both (src/purposes.stet).
+
+If a loop or a template repeats a payment or a choice with the very same amount and date, the claims about its needs and options cover those copies together. Which copy has which is only tested.
 
 ## What's only tested
 
-- Reading the language and expanding it. That includes giving an average all of its observations, and applying each adjustment before dates are compared.
-- Shifting dates and making schedules.
-- The words of the report, and the exit code.
+- Parsing, which includes reading a calendar's holidays and the names of the conventions.
+- That valid input isn't refused, and which input is, with what message.
+- The words and order of the report, the places and "moved from" notes in it, and the number of each exit code.
 
-src/model.tests compares the reports on 1,000 generated contracts with a model that carries each one out in every possible way. test/large.sh checks a book of 10,000 ten-year swaps, which takes about two seconds and 600 MB, and thirty years of daily choices.
+src/model.tests compares the checker with a model that has its own date arithmetic, and carries each contract out in every possible way. It tries 3,000 generated files, and compares the reports on over 2,000. The rest are refused by both, or have too many branches to try. They have calendars of their own, dates around month ends, and every statement, operator, convention and built-in function. test/large.sh checks a book of 10,000 ten-year swaps, which takes about two seconds and 600 MB, and thirty years of daily choices.
+
+## What's checked as it runs
+
+The program isn't proved to finish, or never to crash. Input that's nested too deeply is refused. A few things that only a bug could break are checked on every use, and end the run with 101: that a formula's number exists, that no amount is worked out from a decision, and that at most 1,000 calls are open.

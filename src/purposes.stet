@@ -19,7 +19,7 @@ spec fn use_of(is_in_amount: Bool, is_in_condition: Bool) -> Use? {
   }
 }
 
-// An observation that's written in several places is one need.
+// What each observation is needed for. One that's written in several places is one need.
 pub fn observation_uses(formulas: Formulas, needs: Needs) -> Map<Need, Use> {
   claim every need: Need {
     result.get(need) == use_of(

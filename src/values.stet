@@ -29,7 +29,7 @@ pub type Value =
   | function(Declared<Function>)
   | template(Declared<Template>)  // A contract is one too, with no parameters.
 
-// An amount or a condition is only a number, so its meaning depends on the book's formulas.
+// An amount or a condition only refers to a formula, so its meaning depends on `all` of those.
 pub spec fn Value.meaning(self, all: Formulas) -> Meaning {
   match self {
     :amount(id) | :condition(id) => :formula(all.needs_of(id))
