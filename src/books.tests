@@ -154,6 +154,15 @@ test "a built-in function is hidden only after the declaration that takes its na
     == "expected an observable or a function, but this is an amount"
 }
 
+test "a built-in function can be passed to a template, and no later declaration replaces it" {
+  templates = """
+    template option(payoff) \{ {early_average.replace("average", "payoff")} }
+    template asian \{ include option(average) }
+    """
+  expect outcome_of_file("{templates} {each(own_average, "")} contract c \{ include asian }")
+    == "03-02!"
+}
+
 test "any other top-level name only has to be declared before a template is used" {
   expect outcome_of_file(
     `template t { Bank pays Client USD 1 on due } let due = 2027-06-01 contract c { include t }`
