@@ -34,6 +34,16 @@ pub spec fn Context.builtin(self, name: Name) -> Builtin? {
   }
 }
 
+// A built-in function's name means what it did where it was written, whatever is declared later.
+pub proof fn later_names_hide_no_builtin(context: Context, later: [Named], name: Str) {
+  require context.earlier_names <= context.globals.size, Builtin.from_name(name) is not none
+
+  claim identical(
+    Context { ..context, globals: context.globals + later }.look_up(name),
+    context.look_up(name),
+  )
+}
+
 pub spec fn paired(names: [Name], meanings: [Meaning]) -> List<Named> {
   range_list(0, names.size)
     .map(at => Named { name: names[at].text, meaning: meanings.get(at) else :nonsense })

@@ -160,6 +160,7 @@ fn Evaluator.find_builtin(self, name: Name) -> Builtin? {
 }
 
 pub fn Evaluator.look_up(self, name: Name) -> Operand {
+  claim if Builtin.from_name(name.text) is not none { succeeds }
   claim every whole: Whole {
     if succeeds and whole.continues(self) {
       identical(result.meaning(whole.formulas), whole.context(self).look_up(name.text))
