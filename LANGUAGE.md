@@ -79,4 +79,4 @@ Dates never depend on observations. To pay on one of two dates, write an `if` st
 | `first(list)`, `last(list)` | By position, and not by date. |
 | `periods(dates)` | Each date paired with the next. |
 
-A `let`, a parameter or a list can hold anything: an amount, a condition, a date, a length of time, a calendar, a party, a currency, an observable, a list, a function or a template.
+A `let`, a parameter or a list can hold anything: an amount, a condition, a date, a length of time, a calendar, a party, a currency, an observable, a list, a function (built in or your own) or a template.

@@ -27,6 +27,6 @@ LANGUAGE.md has the rules of the language.
 - A holiday outside its calendar's range is refused, as a likely typing mistake.
 - Three numbers joined by `-` with no spaces have to be a date, so `10-2-3` is refused.
 - A name inside a contract, a template or a function may hide a top-level one, but no other.
-- A template or a function looks up top-level names when it's used, so they only have to be declared by then. A call of a built-in function is the exception, as LANGUAGE.md says.
+- A template or a function looks up top-level names when it's used, so they only have to be declared by then. The name of a built-in function is the exception, as LANGUAGE.md says.
 - Blocks and expressions may each be written 200 deep, and reach 500 deep through templates and functions.
 - There's no limit on how far loops and templates expand, other than memory.

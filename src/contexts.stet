@@ -22,16 +22,13 @@ pub spec data Context {
 }
 
 pub spec fn Context.look_up(self, name: Str) -> Meaning {
+  if @builtin(name) is some(builtin) { return :fixed(:builtin(builtin)) }
   meaning_in(@locals, name) else meaning_in(@globals, name) else :nonsense
 }
 
-pub spec fn Context.builtin(self, name: Name) -> Builtin? {
-  is_taken = any at, named in @globals { at < @earlier_names and named.name == name.text }
-  if is_taken or meaning_in(@locals, name.text) is not none {
-    none
-  } else {
-    Builtin.from_name(name.text)
-  }
+pub spec fn Context.builtin(self, name: Str) -> Builtin? {
+  is_taken = any at, named in @globals { at < @earlier_names and named.name == name }
+  if is_taken or meaning_in(@locals, name) is not none { none } else { Builtin.from_name(name) }
 }
 
 // A built-in function's name means what it did where it was written, whatever is declared later.
@@ -125,8 +122,8 @@ pub spec fn Context.after_steps(self, first: Meaning, steps: [Step], count: Int)
 pub spec fn Context.call(self, name: Name, arguments: [Meaning]) -> Meaning {
   decreases (max(@calls_left, 0), 0, 0)
 
-  if @builtin(name) is some(builtin) { return builtin_meaning(builtin, arguments) }
   match @look_up(name.text) {
+    :fixed(:builtin(builtin)) => builtin_meaning(builtin, arguments)
     :fixed(:observable(market)) => observed(market, arguments.first() else :nonsense)
     :fixed(:function(function)) if @calls_left > 0 => @inside_call(
       function.definition.parameters, function.earlier_names, arguments,

@@ -144,13 +144,11 @@ fn Evaluator.chain(edit self, take first: Operand, steps: [Step]) -> Value {
   left.value
 }
 
-fn Evaluator.find(self, name: Str) -> Value? { @locals.get(name) else @globals.get(name) }
-
 // A name hides a built-in function only from the text that comes after its declaration. Otherwise
 // it could change the meaning of a contract that already has its verdict.
 fn Evaluator.find_builtin(self, name: Name) -> Builtin? {
   claim every whole: Whole {
-    if whole.continues(self) { result == whole.context(self).builtin(name) }
+    if whole.continues(self) { result == whole.context(self).builtin(name.text) }
   }
 
   builtin = try Builtin.from_name(name.text)
@@ -167,7 +165,9 @@ pub fn Evaluator.look_up(self, name: Name) -> Operand {
     }
   }
 
-  value = @find(name.text)
+  value = @find_builtin(name).map(builtin => Value.builtin(builtin))
+    else @locals.get(name.text)
+    else @globals.get(name.text)
     else fail Mistake { place: name.place, message: "`{name.text}` isn't defined" }
   Operand { value, place: name.place }
 }
@@ -285,9 +285,8 @@ fn Evaluator.call(edit self, name: Name, arguments: [Operand], place: Place) -> 
     }
   }
 
-  if @find_builtin(name) is some(builtin) { return @call_builtin(builtin, name, arguments, place) }
-
   callee = @look_up(name)
+  if callee.value is :builtin(builtin) { return @call_builtin(builtin, name, arguments, place) }
   if callee.value is :function(function) {
     return @inside_call(
       name,

@@ -4,7 +4,7 @@ import ./formulas { Formulas, Id }
 import ./meanings { Meaning, market_day }
 import ./schedules { OutOfRange, Tenor }
 import ./sources { Mistake, Place }
-import ./syntax { Function, Template }
+import ./syntax { Builtin, Function, Template }
 
 pub data Rule { convention: Convention, calendar: Frozen<Calendar> }
 
@@ -26,6 +26,7 @@ pub type Value =
   | currency(Market)
   | observable(Market)
   | list(Frozen<Values>)
+  | builtin(Builtin)
   | function(Declared<Function>)
   | template(Declared<Template>)  // A contract is one too, with no parameters.
 
@@ -50,7 +51,7 @@ fn Value.kind(self) -> Str {
     :currency(_) => "a currency"
     :observable(_) => "an observable"
     :list(_) => "a list"
-    :function(_) => "a function"
+    :builtin(_) | :function(_) => "a function"
     :template(_) => "a contract or a template"
   }
 }
