@@ -96,6 +96,18 @@ test "every expression can be listed with the date on which it's known" with sce
   })
 }
 
+test "a call is shown and dated as a call, and not as its function's body" with scenarios {
+  input = `
+    let x = 1 let double(x) = x * 2
+    contract c { Bank pays Client USD double(SPX(2027-06-01)) on 2027-06-01 }
+    `
+  with_tool(() => {
+    lines = run_command("-e markets -", input: input).stdout.lines().map(line => Text(line))
+    expect lines.has("  2027-06-01  Bank pays Client USD double(SPX(2027-06-01))")
+    expect lines.has("  known on 2027-06-01   double(SPX(2027-06-01))  (-:2:35)")
+  })
+}
+
 fn refusal(message: Str) -> CommandResult { CommandResult { exit_code: 2, stderr: "{message}\n" } }
 
 test "input that can't be checked exits with 2, and gives no verdict" with scenarios {

@@ -23,6 +23,14 @@ test "a fixed payment needs nothing" {
   ]
 }
 
+test "a payment of one fixing isn't shown as a payment of them all" {
+  dates = "let dates = [2027-06-01, 2027-06-02]"
+  expect last_paragraph("{dates} Bank pays Client USD first(SPX(dates)) on 2027-06-01")[0]
+    == "2027-06-01  Bank pays Client USD first(SPX(dates))"
+  expect last_paragraph("{dates} for x in SPX(dates) \{ Bank pays Client USD x on 2027-06-03 }")[0]
+    == "2027-06-03  Bank pays Client USD SPX(2027-06-02)"
+}
+
 test "needs are listed once each, by date, with what they're for" {
   body = `
     let a = 2027-06-01 let b = 2027-06-02
