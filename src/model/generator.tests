@@ -1,10 +1,11 @@
 // Generates expressions, and the top-level declarations that they use.
 import random { Rng }
-import ../books { read_book }
+import ../books { Book, read_book }
 import ../calendars { date_of }
-import ../sources { Mistake }
-import ../verdicts { needs }
-import ./dates { Calendar, Refused }
+import ../reports { Reporter }
+import ../sources { Mistake, Source }
+import ../verdicts { judge, needs }
+import ./dates { Calendar, Date, Refused }
 import ./expressions { Expression, Form, Market, Names }
 import ./markets { any_calendar, any_date, any_rule, any_unit, one_of }
 
@@ -244,7 +245,21 @@ fn Generator.computed(edit self, shapes: [Str], depth: Int) -> Expression {
   written(text, :compute(operands))
 }
 
-test "an amount has the model's observations" (seed: Int) {
+// The payment's title has the amount as it's written, and the list of expressions has its date.
+fn expect_shown(book: Book, text: Str, amount: Expression, known: Date?) {
+  sources = [Source { name: "generated", text }]
+  reporter = Reporter { sources, formulas: book.formulas }
+  paragraph = reporter.finding(judge(book.formulas, book.contracts[0].term).findings[0], true)
+  shown = paragraph.lines()[1].trim_prefix("  2028-01-01  Bank pays Client XAU ")
+  expect shown == amount.text or "({shown})" == amount.text
+
+  when = known.map(date => "on {date}") else "from the start"
+  what = if amount.form is :observe(market, _) { "{market.name} {when}" } else { shown }
+  expect reporter.expressions("", 0, book.formulas.nodes.size)
+    .contains("  known {when.pad_end(14)}  {what}  (")
+}
+
+test "an amount has the model's observations, and is shown as it's written" (seed: Int) {
   var made = Generator(seed), names = Names {}
   values = List.filled_by(4, _ => made.declare_let()).filter_map(value => value)
   made.locals = []
@@ -266,4 +281,7 @@ test "an amount has the model's observations" (seed: Int) {
   })
 
   expect Set.of(found) == Set.of(expected.map(need => "{need.subject} {need.date}"))
+  if amount.form is not :name(_) {
+    expect_shown(book, text, amount, expected.map(need => need.date).max())
+  }
 }
