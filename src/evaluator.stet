@@ -87,7 +87,7 @@ pub fn Evaluator.evaluate(edit self, expression: Expression) -> Operand {
       list_of(@comprehension(item, head.names, @evaluate(head.items).items()))
     :schedule(step, start, end) =>
       schedule_of(@evaluate(step), @evaluate(start), @evaluate(end), place)
-    :call(name, arguments) => @call(name, @evaluate_all(arguments), place)
+    :call(name, arguments) => @written_at(@call(name, @evaluate_all(arguments), place), place)
     :negated(operand) => :amount(@compute([@evaluate(operand).amount()], place))
     :opposite(operand) => :condition(@compute([@evaluate(operand).condition()], place))
     :conditional(test, if_true, if_false) =>
@@ -183,6 +183,22 @@ fn Evaluator.compute(edit self, take operands: List<Id>, place: Place) -> Id {
   }
 
   @formulas.add(:computed(operands), place)
+}
+
+// A call may give a formula that's written elsewhere, as in a function's body. The call then gets
+// one of its own, since the report shows a formula as the text at its place.
+fn Evaluator.written_at(edit self, take value: Value, place: Place) -> Value {
+  claim @follows(old self)
+  claim every all: Formulas {
+    if all.extends(@formulas) { identical(result.meaning(all), (old value).meaning(all)) }
+  }
+
+  match value {
+    :amount(id) | :condition(id) if @formulas.nodes[id].place == place => value
+    :amount(id) => :amount(@compute([id], place))
+    :condition(id) => :condition(@compute([id], place))
+    else => value
+  }
 }
 
 fn Evaluator.apply(

@@ -2,7 +2,7 @@
 import ./calendars { ContractDate, Day, date_of }
 import ./formulas { Formulas, Id, Known, Need }
 import ./purposes { Use, decision_guards, observation_uses }
-import ./sources { Source }
+import ./sources { Place, Source }
 import ./terms { Action, Event }
 import ./verdicts { Backward, Finding, amount_of, needs }
 
@@ -31,9 +31,20 @@ pub fn Reporter.finding(self, finding: Finding, is_brief: Bool) -> Text {
 
 fn Reporter.action(self, action: Action) -> Text {
   match action.act {
-    :payment(payment) =>
-      "{payment.payer} pays {payment.receiver} {payment.currency} {@excerpt(payment.amount)}"
+    :payment(payment) => "{payment.payer} pays {payment.receiver} {payment.currency} {@amount(payment.amount, action.place)}"
     :choice(party) => "{party} chooses"
+  }
+}
+
+// An observation that's paid through a name is spelled out, since its text may be `SPX(dates)`.
+fn Reporter.amount(self, id: Id, payment: Place) -> Text {
+  node = @formulas.nodes[id]
+  if node.formula is :fact(fact)
+      and fact.subject is :observation(observable)
+      and not payment.contains(node.place) {
+    "{observable}({date_of(fact.date.day)})"
+  } else {
+    @excerpt(id)
   }
 }
 

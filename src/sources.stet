@@ -8,6 +8,10 @@ pub data Place { file: Size, line: Int, column: Int, start: Size, end: Size }
 // From the start of this place to the end of a later one.
 pub fn Place.through(self, last: Place) -> Place { Place { ..self, end: last.end } }
 
+pub fn Place.contains(self, inner: Place) -> Bool {
+  @file == inner.file and @start <= inner.start and inner.end <= @end
+}
+
 // Input that can't be understood. In a template or a function, `calls` says how it was reached,
 // from the innermost call outward.
 pub data Mistake { place: Place, message: Text, calls: List<Place> = [] }
