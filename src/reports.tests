@@ -73,3 +73,12 @@ test "a backward dependency says how it arises" {
     "observed at c:3:4, moved from 2027-03-26 by following London",
   ]
 }
+
+test "a late observation that's made in every round is reported once" {
+  amount = "average([SPX(d) / SPX(2027-06-02) for d in [2027-01-04, 2027-01-05]])"
+  expect last_paragraph("Bank pays Client USD {amount} on 2027-06-01", is_brief: true)[2..] == [
+    "error: depends on SPX on 2027-06-02, 1 day later",
+    "through the amount",
+    "observed at c:2:40",
+  ]
+}
