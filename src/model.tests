@@ -179,6 +179,10 @@ fn compare_event(paragraph: Str, event: ModelEvent, needs: [(Need, Text)]) -> Bo
   }
 
   expect Set.of(lines_after(paragraph, "error: depends on ")) == late
+
+  // A need may have several errors, but each has to say something new.
+  errors = paragraph.split_text("    error: ").list()
+  expect errors.all(error => errors.count(other => other == error) == 1)
   late.is_empty()
 }
 
