@@ -19,7 +19,7 @@
 ## Other rules that a user would notice
 LANGUAGE.md has the rules of the language.
 - The first mistake in the input ends the run, and no contract gets a verdict. So does input that has no contract at all.
-- Payments and choices are listed in the order written, and their needs by date.
+- Payments and choices are listed in the order written, and their needs by date. An error that would be repeated word for word under one of them is shown once.
 - A payment's amount is shown as it's written. If it's just a name, the expression that the name stands for is shown, and an observation with its adjusted date.
 - A payment to oneself is refused, and so is a statement or a loop's round that comes after a certain `stop`.
 - If two dates of a schedule are adjusted to the same day, both are kept.

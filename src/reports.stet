@@ -21,12 +21,14 @@ pub fn Reporter.finding(self, finding: Finding, is_brief: Bool) -> Text {
     text.add(@needs(finding.event))
   }
 
-  var backward = finding.backward.sorted_by(
+  backward = finding.backward.sorted_by(
     found => (@formulas.fact(found.fact).date.day, found.fact, found.source)
   )
-  backward.dedup()
-  for found in backward { text.add(@backward(action, found)) }
-  text
+
+  // The rounds of a loop often give the same error, which is shown once.
+  var errors = Set<Text>()
+  for found in backward { errors.add(@backward(action, found)) }
+  text + errors.keys().join("")
 }
 
 fn Reporter.action(self, action: Action) -> Text {
