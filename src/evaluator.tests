@@ -38,6 +38,11 @@ test "dates and schedules are shifted and adjusted" {
     == "[2027-02-27, 2027-03-31, 2027-04-27]"
 }
 
+test "a schedule can start on an adjusted date" {
+  expect outcome("every 1 month from 2027-03-26 following L to 2027-05-30")
+    == "[2027-03-30, 2027-04-30, 2027-05-30]"
+}
+
 test "an observation is known on its adjusted date" {
   expect outcome("S(2027-03-26)") == "known 2027-03-26"
   expect outcome(each("FTSE(2027-03-26)", "S(2027-03-26 following L)")) == "known 2027-03-30"
