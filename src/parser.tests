@@ -28,6 +28,21 @@ test "dates are shifted and adjusted from left to right" {
     == "<every 3 months from a to a + 1 year | A>"
 }
 
+test "an expression needs no brackets where the next word or symbol ends it" {
+  hole = each(
+    "let x = every @ from a to b",
+    "let x = every s from @ to b",
+    "let x = if @ then @ else @",
+    "let x = [@ for y in @]",
+    "let x = f(@, [@, @], @)",
+    "let f(x) = @ let y = @",
+    `contract c { A pays B USD @ on @ include t(@, @) }`,
+    `contract c { A chooses on @ { a { if @ {} } b { for y in @ {} } } }`,
+  )
+  operator = each("or", "and", "<", "following", "modified preceding", "+", "*", "&")
+  expect complaint(hole.replace("@", "p {operator} q")) == "none"
+}
+
 test "a malformed expression is refused" {
   expect grouped("1 +") == "4: expected an expression, but found the end of the file"
   expect grouped("[]") == "2: expected an expression, but found `]`"
