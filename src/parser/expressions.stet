@@ -92,7 +92,7 @@ fn Parser.conditional(edit self) -> Form {
 fn Parser.schedule(edit self) -> Form {
   step = @expression()
   @skip("from")
-  start = @operators_from(Int(Level.sum))
+  start = @expression()
   @skip("to")
   :schedule(step, start, @operators_from(Int(Level.sum)))
 }
