@@ -100,6 +100,11 @@ test "text that's out of place is refused, and not skipped" {
     == "expected a date, but found `2027`"
 }
 
+test "a payment isn't lost in a comment that seems to end before it" {
+  expect outcome("# coupon\u{2028}Bank pays Client USD SPX(2027-06-02) on 2027-06-01\n")
+    == "a line has to end with LF or CR LF, and this has U+2028"
+}
+
 const library = `
   let gain(S, start, end) = S(end) / S(start) - 1
   template forward(amount, date) { Bank pays Client USD amount on date }
