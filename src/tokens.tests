@@ -26,3 +26,13 @@ test "what isn't a token is refused" {
   expect complaint("é") == "1:1 unexpected character U+00E9"
   expect complaint("# a\rstop") == "1:1 a line has to end with LF or CR LF, and this has a lone CR"
 }
+
+test "a comment may hold any character, except one that Unicode counts as a line break" {
+  refused = List
+    .filled_by(0x10000, code => Char.of(u32(code)))
+    .filter_map(char => char)
+    .filter(char => complaint("# a{char}stop") != "none")
+
+  // These are the classes BK, CR and NL of UAX #14. An LF just ends the comment.
+  expect refused.map(char => Int(char)) == [0x0b, 0x0c, 0x0d, 0x85, 0x2028, 0x2029]
+}
