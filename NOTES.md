@@ -26,6 +26,7 @@ LANGUAGE.md has the rules of the language.
 - Monthly steps have no end-of-month rule: a schedule from February 28 stays on the 28th.
 - An observation is known on its own date. A rate that's published a day later has to be written with that later date.
 - A holiday outside its calendar's range is refused, as a likely typing mistake.
+- A comment ends only at LF or CR LF. Any other line break in it, such as a lone CR or U+2028, is refused, since it would hide the next line.
 - Three numbers joined by `-` with no spaces have to be a date, so `10-2-3` is refused.
 - A name inside a contract, a template or a function may hide a top-level one, but no other.
 - A template or a function looks up top-level names when it's used, so they only have to be declared by then. The name of a built-in function is the exception, as LANGUAGE.md says.

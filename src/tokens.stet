@@ -49,10 +49,23 @@ pub fn tokenize(text: Str, file: Size) -> List<Token> {
   }
 }
 
-// An editor may show a lone CR as a line break, and what follows it would be silently left out.
+// An editor may break a line at any of these, and what follows would be silently left out.
 fn skip_comment(edit input: scan.Scanner, place: Place) {
-  if input.eat_until('\n').trim_end().has('\r') {
-    fail Mistake { place, message: "a line has to end with LF or CR LF, and this has a lone CR" }
+  for char in input.eat_until('\n').trim_end().chars {
+    if char is '\u{b}' | '\u{c}' | '\r' | '\u{85}' | '\u{2028}' | '\u{2029}' {
+      fail Mistake {
+        place,
+        message: "a line has to end with LF or CR LF, and this has {shown(char)}",
+      }
+    }
+  }
+}
+
+fn shown(char: Char) -> Text {
+  match char {
+    '!'..='~' => "`{char}`"
+    '\r' => "a lone CR"
+    else => "U+{Int(char).hex(4).upper_ascii()}"
   }
 }
 
@@ -68,8 +81,7 @@ fn read_token(edit input: scan.Scanner, place: Place) -> Kind {
     if input.eat(symbol) { return :symbol }
   }
 
-  shown = if first is '!'..='~' { "`{first}`" } else { "U+{Int(first).hex(4).upper_ascii()}" }
-  fail Mistake { place, message: "unexpected character {shown}" }
+  fail Mistake { place, message: "unexpected character {shown(first)}" }
 }
 
 fn read_number_or_date(edit input: scan.Scanner, place: Place) -> Kind {
