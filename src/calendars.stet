@@ -198,6 +198,10 @@ pub fn Calendar.adjust(self, day: Day, convention: Convention) -> Day {
   claim if succeeds { @is_open(result) }
   claim if @is_open(day) { succeeds and result == day }
 
+  // The same by the weekend and the holidays themselves, so that a slip in `is_open` shows.
+  claim (succeeds and result == day)
+    == (@first <= day <= @last and not @holidays.has(day) and not @weekend.has(weekday_of(day)))
+
   // It's refused only if the answer lies beyond the calendar, and so never between business days.
   claim fails == not @covers(@adjusted_day(day, convention))
   claim if succeeds { result == @adjusted_day(day, convention) }
