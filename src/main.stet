@@ -116,6 +116,9 @@ fn run(options: Options) -> Outcome {
     }
   }
 
+  // The book is read from as many texts as there are files.
+  claim before read_book(texts) { texts.size == options.files.size }
+
   claim if result is :bad_input {
     every read_book(_) returned book { book.contracts.is_empty() }
   }

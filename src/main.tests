@@ -57,6 +57,37 @@ test "a brief report has only verdicts and backward dependencies" with scenarios
   })
 }
 
+// For each file, whether each payment of its contract sees ahead.
+type Payments = List<Bool> where it.size <= 6
+type Desk = List<Payments> where 1 <= it.size <= 8
+
+test "every file and payment reaches the report" (desk: Desk, is_brief: Bool) with scenarios {
+  with_tool(() => {
+    var command: Text = if is_brief { "--brief markets" } else { "markets" }
+    var expected = List<Text>()
+    for file, payments in desk {
+      expected.push("contract c{file}: {if payments.has(true) { "REJECTED" } else { "accepted" }}")
+      var body = ""
+      for at, sees_ahead in payments {
+        payment = "Bank pays Client USD {at} * SPX(2027-06-0{if sees_ahead { 2 } else { 1 }})"
+        body.add("{payment} on 2027-06-01\n")
+        if sees_ahead or not is_brief { expected.push("  2027-06-01  {payment}") }
+      }
+
+      write_file("file{file}", "contract c{file} \{ {body} }")
+      command.add(" file{file}")
+    }
+
+    rejected = desk.count(payments => payments.has(true))
+    expected.push("{desk.size - rejected} accepted, {rejected} rejected")
+    report = run_command(command)
+    headings =
+      report.stdout.lines().filter(line => not (line.is_empty() or line.starts_with("    ")))
+    expect headings.join("\n") == expected.join("\n")
+    expect report.exit_code == if rejected == 0 { 0 } else { 1 }
+  })
+}
+
 test "accepted contracts exit with 0, and may come from standard input" with scenarios {
   with_tool(() => {
     expect run_command("-b markets -", input: book.lines()[1])
