@@ -54,6 +54,15 @@ test "a stop in one round holds back the later rounds" {
   expect outcome(body.replace("DATES", "[2027-06-02, 2027-06-01]")) == "06-02 06-01!"
 }
 
+test "each copy of an exactly repeated payment or choice has its own needs" {
+  action =
+    each("Bank pays Client USD fee on 2027-06-01", `Bank chooses on 2027-06-01 { a {} b {} }`)
+  rounds = "for d in [2027-05-04, 2027-07-01, 2027-08-02]"
+  expect outcome("let fee = 5 {rounds} \{ {action} if SPX(d) > 1 \{ stop } }")
+    == "06-01 06-01 06-01!"
+  expect outcome("let fee = 5 {rounds} \{ if SPX(d) > 1 \{ {action} } }") == "06-01 06-01! 06-01!"
+}
+
 test "a name carries its dependencies, and lasts to the end of its block" {
   expect outcome("let SPX = FTSE(2027-06-02) Bank pays Client USD SPX on 2027-06-01") == "06-01!"
   expect outcome("let x = FTSE(2027-06-02) Bank pays Client USD 1 on 2027-06-01") == "06-01"
