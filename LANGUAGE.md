@@ -49,11 +49,11 @@ A payment or a choice needs every observation in the conditions around it, and t
 | `d + 2 business days in London` | Counts only business days. With 0, it's the same as `following`. |
 | `d following London`, `d preceding London` | `d` if it's a business day, and otherwise the next one, or the one before. |
 | `d modified following London`, `d modified preceding London` | The same, but it goes the other way rather than leave the month. |
-| `London & NewYork` | The calendar that's open when both are. |
+| `London & NewYork` | The calendar that's open when both are. It's built each time, so in a large book, name it with a top-level `let`. |
 | `every 3 months from a to b` | A schedule of `a`, `a + 3 months`, `a + 6 months` and so on. It always ends with `b`, even if the last period is short. |
 | `every 1 business day in London from a to b` | The business days from `a` to `b`. With 5, the first of them and every fifth after it. |
 
-Shifts and adjustments apply from left to right, to a date or to each date of a list. An adjustment straight after `to b` applies to the whole schedule. The adjustment of a currency or an observable comes last of all, and a choice's date is adjusted only as it's written.
+Shifts and adjustments apply from left to right, to a date or to each date of a list. An adjustment straight after `to b` applies to the whole schedule, but a shift there moves only `b`. To shift every date, put the schedule in brackets. The adjustment of a currency or an observable comes last of all, and a choice's date is adjusted only as it's written.
 
 Dates never depend on observations. To pay on one of two dates, write an `if` statement.
 

@@ -32,7 +32,7 @@ New York opens again a day before London, so it prints:
 - `--expressions` first prints the date on which each amount and condition becomes known.
 - A file named `-` is standard input.
 
-It exits with 0 if every contract is accepted, 1 if any is rejected, 2 if the input can't be read or understood, and 3 if the report couldn't be written.
+It exits with 0 if every contract is accepted, 1 if any is rejected, 2 if the input can't be read or understood, and 3 if the report couldn't be written. A reader that stops early, such as `head`, ends it with 141.
 
 ## What's proved
 
@@ -41,15 +41,15 @@ The proofs begin with what the parser gives, and end before the report is put in
 **The verdict**
 - A contract is accepted exactly when none of its payments and choices, as written and after adjustment, depends on a later observation or decision (src/guarantees.stet). All of those dependencies are found, and no others (src/verdicts.stet).
 - Nothing observed or decided after the day of an accepted payment or choice can change whether it takes place, or how much is paid, whatever the arithmetic is (src/worlds.stet).
-- A run that finishes its report counts as accepted exactly when every contract is (src/main.stet).
+- A run that finishes its report counts as accepted exactly when every contract that it read is, and it reads as many texts as there are files. That each text is its file's is only tested (src/main.stet).
 
 **Reading a contract**
 - Names, functions, loops and templates expand into just the payments and choices that are written. No operand is dropped, and every payment and observation gets the adjustment of its currency or observable (src/evaluator.stet, src/books.stet).
 - An amount or a condition is known on the day of the last observation in it, and no sooner. So an average waits for every one of its adjusted dates (src/guarantees.stet).
-- No later declaration changes what an included contract means (src/books.stet).
+- No later declaration changes what an included contract means, or what a built-in function's name means in earlier text (src/books.stet, src/contexts.stet).
 
 **Dates**
-- An adjusted date is the business day that its convention names, and a business day is never moved. An adjustment is refused only if it reaches a day that the calendar doesn't cover (src/calendars.stet).
+- An adjusted date is the business day that its convention names, and only a weekend or a holiday is moved. An adjustment is refused only if it reaches a day that the calendar doesn't cover (src/calendars.stet).
 - A shift leads to the day that LANGUAGE.md says, and a schedule has just its dates, in order. They fail only by leaving their calendar, or for a shift, the years 0 to 9999. Refusing a schedule that's empty, backward or has a step of 0 is only tested (src/schedules.stet).
 
 **Needs**
@@ -63,10 +63,11 @@ If a loop or a template repeats a payment or a choice with the very same amount 
 
 - Parsing, which includes reading a calendar's holidays and the names of the conventions.
 - That valid input isn't refused, and which input is, with what message.
+- That every verdict, payment and need that was found is printed.
 - The words and order of the report, the places and "moved from" notes in it, and the number of each exit code.
 
 src/model.tests compares the checker with a model that has its own date arithmetic, and carries each contract out in every possible way. It tries 3,000 generated files, and compares the reports on over 2,000. The rest are refused by both, or have too many branches to try. They have calendars of their own, dates around month ends, and every statement, operator, convention and built-in function. test/large.sh checks a book of 10,000 ten-year swaps, which takes about two seconds and 600 MB, and thirty years of daily choices.
 
 ## What's checked as it runs
 
-The program isn't proved to finish, or never to crash. Input that's nested too deeply is refused. A few things that only a bug could break are checked on every use, and end the run with 101: that a formula's number exists, that no amount is worked out from a decision, and that at most 1,000 calls are open.
+The program isn't proved to finish, or never to crash. Input that's nested too deeply is refused, but nothing limits how far it expands. A few things that only a bug could break are checked on every use, and end the run with 101: that a formula's number exists, that no amount is worked out from a decision, and that at most 1,000 calls are open.
