@@ -1,35 +1,33 @@
 # Notes
 
 ## Open questions about the spec
-- **Is the same day soon enough?** The spec forbids an observation made *after* a payment, and has no times of day. So a payment or a choice may use an observation or a decision of its own day.
-- **Is a later decision as bad as a later observation?** The spec's rule names only observations. Nobody can know a decision before it's made either, so both are rejected.
-- **What counts as depending?** Nothing is priced, so numbers are never worked out. `0 * price` depends on the price, and both sides of every condition count as possible.
-- **What is known of a date that a calendar doesn't reach?** Nothing. Each calendar says which dates it covers, and asking it about any other is an error, since a missing holiday could hide a backward dependency.
-- **Which `average` does a template mean, if that name is declared between the template and its use?** The built-in one, as it did where the template was written. A later file would otherwise change what an earlier one says.
-- **Should a shift after `to b` move the whole schedule?** It moves only `b`, so that `to a + 1 year` works, though an adjustment there moves every date. So `every 3 months from a to b + 2 business days in London` adds a short last period, where a desk may mean a settlement lag. The alternative is to refuse business days there without brackets.
-- **Should the report tell apart two choices that one party makes on one day?** A need names a decision only by its party and date, so a payment may need one "to be exercise" and its twin "to be lapse". Likewise a payment in a template has the template's place, and not the `include`'s. Adding the places would make each line longer.
-- **Should there be a limit on size?** There's none, since any would refuse some valid book. So 30 templates that each include the last one twice can use up the memory. A full report on a daily knock-out by a running total takes time that grows with the cube of its length: about 3 seconds for two years and 40 for four, where `--brief` takes under one.
+- **In what order are one party's decisions of one day listed?** Lines are to keep their order, so needs are still sorted by their own date and then by their words. A decision's time is among its words, so the one at 10:00 comes before the one at 15:00, and one with no time comes last. The alternative is to ignore the times, and sort these by their options' names.
 
 ## Rules that must always hold
 1. No accepted payment or choice depends on an observation or a decision made after it, whether through its amount or through a condition.
-2. A contract is rejected only if it has such a dependency, and every one of them is reported.
+2. A contract is accepted exactly when everything that each payment and choice needs, through an amount, a condition or a choice, arrives by its deadline. Every need that arrives later is reported.
 3. Dates are compared after business day adjustment, and an adjusted date is the business day that its convention names.
-4. An expression is known on the day of the last observation in it, and no sooner. So an average is known only on the last of its dates, in whatever order they're written.
+4. An expression is known at the last arrival in it, and no sooner. So an average is known only when all of its observations have arrived, in whatever order they're written.
 5. Every possible payment is listed, with all the observations and decisions that it needs, and no others.
 6. Input that can't be understood is refused with its place, and is never accepted on a guess.
 7. A contract means the same wherever it's included as it did when it got its verdict, whatever has been declared since.
+8. An observation arrives on its adjusted date plus its `published` length, and a payment's deadline is its adjusted date minus its `cutoff` length, each at its time. Neither is adjusted again. A choice's date and time are both its deadline and its decision's arrival. With no time, it's the end of the day, after 23:59.
+9. A contract that's rejected without any timings is never accepted with them. So nothing arrives before its own date, and no deadline is after its payment's date: 0 business days `earlier` means `preceding`.
+10. Timings change nothing in the report on input that has none, even if it uses `published`, `cutoff`, `later`, `earlier` or `at` as a name.
 
 ## Other rules that a user would notice
 LANGUAGE.md has the rules of the language.
 - The first mistake in the input ends the run, and no contract gets a verdict. So does input that has no contract at all.
-- Payments and choices are listed in the order written, and their needs by date. An error that would be repeated word for word under one of them is shown once.
+- Payments and choices are listed in the order written, under their own dates. Their needs and errors are listed by the date observed or decided, and not by arrival. An error that would be repeated word for word under one of them is shown once.
 - A payment's amount is shown as it's written. If it's just a name, the expression that the name stands for is shown, and an observation with its adjusted date.
 - A decision that's needed "to be" an option has to be that one if the choice is reached. One that's needed "not to stop" has several options that can lead to the payment.
 - "Moved from" lists a date's adjustments since it was last shifted.
 - A payment to oneself is refused, and so is a statement or a loop's round that comes after a certain `stop`.
 - If two dates of a schedule are adjusted to the same day, both are kept.
 - Monthly steps have no end-of-month rule: a schedule from February 28 stays on the 28th.
-- An observation is known on its own date. A rate that's published a day later has to be written with that later date.
+- An arrival or a deadline that leaves its calendar is refused even if no verdict depends on it.
+- A `published` or a `cutoff` is shown in the report even if it moves nothing, as with `0 days`.
+- An error counts calendar days from the deadline's date to the arrival's. On the same date it says "later that day".
 - A holiday outside its calendar's range is refused, as a likely typing mistake.
 - A comment ends only at LF or CR LF. Any other line break in it, such as a lone CR or U+2028, is refused, since it would hide the next line.
 - After a number, `business` and the units of time always begin a length of time, even if a party has that name.
@@ -37,3 +35,13 @@ LANGUAGE.md has the rules of the language.
 - A name inside a contract, a template or a function may hide a top-level one, but no other.
 - A template or a function looks up top-level names when it's used, so they only have to be declared by then. The name of a built-in function is the exception, as LANGUAGE.md says.
 - Blocks and expressions may each be written 200 deep, and reach 500 deep through templates and functions. Each `else if` is a level deeper.
+
+The owner has decided these, which were open questions:
+- Times decide whether the same day is soon enough. A need that arrives at the deadline is, so a payment or a choice with no time may use anything that arrives on its deadline's date.
+- A late decision is as bad as a late observation.
+- Numbers are never worked out. `0 * price` depends on the price, and both sides of every condition count as possible.
+- Asking a calendar about a date that it doesn't cover is refused, for an arrival or a deadline too.
+- In a template, `average` stays the built-in function if that name is only declared after the template.
+- A shift after `to b` moves only `b`, even in business days, and needs no brackets.
+- A need names a decision only by its party, its date and any time, so two choices may look alike. A payment in a template has the template's place, and not the `include`'s.
+- There's no limit on size. So 30 templates that each include the last one twice can use up the memory. A full report on a daily knock-out by a running total takes time that grows with the cube of its length: about 3 seconds for two years and 40 for four, where `--brief` takes under one.
