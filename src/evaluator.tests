@@ -22,8 +22,8 @@ fn shown(formulas: Formulas, value: Value) -> Text {
   match value {
     :date(date) => "{date_of(date.day)}"
     :list(items) => "[{items.map(item => shown(formulas, item)).join(", ")}]"
-    :amount(id) | :condition(id) => if formulas.nodes[id].known is some(day) {
-      "known {date_of(day)}"
+    :amount(id) | :condition(id) => if formulas.nodes[id].known is some(when) {
+      "known {date_of(when.day)}"
     } else {
       "constant"
     }

@@ -1,15 +1,16 @@
-// Amounts and conditions, and the day on which each becomes known.
+// Amounts and conditions, and the instant at which each becomes known.
 //
 // Nothing is priced, so a formula only says what it's worked out from. Formulas refer to earlier
 // ones by number, so one that's used many times is stored and dated once.
 import ./calendars { ContractDate, Day }
+import ./instants { Instant }
 import ./sources { Place }
 
 pub type Id = Size
 
 pub type Subject = observation(observable: Text) | decision(party: Text, options: List<Text>)
 
-// Something that nobody can know before its date.
+// Something that nobody can know before it arrives.
 pub data Fact { subject: Subject, date: ContractDate }
 
 // A fact without the story of how its date came about.
@@ -17,20 +18,23 @@ pub data Need { subject: Subject, day: Day }
 
 pub fn Fact.need(self) -> Need { Need { subject: @subject, day: @date.day } }
 
+pub fn Fact.arrival(self) -> Instant { Instant { day: @date.day } }
+pub spec fn Need.arrival(self) -> Instant { Instant { day: @day } }
+
 // A constant is computed from nothing, and an average from all of its observations.
 pub type Formula = fact(Fact) | computed(operands: List<Id>)
 
-// The day on which something becomes known, or none if it's known from the start.
-pub type Known = Day?
+// When something becomes known, or none if it's known from the start.
+pub type Known = Instant?
 
-pub fn is_by(known: Known, day: Int) -> Bool {
-  if known is some(known_day) { known_day <= day } else { true }
+pub fn is_by(known: Known, when: Instant) -> Bool {
+  if known is some(arrival) { not arrival.is_after(when) } else { true }
 }
 
 pub fn later(a: Known, b: Known) -> Known {
-  claim every day: Day { is_by(result, day) == (is_by(a, day) and is_by(b, day)) }
+  claim every when: Instant { is_by(result, when) == (is_by(a, when) and is_by(b, when)) }
 
-  if a is some(day) and is_by(b, day) { a } else { b }
+  if a is some(when) and is_by(b, when) { a } else { b }
 }
 
 pub data Node { formula: Formula, known: Known, place: Place }
@@ -41,10 +45,10 @@ pub type Formulas { pub readonly nodes: List<Node> }
 // Whether a node's date follows from those of the nodes before it.
 spec fn is_dated(earlier: [Node], node: Node) -> Bool {
   match node.formula {
-    :fact(fact) => node.known == fact.date.day
+    :fact(fact) => node.known == fact.arrival()
     :computed(operands) => (every operand in operands { operand < earlier.size })
-      and every day: Day {
-        is_by(node.known, day) == every operand in operands { is_by(earlier[operand].known, day) }
+      and every when: Instant {
+        is_by(node.known, when) == every operand in operands { is_by(earlier[operand].known, when) }
       }
   }
 }
@@ -57,10 +61,10 @@ pub fn Formulas.add(edit self, take formula: Formula, place: Place) -> Id {
 
   var known: Known = none
   match formula {
-    :fact(fact) => known = fact.date.day
+    :fact(fact) => known = fact.arrival()
     :computed(operands) => for at, operand in operands {
-      invariant every day: Day {
-        is_by(known, day) == every done in operands[..at] { is_by(@nodes[done].known, day) }
+      invariant every when: Instant {
+        is_by(known, when) == every done in operands[..at] { is_by(@nodes[done].known, when) }
       }
 
       known = later(known, @nodes[operand].known)
@@ -134,27 +138,29 @@ pub spec fn Formulas.reads(self, id: Int, fact: Int) -> Bool {
   }
 }
 
-// Whether `fact` is the number of a fact whose date is after `day`.
-pub spec fn Formulas.is_after(self, fact: Int, day: Int) -> Bool {
-  0 <= fact < @nodes.size and @nodes[fact].formula is :fact(found) and found.date.day > day
+// Whether `fact` is the number of a fact that arrives after `when`.
+pub spec fn Formulas.is_after(self, fact: Int, when: Instant) -> Bool {
+  0 <= fact < @nodes.size
+    and @nodes[fact].formula is :fact(found)
+    and found.arrival().is_after(when)
 }
 
-// A formula is known on a day just if it reads no fact from after that day.
-pub proof fn known_with_last_fact(formulas: Formulas, id: Id, day: Day) {
+// A formula is known at an instant just if it reads no fact that arrives after it.
+pub proof fn known_with_last_fact(formulas: Formulas, id: Id, when: Instant) {
   require id < formulas.nodes.size
   decreases id
 
-  claim is_by(formulas.nodes[id].known, day) == every fact: Id {
-    not (formulas.reads(id, fact) and formulas.is_after(fact, day))
+  claim is_by(formulas.nodes[id].known, when) == every fact: Id {
+    not (formulas.reads(id, fact) and formulas.is_after(fact, when))
   }
 
   if formulas.nodes[id].formula is :computed(operands) {
     prove every operand in operands {
-      is_by(formulas.nodes[operand].known, day) == every fact: Id {
-        not (formulas.reads(operand, fact) and formulas.is_after(fact, day))
+      is_by(formulas.nodes[operand].known, when) == every fact: Id {
+        not (formulas.reads(operand, fact) and formulas.is_after(fact, when))
       }
     } by {
-      known_with_last_fact(formulas, operand, day)
+      known_with_last_fact(formulas, operand, when)
     }
   }
 }

@@ -1,8 +1,8 @@
 // SPEC.md's rules, proved of contracts as they're written. This joins the claims about reading a
 // book to those about judging it. None of it runs.
 import ./books { read_book }
-import ./calendars { Day }
 import ./formulas { Formulas, Id, Need, is_by, known_with_last_fact, needs_of_computed }
+import ./instants { Instant }
 import ./meanings { Meaning, builtin_meaning, market_day, observed }
 import ./plans { Plan, plan_of }
 import ./readings { reading_of }
@@ -23,31 +23,32 @@ pub proof fn accepted_unless_it_sees_ahead(files: [Str], at: Size) {
   }
 }
 
-// `average(S(dates))` is known on a day just if every one of its adjusted dates has come.
+// `average(S(dates))` is known just if the observation for every one of its dates has arrived.
 pub proof fn average_waits_for_every_date(
   all: Formulas,
   id: Id,
   market: Market,
   dates: [Meaning],
-  day: Day,
+  when: Instant,
 ) {
   require id < all.nodes.size
   require all.needs_of(id) == builtin_meaning(:average, [observed(market, :list(dates))]).needs()
 
-  claim is_by(all.nodes[id].known, day)
-    == every date in dates { is_by(market_day(market, date), day) }
+  claim is_by(all.nodes[id].known, when) == every date in dates {
+    if market_day(market, date) is some(day) { is_by(Instant { day }, when) }
+  }
 
-  known_with_last_need(all, id, day)
+  known_with_last_need(all, id, when)
 }
 
-// Any amount or condition is known on the day of the last observation in it, and no sooner.
-pub proof fn known_with_last_need(all: Formulas, id: Id, day: Day) {
+// Any amount or condition is known at the last arrival in it, and no sooner.
+pub proof fn known_with_last_need(all: Formulas, id: Id, when: Instant) {
   require id < all.nodes.size
 
-  claim is_by(all.nodes[id].known, day) == not has_later(all.needs_of(id), day)
+  claim is_by(all.nodes[id].known, when) == not has_later(all.needs_of(id), when)
 
-  known_with_last_fact(all, id, day)
-  same_later_facts(all, id, day)
+  known_with_last_fact(all, id, when)
+  same_later_facts(all, id, when)
 }
 
 // The facts that are reported for an amount or a test are just those that are written in it.
@@ -72,44 +73,45 @@ spec fn reads_need(all: Formulas, id: Id, need: Need) -> Bool {
 }
 
 spec fn sees_ahead(plan: Plan) -> Bool {
-  any day: Day { sees_ahead_on(plan, day) }
+  any when: Instant { sees_ahead_at(plan, when) }
 }
 
-// Whether a payment or a choice on this day depends on a later fact: through its amount, a test
-// around it, or a test that decides whether the contract has stopped before it.
-spec fn sees_ahead_on(plan: Plan, day: Day) -> Bool {
+// Whether a payment or a choice with this deadline depends on a later fact: through its amount, a
+// test around it, or a test that decides whether the contract has stopped before it.
+spec fn sees_ahead_at(plan: Plan, when: Instant) -> Bool {
   match plan {
-    :payment(_, _, _, amount, due) => due == day and has_later(amount, day)
+    :payment(_, _, _, amount, _, due) => due == when and has_later(amount, when)
     :branch(test, arms) => any arm in arms {
-      sees_ahead_on(arm, day) or (acts_on(arm, day) and has_later(test, day))
+      sees_ahead_at(arm, when) or (is_due_at(arm, when) and has_later(test, when))
     }
     :sequence(plans) => any at, inner in plans {
-      sees_ahead_on(inner, day)
-        or (acts_on(inner, day) and any earlier in 0..at { stop_is_open_on(plans[earlier], day) })
+      sees_ahead_at(inner, when)
+        or (is_due_at(inner, when)
+          and any earlier in 0..at { stop_is_open_at(plans[earlier], when) })
     }
-    :included(inner) => sees_ahead_on(inner, day)
+    :included(inner) => sees_ahead_at(inner, when)
     :choice(..) | :stop | :nonsense => false
   }
 }
 
-spec fn has_later(needs: [Need], day: Day) -> Bool {
-  any need in needs { need.day > day }
+spec fn has_later(needs: [Need], when: Instant) -> Bool {
+  any need in needs { need.arrival().is_after(when) }
 }
 
-spec fn acts_on(plan: Plan, day: Day) -> Bool {
+spec fn is_due_at(plan: Plan, when: Instant) -> Bool {
   match plan {
-    :payment(_, _, _, _, due) | :choice(_, due) => due == day
-    :sequence(plans) | :branch(_, plans) => any inner in plans { acts_on(inner, day) }
-    :included(inner) => acts_on(inner, day)
+    :payment(_, _, _, _, _, due) | :choice(_, _, due) => due == when
+    :sequence(plans) | :branch(_, plans) => any inner in plans { is_due_at(inner, when) }
+    :included(inner) => is_due_at(inner, when)
     :stop | :nonsense => false
   }
 }
 
-// Whether a fact from after this day has a say in whether the plan stops.
-spec fn stop_is_open_on(plan: Plan, day: Day) -> Bool {
+// Whether a fact that arrives later has a say in whether the plan stops.
+spec fn stop_is_open_at(plan: Plan, when: Instant) -> Bool {
   can_stop(plan) and not always_stops(plan) and match plan {
-    :sequence(plans) => any inner in plans { stop_is_open_on(inner, day) }
-    :branch(test, arms) => has_later(test, day) or any arm in arms { stop_is_open_on(arm, day) }
+    :sequence(plans) => any inner in plans { stop_is_open_at(inner, when) }
+    :branch(test, arms) => has_later(test, when) or any arm in arms { stop_is_open_at(arm, when) }
     else => false
   }
 }
@@ -136,98 +138,98 @@ proof fn judged_by_its_plan(all: Formulas, term: Term) {
     any fact: Id { depends_backward(all, term, action, fact) }
   }
 
-  prove every day: Day {
-    sees_ahead_on(plan_of(term, all), day) == has_backward_on(all, term, day)
+  prove every when: Instant {
+    sees_ahead_at(plan_of(term, all), when) == has_backward_at(all, term, when)
   } by {
-    same_backward(all, term, day)
+    same_backward(all, term, when)
   }
 }
 
-spec fn reads_later(all: Formulas, id: Id, day: Day) -> Bool {
-  any fact: Id { all.reads(id, fact) and all.is_after(fact, day) }
+spec fn reads_later(all: Formulas, id: Id, when: Instant) -> Bool {
+  any fact: Id { all.reads(id, fact) and all.is_after(fact, when) }
 }
 
-spec fn has_action_on(term: Term, day: Day) -> Bool {
-  any action: Action { contains(term, action) and action.date.day == day }
+spec fn has_action_at(term: Term, when: Instant) -> Bool {
+  any action: Action { contains(term, action) and action.deadline() == when }
 }
 
-spec fn has_later_stop(all: Formulas, term: Term, day: Day) -> Bool {
-  any test: Id { decides_stop(term, test) and reads_later(all, test, day) }
+spec fn has_later_stop(all: Formulas, term: Term, when: Instant) -> Bool {
+  any test: Id { decides_stop(term, test) and reads_later(all, test, when) }
 }
 
-spec fn has_backward_on(all: Formulas, term: Term, day: Day) -> Bool {
+spec fn has_backward_at(all: Formulas, term: Term, when: Instant) -> Bool {
   any action: Action {
-    action.date.day == day and is_backward(all, term, action, day)
+    action.deadline() == when and is_backward(all, term, action, when)
   }
 }
 
-spec fn is_backward(all: Formulas, term: Term, action: Action, day: Day) -> Bool {
-  (contains(term, action) and action.act is :payment(paid) and reads_later(all, paid.amount, day))
-    or any test: Id { governs(term, test, action) and reads_later(all, test, day) }
+spec fn is_backward(all: Formulas, term: Term, action: Action, when: Instant) -> Bool {
+  (contains(term, action) and action.act is :payment(paid) and reads_later(all, paid.amount, when))
+    or any test: Id { governs(term, test, action) and reads_later(all, test, when) }
 }
 
-proof fn same_later_facts(all: Formulas, id: Id, day: Day) {
+proof fn same_later_facts(all: Formulas, id: Id, when: Instant) {
   decreases id
 
-  claim has_later(all.needs_of(id), day) == reads_later(all, id, day)
+  claim has_later(all.needs_of(id), when) == reads_later(all, id, when)
 
   needs_of_computed(all, id)
   if id < all.nodes.size and all.nodes[id].formula is :computed(operands) {
     prove every operand in operands {
-      has_later(all.needs_of(operand), day) == reads_later(all, operand, day)
+      has_later(all.needs_of(operand), when) == reads_later(all, operand, when)
     } by {
-      same_later_facts(all, operand, day)
+      same_later_facts(all, operand, when)
     }
   }
 }
 
-proof fn same_actions(all: Formulas, term: Term, day: Day) {
-  claim acts_on(plan_of(term, all), day) == has_action_on(term, day)
+proof fn same_actions(all: Formulas, term: Term, when: Instant) {
+  claim is_due_at(plan_of(term, all), when) == has_action_at(term, when)
 
-  if term is :included(inner) { same_actions(all, inner, day) }
+  if term is :included(inner) { same_actions(all, inner, when) }
   if term is :sequence(terms) | :branch(_, terms) {
     prove every inner in terms {
-      acts_on(plan_of(inner, all), day) == has_action_on(inner, day)
+      is_due_at(plan_of(inner, all), when) == has_action_at(inner, when)
     } by {
-      same_actions(all, inner, day)
+      same_actions(all, inner, when)
     }
   }
 }
 
-spec fn stop_alike(all: Formulas, term: Term, day: Day) -> Bool {
+spec fn stop_alike(all: Formulas, term: Term, when: Instant) -> Bool {
   plan = plan_of(term, all)
   can_stop(plan) == may_stop(term)
     and always_stops(plan) == must_stop(term)
-    and stop_is_open_on(plan, day) == has_later_stop(all, term, day)
+    and stop_is_open_at(plan, when) == has_later_stop(all, term, when)
 }
 
-proof fn same_stops(all: Formulas, term: Term, day: Day) {
-  claim stop_alike(all, term, day)
+proof fn same_stops(all: Formulas, term: Term, when: Instant) {
+  claim stop_alike(all, term, when)
 
-  if term is :branch(test, _) { same_later_facts(all, test, day) }
+  if term is :branch(test, _) { same_later_facts(all, test, when) }
   if term is :sequence(terms) | :branch(_, terms) {
-    prove every inner in terms { stop_alike(all, inner, day) } by { same_stops(all, inner, day) }
+    prove every inner in terms { stop_alike(all, inner, when) } by { same_stops(all, inner, when) }
   }
 }
 
-proof fn same_backward(all: Formulas, term: Term, day: Day) {
-  claim sees_ahead_on(plan_of(term, all), day) == has_backward_on(all, term, day)
+proof fn same_backward(all: Formulas, term: Term, when: Instant) {
+  claim sees_ahead_at(plan_of(term, all), when) == has_backward_at(all, term, when)
 
   if term is :action(action) and action.act is :payment(paid) {
-    prove is_backward(all, term, action, day) == reads_later(all, paid.amount, day)
+    prove is_backward(all, term, action, when) == reads_later(all, paid.amount, when)
   }
 
-  if term is :branch(test, _) { same_later_facts(all, test, day) }
-  if term is :included(inner) { same_backward(all, inner, day) }
+  if term is :branch(test, _) { same_later_facts(all, test, when) }
+  if term is :included(inner) { same_backward(all, inner, when) }
   if term is :sequence(terms) | :branch(_, terms) {
     prove every inner in terms {
-      sees_ahead_on(plan_of(inner, all), day) == has_backward_on(all, inner, day)
-        and acts_on(plan_of(inner, all), day) == has_action_on(inner, day)
-        and stop_is_open_on(plan_of(inner, all), day) == has_later_stop(all, inner, day)
+      sees_ahead_at(plan_of(inner, all), when) == has_backward_at(all, inner, when)
+        and is_due_at(plan_of(inner, all), when) == has_action_at(inner, when)
+        and stop_is_open_at(plan_of(inner, all), when) == has_later_stop(all, inner, when)
     } by {
-      same_backward(all, inner, day)
-      same_actions(all, inner, day)
-      same_stops(all, inner, day)
+      same_backward(all, inner, when)
+      same_actions(all, inner, when)
+      same_stops(all, inner, when)
     }
   }
 }

@@ -2,6 +2,7 @@
 import ./calendars { Day }
 import ./contexts { Context, Named }
 import ./formulas { Formulas, Need }
+import ./instants { Instant }
 import ./meanings { Meaning, market_day }
 import ./syntax { Expression, Name, Option, Statement, Transfer }
 import ./terms { Term }
@@ -9,8 +10,15 @@ import ./terms { Term }
 // A contract as it's written, with its loops and templates expanded. It has the shape of a Term,
 // but each amount and test is spelled out as the facts in it.
 pub spec type Plan =
-  | payment(payer: Text, receiver: Text, currency: Text, amount: List<Need>, day: Day)
-  | choice(party: Text, day: Day)
+  | payment(
+    payer: Text,
+    receiver: Text,
+    currency: Text,
+    amount: List<Need>,
+    day: Day,
+    deadline: Instant,
+  )
+  | choice(party: Text, day: Day, deadline: Instant)
   | sequence(List<Plan>)
   | branch(test: List<Need>, arms: List<Plan>)
   | stop
@@ -26,8 +34,9 @@ pub spec fn plan_of(term: Term, all: Formulas) -> Plan {
         paid.currency,
         all.needs_of(paid.amount),
         action.date.day,
+        action.deadline(),
       )
-      :choice(party) => :choice(party, action.date.day)
+      :choice(party) => :choice(party, action.date.day, action.deadline())
     }
     :sequence(terms) => :sequence(terms.map(inner => plan_of(inner, all)))
     :branch(test, arms) => :branch(all.needs_of(test), arms.map(arm => plan_of(arm, all)))
@@ -45,7 +54,9 @@ pub spec fn payment_plan(context: Context, transfer: Transfer) -> Plan {
   :fixed(:party(receiver)) = context.meaning(transfer.receiver) else return :nonsense
   :fixed(:currency(currency)) = context.meaning(transfer.currency) else return :nonsense
   day = market_day(currency, context.meaning(transfer.date)) else return :nonsense
-  :payment(payer, receiver, currency.name, context.meaning(transfer.amount).needs(), day)
+  :payment(payer, receiver, currency.name, context.meaning(transfer.amount).needs(), day, Instant {
+    day,
+  })
 }
 
 pub spec fn choice_plan(
@@ -59,7 +70,10 @@ pub spec fn choice_plan(
   :fixed(:party(party)) = context.meaning(holder) else return :nonsense
   :date(day) = context.meaning(date) else return :nonsense
   decision = Need { subject: :decision(party, options.map(option => option.name.text)), day }
-  :sequence([:choice(party, day), :branch([decision], option_plans(context, options))])
+  :sequence([
+    :choice(party, day, Instant { day }),
+    :branch([decision], option_plans(context, options)),
+  ])
 }
 
 pub spec fn statement_plan(context: Context, statement: Statement) -> Plan {

@@ -53,8 +53,8 @@ fn Reporter.amount(self, id: Id, payment: Place) -> Text {
 fn Reporter.excerpt(self, id: Id) -> Text { @formulas.nodes[id].place.excerpt(@sources) }
 fn Reporter.label(self, id: Id) -> Text { @formulas.nodes[id].place.label(@sources) }
 
-fn known(day: Known) -> Text {
-  if day is some(last) { "known on {date_of(last)}" } else { "known from the start" }
+fn known(when: Known) -> Text {
+  if when is some(last) { "known on {date_of(last.day)}" } else { "known from the start" }
 }
 
 fn moves(date: ContractDate) -> Text {

@@ -2,8 +2,8 @@
 //
 // None of this runs. It holds the checker's idea of a dependency to account: if that missed a way
 // for a fact to affect a payment, these claims would be false.
-import ./calendars { Day }
 import ./formulas { Formulas, Id }
+import ./instants { Instant }
 import ./terms {
   Action, Term, allows_arm, contains, decides_stop, governs, may_stop, must_stop, needs_other_arm,
 }
@@ -31,10 +31,12 @@ spec fn compute_alike(formulas: Formulas, a: World, b: World) -> Bool {
     }
 }
 
-// Whether every observation and decision up to the end of the day is the same in both worlds.
-spec fn agree_until(formulas: Formulas, a: World, b: World, day: Day) -> Bool {
+// Whether every observation and decision that has arrived by then is the same in both worlds.
+spec fn agree_until(formulas: Formulas, a: World, b: World, when: Instant) -> Bool {
   every id, node in formulas.nodes {
-    if node.formula is :fact(fact) and fact.date.day <= day { a.value(id) == b.value(id) }
+    if node.formula is :fact(fact) and not fact.arrival().is_after(when) {
+      a.value(id) == b.value(id)
+    }
   }
 }
 
@@ -83,8 +85,8 @@ spec fn turns_out_alike(term: Term, action: Action, a: World, b: World) -> Bool 
     }
 }
 
-// Nothing that happens after the day of an accepted payment or choice can change whether it takes
-// place, or how much is paid.
+// Nothing that arrives after the deadline of an accepted payment or choice can change whether it
+// takes place, or how much is paid.
 pub proof fn accepted_cannot_see_ahead(
   formulas: Formulas,
   term: Term,
@@ -93,7 +95,7 @@ pub proof fn accepted_cannot_see_ahead(
   b: World,
 ) {
   require compute_alike(formulas, a, b)
-  require agree_until(formulas, a, b, action.date.day)
+  require agree_until(formulas, a, b, action.deadline())
 
   claim if judge(formulas, term) returns verdict and verdict.is_accepted() {
     turns_out_alike(term, action, a, b)

@@ -1,0 +1,24 @@
+// The moments at which facts arrive and deadlines fall. All times are on one clock.
+import ./calendars { Day }
+
+// A time of day, in minutes since midnight.
+pub type Time = Int where 0 <= it < 24 * 60
+
+// With no time, it's the end of the day.
+pub data Instant { day: Day, time: Time? = none }
+
+const end_of_day = 24 * 60
+
+pub fn Instant.is_after(self, other: Instant) -> Bool {
+  // Times matter only on the same date, whose end comes after every one of them.
+  claim result
+    == (@day > other.day
+      or (@day == other.day and match (@time, other.time) {
+        (some(own), some(others)) => own > others
+        (none, some(_)) => true
+        (_, none) => false
+      }))
+
+  if @day != other.day { return @day > other.day }
+  (@time else end_of_day) > (other.time else end_of_day)
+}
