@@ -31,7 +31,7 @@ You may take the name of a built-in function, such as `average`. That hides it o
 | Statement | Meaning |
 |-|-|
 | `Bank pays Client GBP amount on date` | A payment. |
-| `Client chooses on date { exercise { … } lapse { … } }` | A choice among two or more options, whose names are up to you. |
+| `Client chooses on date { exercise { … } lapse { … } }` | A choice among two or more options, whose names are up to you. It may have a time, as in `on date at 15:00`. |
 | `if condition { … } else { … }` | The `else` is optional, and may be an `else if`. |
 | `for date in dates { … }` | The block once for each item of a list. `for start, end in periods(dates)` takes each item apart. |
 | `let name = expression` | A name that lasts to the end of the block. |

@@ -2,6 +2,7 @@
 import ./contexts { Context, meaning_in }
 import ./evaluator { Evaluator, Whole, most_open_calls }
 import ./formulas { Fact, Formulas, Id }
+import ./instants { Time }
 import ./parser { parse }
 import ./plans {
   after_all, after_statement, block_plans, choice_plan, include_plan, option_plans, payment_plan,
@@ -261,7 +262,7 @@ fn expand(edit evaluator: Evaluator, statement: Statement) -> Term {
       :sequence([])
     }
     :pay(transfer) => expand_payment(edit evaluator, transfer, statement.place)
-    :choose(party, date, options) => expand_choice(edit evaluator, party, date, options)
+    :choose(party, date, time, options) => expand_choice(edit evaluator, party, date, time, options)
     :branch(test, if_true, if_false) => {
       condition = evaluator.evaluate(test).condition()
       :branch(condition, [
@@ -310,6 +311,7 @@ fn expand_choice(
   edit evaluator: Evaluator,
   holder: Expression,
   day: Expression,
+  time: Time?,
   options: [Option],
 ) -> Term {
   claim if succeeds { evaluator.follows(old evaluator) }
@@ -317,7 +319,7 @@ fn expand_choice(
     if succeeds and whole.continues(evaluator) {
       identical(
         plan_of(result, whole.formulas),
-        choice_plan(whole.context(old evaluator), holder, day, options),
+        choice_plan(whole.context(old evaluator), holder, day, time, options),
       )
     }
   }
@@ -325,10 +327,10 @@ fn expand_choice(
   party = evaluator.evaluate(holder).party()
   date = evaluator.evaluate(day).date()
   place = holder.place.through(day.place)
-  fact = Fact { subject: :decision(party, options.map(option => option.name.text)), date }
+  fact = Fact { subject: :decision(party, options.map(option => option.name.text), time), date }
   decision = evaluator.formulas.add(:fact(fact), place)
   arms = expand_options(edit evaluator, options)
-  :sequence([:action(Action { act: :choice(party), date, place }), :branch(decision, arms)])
+  :sequence([:action(Action { act: :choice(party, time), date, place }), :branch(decision, arms)])
 }
 
 fn expand_options(edit evaluator: Evaluator, options: [Option]) -> List<Term> {

@@ -42,6 +42,18 @@ test "a choice waits for its conditions, and its options wait for it" {
   ) == "06-02 06-01!"
 }
 
+test "a choice's time is both its deadline and its decision's arrival" {
+  times = ["at 00:00", "at 14:59", "at 15:00", "at 23:59", ""]
+  (outer, inner) = (each(0..5), each(0..5))
+  body = each(
+    `FIRST { a { SECOND { a {} b {} } } b {} }`,
+    `FIRST { a { stop } b {} } SECOND { a {} b {} }`,
+  )
+    .replace("FIRST", "Client chooses on 2027-06-01 {times[outer]}")
+    .replace("SECOND", "Bank chooses on 2027-06-01 {times[inner]}")
+  expect outcome(body) == if outer <= inner { "06-01 06-01" } else { "06-01 06-01!" }
+}
+
 test "a choice may come before the price that its payment needs" {
   expect outcome(
     `Client chooses on 2027-06-01 { a { Bank pays Client USD SPX(2027-06-02) on 2027-06-02 } b {} }`

@@ -3,12 +3,22 @@
 // Nothing is priced, so a formula only says what it's worked out from. Formulas refer to earlier
 // ones by number, so one that's used many times is stored and dated once.
 import ./calendars { ContractDate, Day }
-import ./instants { Instant }
+import ./instants { Instant, Time }
 import ./sources { Place }
 
 pub type Id = Size
 
-pub type Subject = observation(observable: Text) | decision(party: Text, options: List<Text>)
+pub type Subject =
+  | observation(observable: Text)
+  | decision(party: Text, options: List<Text>, time: Time?)
+
+// When it arrives, if it's observed or decided on this day.
+fn Subject.arrival(self, day: Day) -> Instant {
+  match self {
+    :observation(_) => Instant { day }
+    :decision(_, _, time) => Instant { day, time }
+  }
+}
 
 // Something that nobody can know before it arrives.
 pub data Fact { subject: Subject, date: ContractDate }
@@ -18,8 +28,8 @@ pub data Need { subject: Subject, day: Day }
 
 pub fn Fact.need(self) -> Need { Need { subject: @subject, day: @date.day } }
 
-pub fn Fact.arrival(self) -> Instant { Instant { day: @date.day } }
-pub spec fn Need.arrival(self) -> Instant { Instant { day: @day } }
+pub fn Fact.arrival(self) -> Instant { @subject.arrival(@date.day) }
+pub spec fn Need.arrival(self) -> Instant { @subject.arrival(@day) }
 
 // A constant is computed from nothing, and an average from all of its observations.
 pub type Formula = fact(Fact) | computed(operands: List<Id>)

@@ -1,5 +1,5 @@
 // The moments at which facts arrive and deadlines fall. All times are on one clock.
-import ./calendars { Day }
+import ./calendars { Day, date_of }
 
 // A time of day, in minutes since midnight.
 pub type Time = Int where 0 <= it < 24 * 60
@@ -21,4 +21,14 @@ pub fn Instant.is_after(self, other: Instant) -> Bool {
 
   if @day != other.day { return @day > other.day }
   (@time else end_of_day) > (other.time else end_of_day)
+}
+
+// The words that follow a date or a choice, if it has a time.
+pub fn at_time(time: Time?) -> Text {
+  minutes = time else return ""
+  " at {(minutes / 60).zero_pad(2)}:{(minutes % 60).zero_pad(2)}"
+}
+
+pub Instant is Shown {
+  fn text(self) -> Text { "{date_of(@day)}{at_time(@time)}" }
 }

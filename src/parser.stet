@@ -1,5 +1,6 @@
 // Reads tokens into syntax.
 import ./calendars { Calendar, Convention, Day, Weekday, date_of }
+import ./instants { Time }
 import ./schedules { Count, Unit }
 import ./sources { Mistake, Place }
 import ./syntax {
@@ -41,7 +42,7 @@ fn Parser.expected(self, what: Str) -> Mistake {
   found = match token.kind {
     :end => "the end of the file"
     :keyword => "the keyword `{token.text}`"
-    :name | :number | :date(_) | :symbol => "`{token.text}`"
+    :name | :number | :date(_) | :time(_) | :symbol => "`{token.text}`"
   }
 
   Mistake { place: token.place, message: "expected {what}, but found {found}" }
@@ -76,6 +77,14 @@ fn Parser.convention(edit self) -> Convention? {
 
   if is_modified { fail @expected("`following` or `preceding`") }
   none
+}
+
+// Reads `at 15:00`, if that comes next.
+fn Parser.time(edit self) -> Time? {
+  if not @eat("at") { return none }
+  :time(time) = @peek().kind else fail @expected("a time, such as `15:00`")
+  @at += 1
+  time
 }
 
 // Reads what comes after `for`.

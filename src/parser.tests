@@ -38,6 +38,7 @@ test "an expression needs no brackets where the next word or symbol ends it" {
     "let f(x) = @ let y = @",
     `contract c { A pays B USD @ on @ include t(@, @) }`,
     `contract c { A chooses on @ { a { if @ {} } b { for y in @ {} } } }`,
+    `contract c { A chooses on @ at 15:00 { a {} b {} } }`,
   )
   operator = each("or", "and", "<", "following", "modified preceding", "+", "*", "&")
   expect complaint(hole.replace("@", "p {operator} q")) == "none"
@@ -98,7 +99,7 @@ test "a contract holds statements" {
   :contract(_, body) = parse(text, 0)[0] else panic("not a contract")
   expect body.size == 2
   expect body[0].command is :branch(_, [_], [inner]) and inner.command is :branch(_, [_], [])
-  expect body[1].command is :choose(_, _, [_, _])
+  expect body[1].command is :choose(_, _, none, [_, _])
 }
 
 test "a malformed statement is refused" {
@@ -109,4 +110,15 @@ test "a malformed statement is refused" {
     == "a choice needs at least two options"
   expect complaint(`contract c { A chooses on d { x {} x {} } }`) == "there's already an option `x`"
   expect complaint(`contract c {` + `if a {`.repeat(1000)) == "this is nested too deeply"
+}
+
+test "in a contract, only a choice has a time" {
+  expect complaint(`contract c { at chooses on at at 15:00 { at {} later {} } }`) == "none"
+  expect complaint(`contract c { A chooses on d at 15 { x {} y {} } }`)
+    == "expected a time, such as `15:00`, but found `15`"
+  expect complaint(`contract c { A chooses on d 15:00 { x {} y {} } }`)
+    == "expected `\{`, but found `15:00`"
+  expect complaint(`contract c { A pays B USD 1 on d at 15:00 }`)
+    == "expected `pays` or `chooses`, but found `15:00`"
+  expect complaint("let noon = 12:00") == "expected an expression, but found `12:00`"
 }

@@ -2,7 +2,7 @@
 import ./calendars { Day }
 import ./contexts { Context, Named }
 import ./formulas { Formulas, Need }
-import ./instants { Instant }
+import ./instants { Instant, Time }
 import ./meanings { Meaning, market_day }
 import ./syntax { Expression, Name, Option, Statement, Transfer }
 import ./terms { Term }
@@ -36,7 +36,7 @@ pub spec fn plan_of(term: Term, all: Formulas) -> Plan {
         action.date.day,
         action.deadline(),
       )
-      :choice(party) => :choice(party, action.date.day, action.deadline())
+      :choice(party, _) => :choice(party, action.date.day, action.deadline())
     }
     :sequence(terms) => :sequence(terms.map(inner => plan_of(inner, all)))
     :branch(test, arms) => :branch(all.needs_of(test), arms.map(arm => plan_of(arm, all)))
@@ -63,15 +63,16 @@ pub spec fn choice_plan(
   context: Context,
   holder: Expression,
   date: Expression,
+  time: Time?,
   options: [Option],
 ) -> Plan {
   decreases (max(context.calls_left, 0), 1 + options.sum(option => option_weight(option)), 0)
 
   :fixed(:party(party)) = context.meaning(holder) else return :nonsense
   :date(day) = context.meaning(date) else return :nonsense
-  decision = Need { subject: :decision(party, options.map(option => option.name.text)), day }
+  decision = Need { subject: :decision(party, options.map(option => option.name.text), time), day }
   :sequence([
-    :choice(party, day, Instant { day }),
+    :choice(party, day, Instant { day, time }),
     :branch([decision], option_plans(context, options)),
   ])
 }
@@ -82,7 +83,7 @@ pub spec fn statement_plan(context: Context, statement: Statement) -> Plan {
   match statement.command {
     :bind(_) => :sequence([])
     :pay(transfer) => payment_plan(context, transfer)
-    :choose(party, date, options) => choice_plan(context, party, date, options)
+    :choose(party, date, time, options) => choice_plan(context, party, date, time, options)
     :branch(test, if_true, if_false) => :branch(context.meaning(test).needs(), [
       :sequence(block_plans(context, if_true)),
       :sequence(block_plans(context, if_false)),
@@ -153,7 +154,7 @@ spec fn weight(statement: Statement) -> Int {
   claim result > 0
 
   2 + match statement.command {
-    :choose(_, _, options) => options.sum(option => option_weight(option))
+    :choose(_, _, _, options) => options.sum(option => option_weight(option))
     :branch(_, if_true, if_false) =>
       if_true.sum(inner => weight(inner)) + if_false.sum(inner => weight(inner))
     :repeat(_, body) => body.sum(inner => weight(inner))

@@ -1,6 +1,7 @@
 // Puts findings into words.
 import ./calendars { ContractDate, Day, date_of }
 import ./formulas { Formulas, Id, Known, Need }
+import ./instants { at_time }
 import ./purposes { Use, decision_guards, observation_uses }
 import ./sources { Place, Source }
 import ./terms { Action, Event }
@@ -34,7 +35,7 @@ pub fn Reporter.finding(self, finding: Finding, is_brief: Bool) -> Text {
 fn Reporter.action(self, action: Action) -> Text {
   match action.act {
     :payment(payment) => "{payment.payer} pays {payment.receiver} {payment.currency} {@amount(payment.amount, action.place)}"
-    :choice(party) => "{party} chooses"
+    :choice(party, time) => "{party} chooses{at_time(time)}"
   }
 }
 
@@ -54,7 +55,7 @@ fn Reporter.excerpt(self, id: Id) -> Text { @formulas.nodes[id].place.excerpt(@s
 fn Reporter.label(self, id: Id) -> Text { @formulas.nodes[id].place.label(@sources) }
 
 fn known(when: Known) -> Text {
-  if when is some(last) { "known on {date_of(last.day)}" } else { "known from the start" }
+  if when is some(last) { "known on {last}" } else { "known from the start" }
 }
 
 fn moves(date: ContractDate) -> Text {
@@ -68,7 +69,7 @@ fn moves(date: ContractDate) -> Text {
 fn need_text(need: Need) -> Text {
   match need.subject {
     :observation(observable) => "{observable} on {date_of(need.day)}"
-    :decision(party, _) => "the decision of {party} on {date_of(need.day)}"
+    :decision(party, _, time) => "the decision of {party} on {date_of(need.day)}{at_time(time)}"
   }
 }
 
@@ -85,7 +86,7 @@ fn Reporter.needs(self, event: Event) -> Text {
     .map((need, use) => (need.day, "{need_text(need)}, for {use_text(use)}"))
   for guard in decision_guards(@formulas, needed, event.guards.list()) {
     need = @formulas.fact(guard.test).need()
-    :decision(_, options) = need.subject else panic("these are the guards of decisions")
+    :decision(_, options, _) = need.subject else panic("these are the guards of decisions")
     option = if guard.arm is some(arm) { "to be {options[arm]}" } else { "not to stop" }
     lines.push((need.day, "{need_text(need)}, {option}"))
   }
@@ -97,8 +98,9 @@ fn Reporter.needs(self, event: Event) -> Text {
 
 fn Reporter.backward(self, action: Action, found: Backward) -> Text {
   fact = @formulas.fact(found.fact)
-  gap = (fact.date.day - action.date.day).with_noun("day", "days")
-  headline = "    error: depends on {need_text(fact.need())}, {gap} later\n"
+  days = fact.arrival().day - action.deadline().day
+  gap = if days == 0 { "later that day" } else { "{days.with_noun("day", "days")} later" }
+  headline = "    error: depends on {need_text(fact.need())}, {gap}\n"
   origin = "at {@label(found.fact)}{moves(fact.date)}\n"
   if fact.subject is :decision(..) { return "{headline}      decided {origin}" }
   route = if amount_of(action) == found.source {

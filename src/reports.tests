@@ -82,3 +82,19 @@ test "a late observation that's made in every round is reported once" {
     "observed at c:2:40",
   ]
 }
+
+test "a choice and its decision are shown with their time" {
+  body = `
+    Bank chooses on 2027-06-01 { call { stop } keep {} }
+    Bank chooses on 2027-06-01 at 09:05 { call { stop } wait {} }
+    Client chooses on 2027-06-01 at 15:00 { lapse {} exercise {} }
+    `
+  expect last_paragraph(body) == [
+    "2027-06-01  Client chooses at 15:00",
+    "at c:4:1",
+    "needs the decision of Bank on 2027-06-01 at 09:05, to be wait",
+    "needs the decision of Bank on 2027-06-01, to be keep",
+    "error: depends on the decision of Bank on 2027-06-01, later that day",
+    "decided at c:2:1",
+  ]
+}

@@ -2,15 +2,20 @@
 // whether each of its payments and choices takes place.
 import ./calendars { ContractDate }
 import ./formulas { Id }
-import ./instants { Instant }
+import ./instants { Instant, Time }
 import ./sources { Place }
 
 pub data Payment { payer: Text, receiver: Text, currency: Text, amount: Id }
-pub type Act = payment(Payment) | choice(party: Text)
+pub type Act = payment(Payment) | choice(party: Text, time: Time?)
 pub data Action { act: Act, date: ContractDate, place: Place }
 
 // When all that it needs has to have arrived.
-pub fn Action.deadline(self) -> Instant { Instant { day: @date.day } }
+pub fn Action.deadline(self) -> Instant {
+  match @act {
+    :payment(_) => Instant { day: @date.day }
+    :choice(_, time) => Instant { day: @date.day, time }
+  }
+}
 
 // An `if` is a branch on a condition. A choice is an action and then a branch on its decision.
 pub type Term =

@@ -1,10 +1,11 @@
-// Splits a file into words, numbers, dates and symbols.
+// Splits a file into words, numbers, dates, times and symbols.
 import scan
 import time
 import ./calendars { Day }
+import ./instants { Time }
 import ./sources { Mistake, Place }
 
-pub type Kind = name | keyword | number | date(Day) | symbol | end
+pub type Kind = name | keyword | number | date(Day) | time(Time) | symbol | end
 pub data Token { kind: Kind, text: Text, place: Place }
 
 const keywords: Set<Text> = Set.of([
@@ -18,6 +19,7 @@ const symbols = `<= >= == != < > = + - * / & , ( ) [ ] { }`.words().list()
 
 const digits = ascii_set("0123456789")
 const grouped_digits = ascii_set("0123456789_")
+const time_bytes = ascii_set("0123456789:")
 const word_bytes = ascii_set_where(c => c is 'a'..='z' | 'A'..='Z' | '0'..='9' | '_')
 
 // The last token is always an `end`.
@@ -71,7 +73,14 @@ fn shown(char: Char) -> Text {
 
 fn read_token(edit input: scan.Scanner, place: Place) -> Kind {
   first = input.peek() else panic("the caller has seen a byte")
-  if first.is_digit() { return read_number_or_date(edit input, place) }
+  if first.is_digit() {
+    return if is_at_time(input) {
+      :time(read_time(edit input, place))
+    } else {
+      read_number_or_date(edit input, place)
+    }
+  }
+
   word = input.eat_while(word_bytes)
   if not word.is_empty() {
     return if keywords.has(word) { :keyword } else { :name }
@@ -82,6 +91,25 @@ fn read_token(edit input: scan.Scanner, place: Place) -> Kind {
   }
 
   fail Mistake { place, message: "unexpected character {shown(first)}" }
+}
+
+fn is_at_time(take ahead: scan.Scanner) -> Bool {
+  ahead.skip_while(digits)
+  ahead.eat(":")
+}
+
+fn read_time(edit input: scan.Scanner, place: Place) -> Time {
+  text = input.eat_while(time_bytes)
+  time_in(text) else fail Mistake {
+    place,
+    message: "{text} isn't a time of the form HH:MM, from 00:00 to 23:59",
+  }
+}
+
+fn time_in(text: Str) -> Time? {
+  if text.size != 5 or text[2] != ':' { return none }
+  (hour, minute) = (try text[..2].to_int(), try text[3..].to_int())
+  if minute < 60 { Time.of(60 * hour + minute) } else { none }
 }
 
 fn read_number_or_date(edit input: scan.Scanner, place: Place) -> Kind {

@@ -1,3 +1,4 @@
+import ./instants { at_time }
 import ./samples { on }
 
 fn texts(text: Str) -> Text { tokenize(text, 0).map(token => token.text).join("|") }
@@ -35,4 +36,24 @@ test "a comment may hold any character, except one that Unicode counts as a line
 
   // These are the classes BK, CR and NL of UAX #14. An LF just ends the comment.
   expect refused.map(char => Int(char)) == [0x0b, 0x0c, 0x0d, 0x85, 0x2028, 0x2029]
+}
+
+test "a time is HH:MM, from 00:00 to 23:59" {
+  for hour in 0..100 {
+    for minute in 0..100 {
+      text = "{hour.zero_pad(2)}:{minute.zero_pad(2)}"
+      if hour < 24 and minute < 60 {
+        expect tokenize(text, 0).map(token => token.kind) == [:time(60 * hour + minute), :end]
+        expect at_time(60 * hour + minute) == " at {text}"
+      } else {
+        expect tokenize(text, 0) fails Mistake { .. }
+      }
+    }
+  }
+}
+
+test "a time of any other shape is refused" {
+  text = each("9:00", "09:0", "009:00", "1:000", "100:0", "09:", "09::0", "09:0:", "09:00:00")
+  expect complaint(text) == "1:1 {text} isn't a time of the form HH:MM, from 00:00 to 23:59"
+  expect complaint("09 :00") == "1:4 unexpected character `:`"
 }

@@ -8,7 +8,7 @@ import ./terms {
 pub fn amount_of(action: Action) -> Id? {
   match action.act {
     :payment(payment) => payment.amount
-    :choice(_) => none
+    :choice(..) => none
   }
 }
 

@@ -76,7 +76,7 @@ fn Parser.operand(edit self) -> Form {
       name = @name()
       if @eat("(") { :call(name, @items_until(")", @expression())) } else { :name(name.text) }
     }
-    :keyword | :symbol | :end => fail @expected("an expression")
+    :keyword | :time(_) | :symbol | :end => fail @expected("an expression")
   }
 }
 

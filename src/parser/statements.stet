@@ -28,7 +28,7 @@ fn Parser.command(edit self) -> Command {
   if @eat("pays") { return :pay(@transfer(party)) }
   if not @eat("chooses") { fail @expected("`pays` or `chooses`") }
   @skip("on")
-  :choose(party, @expression(), @options())
+  :choose(party, @expression(), @time(), @options())
 }
 
 fn Parser.arguments(edit self) -> List<Expression> {
