@@ -10,8 +10,11 @@ import ./plans {
 }
 import ./readings { PlannedContract, Reading, reading_of }
 import ./sources { Mistake, Place }
-import ./syntax { Adjustment, Declaration, Expression, Name, Option, Statement, Template, Transfer }
+import ./syntax {
+  Adjustment, Declaration, Expression, Name, Offset, Option, Statement, Template, Transfer,
+}
 import ./terms { Action, Payment, Term }
+import ./timings { Timing }
 import ./values { Declared, Market, Operand, Rule, meanings_of }
 
 // The formulas from `first_formula` up to `end_formula` are those that were made for this contract.
@@ -154,10 +157,11 @@ fn declare(edit evaluator: Evaluator, declaration: Declaration, edit contracts: 
         place: name.place,
       }))
     }
-    :observables(names, adjustment) => {
+    :observables(names, adjustment, published) => {
       rule = rule_of(edit evaluator, adjustment)
+      timing = timing_of(edit evaluator, published)
       evaluator.globals.define_each(names, names.map(name => Operand {
-        value: :observable(Market { name: name.text, rule }),
+        value: :observable(Market { name: name.text, rule, timing }),
         place: name.place,
       }))
     }
@@ -187,6 +191,12 @@ fn declare(edit evaluator: Evaluator, declaration: Declaration, edit contracts: 
 fn rule_of(edit evaluator: Evaluator, adjustment: Adjustment?) -> Rule? {
   Adjustment { convention, calendar } = try adjustment
   Rule { convention, calendar: evaluator.evaluate(calendar).calendar() }
+}
+
+fn timing_of(edit evaluator: Evaluator, offset: Offset?) -> Frozen<Timing>? {
+  Offset { length, time } = try offset
+  expression = length else return Frozen.of(Timing { time })
+  Frozen.of(Timing { length: evaluator.evaluate(expression).tenor(), time })
 }
 
 fn expand_block(edit evaluator: Evaluator, statements: [Statement]) -> Term {

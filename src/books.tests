@@ -224,3 +224,48 @@ test "templates and functions can both be at their deepest at once" {
     "{text.replace("f0(x) = x", "f0(x) = f0(1)")} contract c \{ include t498 }"
   ) == "`f0` uses itself, or is nested too deeply"
 }
+
+// When X arrives, if it's declared with these words and observed on Good Friday. Or else what's
+// wrong.
+fn arrival(words: Str, names: Str = "") -> Text {
+  text = "{names} observable W, X {words} let x = X(2027-03-26)"
+  book = read_book([markets, text]) catch Mistake(e) { return e.message }
+  "{book.formulas.fact(book.formulas.nodes.size - 1).arrival()}"
+}
+
+test "an arrival is counted from the adjusted date, and isn't adjusted again" {
+  expect arrival("following London published at 00:00") == "2027-03-30 at 00:00"
+  expect arrival("preceding London published 2 days later") == "2027-03-27"
+  expect arrival("following London published 11 months later at 23:59") == "2028-02-29 at 23:59"
+  expect arrival("published 0 business days in London & NewYork later") == "2027-03-30"
+  expect arrival("published 9000 years later") == "this leads to a date outside the years 0 to 9999"
+}
+
+test "a length may have any name, even one of a timing's own words" {
+  name = each("published", "cutoff", "later", "earlier", "at")
+  expect arrival("published {name} later", "let {name} = 1 day") == "2027-03-27"
+  expect arrival("published {name} later at 07:00", "let {name} = 1 day") == "2027-03-27 at 07:00"
+  expect arrival("published {name}(1 day) later", "let {name}(x) = x") == "2027-03-27"
+  expect arrival("following {name} published at 07:00", "let {name} = London")
+    == "2027-03-30 at 07:00"
+}
+
+test "a malformed `published` is refused" {
+  expect arrival("published") == "expected an expression, but found the keyword `let`"
+  expect arrival("published 13:00") == "expected an expression, but found `13:00`"
+  expect arrival("published 1 day earlier") == "expected `later`, but found `earlier`"
+  expect arrival("published 1 day at 13:00") == "expected `later`, but found `at`"
+  expect arrival("published 1 later") == "expected a length of time, but this is an amount"
+  expect arrival("published -1 day later") == "expected an amount, but this is a length of time"
+  expect outcome_of_file("observable X published at")
+    == "expected a time, such as `15:00`, but found the end of the file"
+  expect arrival(
+    each(
+      "cutoff at 13:00",
+      "published at 13:00 1 day later",
+      "published at 13:00 published at 14:00",
+      "published 1 day later following London",
+      "published at 13:00, Y",
+    )
+  ).starts_with("expected a declaration")
+}

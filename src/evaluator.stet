@@ -353,7 +353,9 @@ fn Evaluator.observe_once(edit self, market: Market, date: Operand, place: Place
     }
   }
 
-  fact = Fact { subject: :observation(market.name), date: market.adjust(date.date(), place) }
+  adjusted = market.adjust(date.date(), place)
+  published = market.published(adjusted.day, place)
+  fact = Fact { subject: :observation(market.name, published), date: adjusted }
   :amount(@formulas.add(:fact(fact), place))
 }
 

@@ -9,19 +9,20 @@ import ./sources { Place }
 pub type Id = Size
 
 pub type Subject =
-  | observation(observable: Text)
+  | observation(observable: Text, published: Instant?)
   | decision(party: Text, options: List<Text>, time: Time?)
 
 // When it arrives, if it's observed or decided on this day.
 fn Subject.arrival(self, day: Day) -> Instant {
   match self {
-    :observation(_) => Instant { day }
+    :observation(_, published) => published else Instant { day }
     :decision(_, _, time) => Instant { day, time }
   }
 }
 
-// Something that nobody can know before it arrives.
+// Something that nobody can know before it arrives, which is never before its date.
 pub data Fact { subject: Subject, date: ContractDate }
+  where subject.arrival(date.day).day >= date.day
 
 // A fact without the story of how its date came about.
 pub data Need { subject: Subject, day: Day }

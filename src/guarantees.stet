@@ -3,7 +3,7 @@
 import ./books { read_book }
 import ./formulas { Formulas, Id, Need, is_by, known_with_last_fact, needs_of_computed }
 import ./instants { Instant }
-import ./meanings { Meaning, builtin_meaning, market_day, observed }
+import ./meanings { Meaning, builtin_meaning, market_day, observed, publication }
 import ./plans { Plan, plan_of }
 import ./readings { reading_of }
 import ./terms { Action, Term, contains, decides_stop, governs, may_stop, must_stop }
@@ -35,7 +35,9 @@ pub proof fn average_waits_for_every_date(
   require all.needs_of(id) == builtin_meaning(:average, [observed(market, :list(dates))]).needs()
 
   claim is_by(all.nodes[id].known, when) == every date in dates {
-    if market_day(market, date) is some(day) { is_by(Instant { day }, when) }
+    if market_day(market, date) is some(day) {
+      is_by(publication(market, day) else Instant { day }, when)
+    }
   }
 
   known_with_last_need(all, id, when)

@@ -190,3 +190,125 @@ test "the examples get the verdicts that they speak of" with scenarios {
       and easter.stdout.contains("error: depends on FTSE on 2027-03-30, 1 day later")
   })
 }
+
+const three_centers = `
+  calendar London from 2027-01-01 to 2027-12-31 {
+    weekend saturday, sunday holidays 2027-03-26, 2027-03-29
+  }
+  calendar NewYork from 2027-01-01 to 2027-12-31 {
+    weekend saturday, sunday holidays 2027-03-26, 2027-06-18
+  }
+  calendar Tokyo from 2027-01-01 to 2027-12-31 {
+    weekend saturday, sunday holidays 2027-05-03, 2027-05-04, 2027-05-05
+  }
+  party Bank, Client
+  `
+
+fn expect_result(input: Str, expected: CommandResult, flag: Str = "") {
+  with_tool(() => {
+    write_file("markets.txt", three_centers)
+    write_file("book.txt", input)
+    expect run_command("{flag} markets.txt book.txt") == expected
+  })
+}
+
+test "an average can't be paid until its last fixing is published" with scenarios {
+  input = `
+    currency USD modified following NewYork
+    observable SOFR preceding NewYork published 1 business day in NewYork later at 13:00
+    let rate = average(SOFR([2027-06-16, 2027-06-18]))
+    contract early {
+      Bank pays Client USD 100 * rate on 2027-06-17
+    }
+    contract delayed {
+      Bank pays Client USD 100 * rate on 2027-06-18
+    }
+    `
+  expected = `
+    contract early: REJECTED
+
+      2027-06-17  Bank pays Client USD 100 * rate
+        at book.txt:5:3
+        amount known on 2027-06-21 at 13:00
+        needs SOFR on 2027-06-16 (published 2027-06-17 at 13:00), for the amount
+        needs SOFR on 2027-06-17 (published 2027-06-21 at 13:00), for the amount
+        error: depends on SOFR on 2027-06-17 (published 2027-06-21 at 13:00), 4 days later
+          through the amount
+          observed at book.txt:3:20, moved from 2027-06-18 by preceding NewYork
+
+    contract delayed: accepted
+
+      2027-06-21  Bank pays Client USD 100 * rate
+        at book.txt:8:3, moved from 2027-06-18 by modified following NewYork
+        amount known on 2027-06-21 at 13:00
+        needs SOFR on 2027-06-16 (published 2027-06-17 at 13:00), for the amount
+        needs SOFR on 2027-06-17 (published 2027-06-21 at 13:00), for the amount
+
+    1 accepted, 1 rejected
+
+    `
+  expect_result(input, CommandResult { exit_code: 1, stdout: expected })
+}
+
+test "an expression is listed with the time at which it's known" with scenarios {
+  input = `
+    currency GBP modified following London
+    observable CPI published 6 weeks later at 07:00
+    observable FTSE following London
+    contract real_return {
+      Bank pays Client GBP FTSE(2027-06-01) / CPI(2027-05-01) on 2027-06-14
+    }
+    `
+  expected = `
+    expressions of real_return
+      known on 2027-06-01   FTSE on 2027-06-01  (book.txt:5:24)
+      known on 2027-06-12 at 07:00  CPI on 2027-05-01 (published 2027-06-12 at 07:00)  (book.txt:5:43)
+      known on 2027-06-12 at 07:00  FTSE(2027-06-01) / CPI(2027-05-01)  (book.txt:5:24)
+
+    contract real_return: accepted
+
+      2027-06-14  Bank pays Client GBP FTSE(2027-06-01) / CPI(2027-05-01)
+        at book.txt:5:3
+        amount known on 2027-06-12 at 07:00
+        needs CPI on 2027-05-01 (published 2027-06-12 at 07:00), for the amount
+        needs FTSE on 2027-06-01, for the amount
+
+    1 accepted, 0 rejected
+
+    `
+  expect_result(input, CommandResult { stdout: expected }, "--expressions")
+}
+
+test "a choice can't wait for a price that's published later that day" with scenarios {
+  input = `
+    observable SPX following NewYork published at 21:00
+    contract knock_out {
+      if SPX(2027-06-15) > 7000 { stop }
+      Client chooses on 2027-06-15 at 15:00 { exercise {} lapse {} }
+    }
+    `
+  expected = `
+    contract knock_out: REJECTED
+
+      2027-06-15  Client chooses at 15:00
+        at book.txt:4:3
+        error: depends on SPX on 2027-06-15 (published 2027-06-15 at 21:00), later that day
+          through the condition SPX(2027-06-15) > 7000, at book.txt:3:6
+          observed at book.txt:3:6
+
+    0 accepted, 1 rejected
+
+    `
+  expect_result(input, CommandResult { exit_code: 1, stdout: expected }, "--brief")
+}
+
+test "an arrival beyond its calendar is refused" with scenarios {
+  input = `
+    currency USD
+    observable SOFR preceding NewYork published 1 business day in NewYork later
+    contract year_end {
+      Bank pays Client USD SOFR(2027-12-31) on 2028-02-01
+    }
+    `
+  expect_result(input, refusal("book.txt:4:24: the calendar NewYork doesn't cover 2028-01-01"))
+}

@@ -2,6 +2,7 @@
 // agree with it. It doesn't say which input is refused, so it gives any expression some meaning.
 import ./calendars { Day }
 import ./formulas { Need }
+import ./instants { Instant }
 import ./schedules { scheduled_days }
 import ./syntax { Builtin, Operator }
 import ./values { Market, Value }
@@ -41,9 +42,15 @@ pub spec fn market_day(market: Market, date: Meaning) -> Day? {
   Day.of(rule.calendar.adjusted_day(day, rule.convention))
 }
 
+// When an observation arrives, given its adjusted date, if its observable has a `published`.
+pub spec fn publication(observable: Market, day: Day) -> Instant? {
+  timing = try observable.timing
+  Instant { day: try timing.day_later(day), time: timing.time }
+}
+
 pub spec fn observation(market: Market, date: Meaning) -> Meaning {
   day = market_day(market, date) else return :nonsense
-  :formula([Need { subject: :observation(market.name), day }])
+  :formula([Need { subject: :observation(market.name, publication(market, day)), day }])
 }
 
 // `FTSE(date)` or `FTSE(dates)`.

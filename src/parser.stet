@@ -4,7 +4,7 @@ import ./instants { Time }
 import ./schedules { Count, Unit }
 import ./sources { Mistake, Place }
 import ./syntax {
-  Adjustment, Binding, Block, Command, Declaration, Expression, Form, Function, Loop, Name,
+  Adjustment, Binding, Block, Command, Declaration, Expression, Form, Function, Loop, Name, Offset,
   Operator, Option, Statement, Step, Template, Transfer,
 }
 import ./tokens { Token, tokenize }

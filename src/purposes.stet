@@ -7,7 +7,7 @@ pub type Use = amount | condition | both
 
 // Whether one of these formulas is the observation.
 spec fn observes(formulas: Formulas, ids: [Id], need: Need) -> Bool {
-  need.subject is :observation(_) and any id in ids { formulas.is_need(id, need) }
+  need.subject is :observation(..) and any id in ids { formulas.is_need(id, need) }
 }
 
 spec fn use_of(is_in_amount: Bool, is_in_condition: Bool) -> Use? {

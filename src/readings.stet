@@ -4,7 +4,8 @@ import ./evaluator { most_open_calls }
 import ./meanings { Meaning }
 import ./parser { parse }
 import ./plans { Plan, block_plans }
-import ./syntax { Adjustment, Declaration, Name, Template }
+import ./syntax { Adjustment, Declaration, Name, Offset, Template }
+import ./timings { Timing }
 import ./values { Declared, Market, Rule }
 
 pub spec data PlannedContract { name: Text, plan: Plan }
@@ -48,10 +49,13 @@ pub spec fn Reading.declared(self, declaration: Declaration) -> List<Named> {
       name: name.text,
       rule: @rule(adjustment),
     }))))
-    :observables(names, adjustment) => names.map(name => named(name, :fixed(:observable(Market {
-      name: name.text,
-      rule: @rule(adjustment),
-    }))))
+    :observables(names, adjustment, published) => names.map(
+      name => named(name, :fixed(:observable(Market {
+        name: name.text,
+        rule: @rule(adjustment),
+        timing: @timing(published),
+      })))
+    )
     :bind(binding) => [named(binding.name, @context().meaning(binding.value))]
     :function(name, function) => [
       named(name, :fixed(:function(Declared { definition: Frozen.of(function), earlier_names }))),
@@ -72,4 +76,11 @@ pub spec fn Reading.rule(self, adjustment: Adjustment?) -> Rule? {
   written = adjustment else return none
   :fixed(:calendar(calendar)) = @context().meaning(written.calendar) else return none
   Rule { convention: written.convention, calendar }
+}
+
+pub spec fn Reading.timing(self, offset: Offset?) -> Frozen<Timing>? {
+  written = offset else return none
+  expression = written.length else return Frozen.of(Timing { time: written.time })
+  :fixed(:tenor(length)) = @context().meaning(expression) else return none
+  Frozen.of(Timing { length, time: written.time })
 }

@@ -43,7 +43,7 @@ fn Reporter.action(self, action: Action) -> Text {
 fn Reporter.amount(self, id: Id, payment: Place) -> Text {
   node = @formulas.nodes[id]
   if node.formula is :fact(fact)
-      and fact.subject is :observation(observable)
+      and fact.subject is :observation(observable, _)
       and not payment.contains(node.place) {
     "{observable}({date_of(fact.date.day)})"
   } else {
@@ -68,7 +68,9 @@ fn moves(date: ContractDate) -> Text {
 
 fn need_text(need: Need) -> Text {
   match need.subject {
-    :observation(observable) => "{observable} on {date_of(need.day)}"
+    :observation(observable, none) => "{observable} on {date_of(need.day)}"
+    :observation(observable, some(arrival)) =>
+      "{observable} on {date_of(need.day)} (published {arrival})"
     :decision(party, _, time) => "the decision of {party} on {date_of(need.day)}{at_time(time)}"
   }
 }

@@ -24,7 +24,10 @@ pub fn london() -> Calendar {
 pub const nowhere = Place { file: 0, line: 1, column: 1, start: 0, end: 0 }
 
 pub fn observe(edit formulas: Formulas, day: Day) -> Id {
-  formulas.add(:fact(Fact { subject: :observation("SPX"), date: ContractDate { day } }), nowhere)
+  formulas.add(
+    :fact(Fact { subject: :observation("SPX", none), date: ContractDate { day } }),
+    nowhere,
+  )
 }
 
 pub fn compute(edit formulas: Formulas, operands: [Id]) -> Id {

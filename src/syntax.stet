@@ -75,6 +75,9 @@ pub data Option { name: Name, body: Block }
 // How every date of an observable or a currency is adjusted, as in `following NewYork`.
 pub data Adjustment { convention: Convention, calendar: Expression }
 
+// What follows `published` or `cutoff`, as in `1 day later at 13:00`. It has at least one part.
+pub data Offset { length: Expression?, time: Time? }
+
 pub data Function { parameters: List<Name>, body: Expression }
 pub data Template { parameters: List<Name>, body: Block }
 
@@ -82,7 +85,7 @@ pub type Declaration =
   | calendar(Name, Calendar)
   | parties(List<Name>)
   | currencies(List<Name>, Adjustment?)
-  | observables(List<Name>, Adjustment?)
+  | observables(List<Name>, Adjustment?, published: Offset?)
   | bind(Binding)
   | function(Name, Function)
   | template(Name, Template)

@@ -1,15 +1,18 @@
 // What an expression stands for. Dates are worked out in full, and amounts only as formulas.
 import ./calendars { Calendar, ContractDate, Convention, Day, Uncovered, date_of }
 import ./formulas { Formulas, Id }
+import ./instants { Instant }
 import ./meanings { Meaning, market_day }
 import ./schedules { OutOfRange, Tenor }
 import ./sources { Mistake, Place }
 import ./syntax { Builtin, Function, Template }
+import ./timings { Timing }
 
 pub data Rule { convention: Convention, calendar: Frozen<Calendar> }
 
-// An observable or a currency, and the rule that adjusts every date that it's used on.
-pub data Market { name: Text, rule: Rule? }
+// An observable or a currency, and the rule that adjusts every date that it's used on. The timing
+// is an observable's `published`, or a currency's `cutoff`.
+pub data Market { name: Text, rule: Rule?, timing: Frozen<Timing>? = none }
 
 // A function or a template, and the number of top-level names that were declared before it.
 pub data Declared<T: Owned> { definition: Frozen<T>, earlier_names: Size }
@@ -133,4 +136,9 @@ pub fn Market.adjust(self, date: ContractDate, place: Place) -> ContractDate {
 
   rule = @rule else return date
   dating(place, () => date.adjusted(rule.convention, rule.calendar))
+}
+
+pub fn Market.published(self, day: Day, place: Place) -> Instant? {
+  timing = try @timing
+  dating(place, () => timing.later(day))
 }

@@ -5,7 +5,10 @@ fn Parser.declaration(edit self) -> Declaration {
   if @eat("calendar") { return @calendar() }
   if @eat("party") { return :parties(@names()) }
   if @eat("currency") { return :currencies(@names(), @adjustment()) }
-  if @eat("observable") { return :observables(@names(), @adjustment()) }
+  if @eat("observable") {
+    return :observables(@names(), @adjustment(), @offset("published", "later"))
+  }
+
   if @eat("let") { return @binding_or_function() }
   if @eat("template") {
     return :template(@name(), Template { parameters: @parameters(), body: @block() })
@@ -32,6 +35,20 @@ fn Parser.parameters(edit self) -> List<Name> {
 
 fn Parser.adjustment(edit self) -> Adjustment? {
   Adjustment { convention: try @convention(), calendar: @operators_from(Int(Level.join)) }
+}
+
+fn Parser.offset(edit self, word: Str, direction: Str) -> Offset? {
+  if not @eat(word) { return none }
+
+  // `at` may also be the name of a length, or of a function that gives one.
+  if @peek().text == "at" {
+    next = @tokens[@at + 1].text
+    if next != direction and next != "(" { return Offset { length: none, time: @time() } }
+  }
+
+  length = @expression()
+  @skip(direction)
+  Offset { length, time: @time() }
 }
 
 fn Parser.calendar(edit self) -> Declaration {
