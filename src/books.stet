@@ -150,10 +150,11 @@ fn declare(edit evaluator: Evaluator, declaration: Declaration, edit contracts: 
       value: :party(name.text),
       place: name.place,
     }))
-    :currencies(names, adjustment) => {
+    :currencies(names, adjustment, cutoff) => {
       rule = rule_of(edit evaluator, adjustment)
+      timing = timing_of(edit evaluator, cutoff)
       evaluator.globals.define_each(names, names.map(name => Operand {
-        value: :currency(Market { name: name.text, rule }),
+        value: :currency(Market { name: name.text, rule, timing }),
         place: name.place,
       }))
     }
@@ -309,8 +310,9 @@ fn expand_payment(edit evaluator: Evaluator, transfer: Transfer, place: Place) -
   currency = evaluator.evaluate(transfer.currency).currency()
   amount = evaluator.evaluate(transfer.amount).amount()
   date = currency.adjust(evaluator.evaluate(transfer.date).date(), transfer.date.place)
+  cutoff = currency.cutoff(date.day, transfer.date.place)
   :action(Action {
-    act: :payment(Payment { payer, receiver, currency: currency.name, amount }),
+    act: :payment(Payment { payer, receiver, currency: currency.name, amount, cutoff }),
     date,
     place,
   })

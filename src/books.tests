@@ -269,3 +269,38 @@ test "a malformed `published` is refused" {
     )
   ).starts_with("expected a declaration")
 }
+
+// The deadline of a payment on Good Friday, if JPY is declared with these words. Or what's wrong.
+fn deadline(words: Str) -> Text {
+  text = "currency CHF, JPY {words} contract c \{ Bank pays Client JPY 1 on 2027-03-26 }"
+  book = read_book([markets, text]) catch Mistake(e) { return e.message }
+  "{book.contracts[0].term.events()[0].action.deadline()}"
+}
+
+test "a deadline is counted from the adjusted date, and isn't adjusted again" {
+  expect deadline("following London cutoff at 00:00") == "2027-03-30 at 00:00"
+  expect deadline("following London cutoff 2 days earlier") == "2027-03-28"
+  expect deadline("following London cutoff 1 month earlier at 23:59") == "2027-02-28 at 23:59"
+  expect deadline("cutoff {each(0, 1)} business days in London earlier") == "2027-03-25"
+}
+
+test "a cutoff that's malformed or can't be worked out is refused, though nothing is needed" {
+  expect deadline("cutoff 100 business days in London earlier")
+    == "the calendar London doesn't cover 2026-12-31"
+  expect deadline("cutoff 2028 years earlier") == "this leads to a date outside the years 0 to 9999"
+  expect deadline("cutoff") == "expected an expression, but found the keyword `contract`"
+  expect deadline("cutoff 1 day later") == "expected `earlier`, but found `later`"
+  expect deadline(each("published at 13:00", "cutoff at 13:00 following London"))
+    .starts_with("expected a declaration")
+}
+
+test "an observable and a currency keep their timings under other names" {
+  text = `
+    observable Fix published at 15:01
+    currency JPY cutoff at 15:00
+    let yen = JPY
+    template t(S, C) { Bank pays Client C S(2027-06-01) on 2027-06-01 }
+    contract c { for money in [yen, USD] { include t(Fix, money) } }
+    `
+  expect outcome_of_file(text) == "06-01! 06-01"
+}

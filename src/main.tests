@@ -312,3 +312,127 @@ test "an arrival beyond its calendar is refused" with scenarios {
     `
   expect_result(input, refusal("book.txt:4:24: the calendar NewYork doesn't cover 2028-01-01"))
 }
+
+test "a condition has to arrive by the cutoff, which a brief report shows" with scenarios {
+  input = `
+    let notice = 1 business day in Tokyo
+    currency JPY modified following Tokyo cutoff notice earlier at 06:00
+    observable NDX, SPX following NewYork published at 21:00
+    contract digital {
+      if NDX(2027-04-30) > SPX(2027-04-29) {
+        Bank pays Client JPY 1_000 on 2027-05-03
+      }
+    }
+    `
+  expected = `
+    contract digital: REJECTED
+
+      2027-05-06  Bank pays Client JPY 1_000
+        at book.txt:6:5, moved from 2027-05-03 by modified following Tokyo
+        cutoff on 2027-04-30 at 06:00
+        error: depends on NDX on 2027-04-30 (published 2027-04-30 at 21:00), later that day
+          through the condition NDX(2027-04-30) > SPX(2027-04-29), at book.txt:5:6
+          observed at book.txt:5:6
+
+    0 accepted, 1 rejected
+
+    `
+  expect_result(input, CommandResult { exit_code: 1, stdout: expected }, "--brief")
+}
+
+test "a need may arrive at the cutoff, but a decision with no time comes later" with scenarios {
+  input = `
+    currency GBP modified following London cutoff at 15:00
+    observable Fix following London published at 15:00
+    contract timed {
+      if Fix(2027-06-15) > 1 {
+        Client chooses on 2027-06-15 at 15:00 {
+          exercise { Bank pays Client GBP 5 on 2027-06-15 }
+          lapse {}
+        }
+      }
+    }
+    contract untimed {
+      Client chooses on 2027-06-15 {
+        cancel { stop }
+        keep {}
+      }
+      Bank pays Client GBP 5 on 2027-06-15
+    }
+    `
+  expected = `
+    contract timed: accepted
+
+      2027-06-15  Client chooses at 15:00
+        at book.txt:5:5
+        needs Fix on 2027-06-15 (published 2027-06-15 at 15:00), for a condition
+
+      2027-06-15  Bank pays Client GBP 5
+        at book.txt:6:18
+        cutoff on 2027-06-15 at 15:00
+        amount known from the start
+        needs Fix on 2027-06-15 (published 2027-06-15 at 15:00), for a condition
+        needs the decision of Client on 2027-06-15 at 15:00, to be exercise
+
+    contract untimed: REJECTED
+
+      2027-06-15  Client chooses
+        at book.txt:12:3
+        needs nothing
+
+      2027-06-15  Bank pays Client GBP 5
+        at book.txt:16:3
+        cutoff on 2027-06-15 at 15:00
+        amount known from the start
+        needs the decision of Client on 2027-06-15, to be keep
+        error: depends on the decision of Client on 2027-06-15, later that day
+          decided at book.txt:12:3
+
+    1 accepted, 1 rejected
+
+    `
+  expect_result(input, CommandResult { exit_code: 1, stdout: expected })
+}
+
+test "0 business days earlier is the preceding one, and a timing's words are still names"
+    with scenarios {
+  input = `
+    currency USD following NewYork cutoff 0 business days in London earlier
+    observable Rain published 1 day later
+    let later = 2027-03-29
+    let cutoff = 2
+    contract weather {
+      let at = 2027-03-25
+      Bank pays Client USD Rain(at) - cutoff on later
+    }
+    `
+  expected = `
+    contract weather: REJECTED
+
+      2027-03-29  Bank pays Client USD Rain(at) - cutoff
+        at book.txt:7:3
+        cutoff on 2027-03-25
+        amount known on 2027-03-26
+        needs Rain on 2027-03-25 (published 2027-03-26), for the amount
+        error: depends on Rain on 2027-03-25 (published 2027-03-26), 1 day later
+          through the amount
+          observed at book.txt:7:24
+
+    0 accepted, 1 rejected
+
+    `
+  expect_result(input, CommandResult { exit_code: 1, stdout: expected })
+}
+
+test "24:00 is refused" with scenarios {
+  input = `
+    currency USD cutoff at 24:00
+    contract fee {
+      Bank pays Client USD 1 on 2027-06-15
+    }
+    `
+  expect_result(
+    input,
+    refusal("book.txt:1:24: 24:00 isn't a time of the form HH:MM, from 00:00 to 23:59"),
+  )
+}

@@ -48,6 +48,12 @@ pub spec fn publication(observable: Market, day: Day) -> Instant? {
   Instant { day: try timing.day_later(day), time: timing.time }
 }
 
+// A payment's deadline, given its adjusted date.
+pub spec fn payment_deadline(currency: Market, day: Day) -> Instant? {
+  timing = currency.timing else return Instant { day }
+  Instant { day: try timing.day_earlier(day), time: timing.time }
+}
+
 pub spec fn observation(market: Market, date: Meaning) -> Meaning {
   day = market_day(market, date) else return :nonsense
   :formula([Need { subject: :observation(market.name, publication(market, day)), day }])

@@ -3,7 +3,7 @@ import ./calendars { Day }
 import ./contexts { Context, Named }
 import ./formulas { Formulas, Need }
 import ./instants { Instant, Time }
-import ./meanings { Meaning, market_day }
+import ./meanings { Meaning, market_day, payment_deadline }
 import ./syntax { Expression, Name, Option, Statement, Transfer }
 import ./terms { Term }
 
@@ -54,9 +54,8 @@ pub spec fn payment_plan(context: Context, transfer: Transfer) -> Plan {
   :fixed(:party(receiver)) = context.meaning(transfer.receiver) else return :nonsense
   :fixed(:currency(currency)) = context.meaning(transfer.currency) else return :nonsense
   day = market_day(currency, context.meaning(transfer.date)) else return :nonsense
-  :payment(payer, receiver, currency.name, context.meaning(transfer.amount).needs(), day, Instant {
-    day,
-  })
+  deadline = payment_deadline(currency, day) else return :nonsense
+  :payment(payer, receiver, currency.name, context.meaning(transfer.amount).needs(), day, deadline)
 }
 
 pub spec fn choice_plan(

@@ -45,10 +45,13 @@ pub spec fn Reading.declared(self, declaration: Declaration) -> List<Named> {
   match declaration {
     :calendar(name, calendar) => [named(name, :fixed(:calendar(Frozen.of(calendar))))]
     :parties(names) => names.map(name => named(name, :fixed(:party(name.text))))
-    :currencies(names, adjustment) => names.map(name => named(name, :fixed(:currency(Market {
-      name: name.text,
-      rule: @rule(adjustment),
-    }))))
+    :currencies(names, adjustment, cutoff) => names.map(
+      name => named(name, :fixed(:currency(Market {
+        name: name.text,
+        rule: @rule(adjustment),
+        timing: @timing(cutoff),
+      })))
+    )
     :observables(names, adjustment, published) => names.map(
       name => named(name, :fixed(:observable(Market {
         name: name.text,

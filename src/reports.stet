@@ -14,6 +14,10 @@ pub fn Reporter.finding(self, finding: Finding, is_brief: Bool) -> Text {
   action = finding.event.action
   var text = "\n  {date_of(action.date.day)}  {@action(action)}\n"
   text.add("    at {action.place.label(@sources)}{moves(action.date)}\n")
+  if action.act is :payment(payment) and payment.cutoff is some(cutoff) {
+    text.add("    cutoff on {cutoff}\n")
+  }
+
   if not is_brief {
     if amount_of(action) is some(amount) {
       text.add("    amount {known(@formulas.nodes[amount].known)}\n")

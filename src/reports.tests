@@ -5,7 +5,7 @@ import ./verdicts { judge }
 // The paragraph about the last event of a contract.
 fn last_paragraph(body: Str, is_brief: Bool = false) -> List<Text> {
   sources = [
-    Source { name: "markets", text: markets },
+    Source { name: "markets", text: "{markets} observable CPI published 6 weeks later" },
     Source { name: "c", text: "contract c \{\n{body}\n}" },
   ]
   book = read_book(sources.map(source => source.text[..]))
@@ -96,5 +96,16 @@ test "a choice and its decision are shown with their time" {
     "needs the decision of Bank on 2027-06-01, to be keep",
     "error: depends on the decision of Bank on 2027-06-01, later that day",
     "decided at c:2:1",
+  ]
+}
+
+test "needs and errors are in the order of their dates, and not of their arrivals" {
+  body = "Bank pays Client USD SPX(2027-06-02) / CPI(2027-05-01) on 2027-06-01"
+  expect last_paragraph(body).filter(line => line.contains(" on ")) == [
+    "amount known on 2027-06-12",
+    "needs CPI on 2027-05-01 (published 2027-06-12), for the amount",
+    "needs SPX on 2027-06-02, for the amount",
+    "error: depends on CPI on 2027-05-01 (published 2027-06-12), 11 days later",
+    "error: depends on SPX on 2027-06-02, 1 day later",
   ]
 }

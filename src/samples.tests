@@ -35,7 +35,7 @@ pub fn compute(edit formulas: Formulas, operands: [Id]) -> Id {
 }
 
 pub fn pay(amount: Id, day: Day) -> Term {
-  payment = Payment { payer: "Bank", receiver: "Client", currency: "USD", amount }
+  payment = Payment { payer: "Bank", receiver: "Client", currency: "USD", amount, cutoff: none }
   :action(Action { act: :payment(payment), date: ContractDate { day }, place: nowhere })
 }
 

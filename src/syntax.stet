@@ -84,7 +84,7 @@ pub data Template { parameters: List<Name>, body: Block }
 pub type Declaration =
   | calendar(Name, Calendar)
   | parties(List<Name>)
-  | currencies(List<Name>, Adjustment?)
+  | currencies(List<Name>, Adjustment?, cutoff: Offset?)
   | observables(List<Name>, Adjustment?, published: Offset?)
   | bind(Binding)
   | function(Name, Function)

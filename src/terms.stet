@@ -1,19 +1,24 @@
 // A contract once its names, loops and dates have been worked out, and the tests that decide
 // whether each of its payments and choices takes place.
-import ./calendars { ContractDate }
+import ./calendars { ContractDate, Day }
 import ./formulas { Id }
 import ./instants { Instant, Time }
 import ./sources { Place }
 
-pub data Payment { payer: Text, receiver: Text, currency: Text, amount: Id }
+pub data Payment { payer: Text, receiver: Text, currency: Text, amount: Id, cutoff: Instant? }
 pub type Act = payment(Payment) | choice(party: Text, time: Time?)
+
+// Its deadline is never after its date.
 pub data Action { act: Act, date: ContractDate, place: Place }
+  where act.deadline(date.day).day <= date.day
 
 // When all that it needs has to have arrived.
-pub fn Action.deadline(self) -> Instant {
-  match @act {
-    :payment(_) => Instant { day: @date.day }
-    :choice(_, time) => Instant { day: @date.day, time }
+pub fn Action.deadline(self) -> Instant { @act.deadline(@date.day) }
+
+fn Act.deadline(self, day: Day) -> Instant {
+  match self {
+    :payment(payment) => payment.cutoff else Instant { day }
+    :choice(_, time) => Instant { day, time }
   }
 }
 

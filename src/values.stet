@@ -142,3 +142,8 @@ pub fn Market.published(self, day: Day, place: Place) -> Instant? {
   timing = try @timing
   dating(place, () => timing.later(day))
 }
+
+pub fn Market.cutoff(self, day: Day, place: Place) -> Instant? {
+  timing = try @timing
+  dating(place, () => timing.earlier(day))
+}

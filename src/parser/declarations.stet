@@ -4,7 +4,10 @@ part of parser
 fn Parser.declaration(edit self) -> Declaration {
   if @eat("calendar") { return @calendar() }
   if @eat("party") { return :parties(@names()) }
-  if @eat("currency") { return :currencies(@names(), @adjustment()) }
+  if @eat("currency") {
+    return :currencies(@names(), @adjustment(), @offset("cutoff", "earlier"))
+  }
+
   if @eat("observable") {
     return :observables(@names(), @adjustment(), @offset("published", "later"))
   }
