@@ -5,11 +5,19 @@ import ./books { read_book }
 import ./model/dates { Date, Refused }
 import ./model/expressions { Names, Need }
 import ./model/statements { Block, Declaration, Statement, any_file }
+import ./model/timings { When, time_words, without_timings }
 import ./reports { Reporter }
 import ./sources { Mistake, Source }
-import ./verdicts { Verdict, judge }
+import ./verdicts { Finding, Verdict, judge }
 
-data ModelEvent { title: Text, date: Date, amount_needs: List<Need>? }
+data ModelEvent {
+  title: Text,
+  date: Date,
+  deadline: When,
+  has_cutoff: Bool = false,
+  amount_needs: List<Need>?,
+}
+
 data ModelTest { arm_count: Int, needs: List<Need> }
 
 // Events and tests are numbered in the order written.
@@ -39,15 +47,28 @@ fn Model.write_out(edit self, block: [Statement], take names: Names) -> List<Ste
   for statement in block {
     match statement {
       :bind(name, form) => names.locals[name] = names.evaluate(form)
-      :pay(parties, currency, amount, date) => steps.push(@add_event(ModelEvent {
-        title: "{parties} {currency.name}",
-        amount_needs: names.evaluate(amount).all_needs(),
-        date: names.evaluate(date).as_date().adjusted(currency.rule),
-      }))
-      :choose(party, day, options) => {
+      :pay(parties, currency, amount, day) => {
+        amount_needs = names.evaluate(amount).all_needs()
+        date = names.evaluate(day).as_date().adjusted(currency.rule)
+        steps.push(@add_event(ModelEvent {
+          title: "{parties} {currency.name}",
+          date,
+          deadline: if currency.timing is some(cutoff) {
+            cutoff.before(date)
+          } else {
+            When { date }
+          },
+          has_cutoff: currency.timing is not none,
+          amount_needs,
+        }))
+      }
+      :choose(party, day, time, options) => {
         date = names.evaluate(day).as_date()
-        steps.push(@add_event(ModelEvent { title: "{party} chooses", date, amount_needs: none }))
-        steps.push(@add_branch([Need { subject: "the decision of {party}", date }], options, names))
+        (when, suffix) = (When { date, time }, time_words(time))
+        title = "{party} chooses{suffix}\n"
+        steps.push(@add_event(ModelEvent { title, date, deadline: when, amount_needs: none }))
+        decision = Need { subject: "the decision of {party}", date, suffix, arrival: when }
+        steps.push(@add_branch([decision], options, names))
       }
       :branch(test, arms) => steps.push(@add_branch(names.evaluate(test).all_needs(), arms, names))
       :repeat(loop_names, items, body) => for item in names.evaluate(items).items() {
@@ -150,8 +171,6 @@ fn model_needs(model: Model, runs: Runs, event: Size) -> List<(Need, Text)> {
   needs
 }
 
-fn in_words(need: Need) -> Text { "{need.subject} on {need.date}" }
-
 // The rest of each line of a paragraph that has this prefix.
 fn lines_after(paragraph: Str, prefix: Str) -> List<Text> {
   paragraph.lines().filter_map(line => line.trim().strip_prefix(prefix)).map(rest => Text(rest))
@@ -160,21 +179,25 @@ fn lines_after(paragraph: Str, prefix: Str) -> List<Text> {
 // Returns whether the event depends on nothing later.
 fn compare_event(paragraph: Str, event: ModelEvent, needs: [(Need, Text)]) -> Bool {
   expect paragraph.trim().starts_with("{event.date}  {event.title}")
+  cutoffs: List<Text> = if event.has_cutoff { ["{event.deadline}"] } else { [] }
+  expect lines_after(paragraph, "cutoff on ") == cutoffs
   if event.amount_needs is some(amount_needs) {
-    last = amount_needs.map(need => need.date).max()
+    last = amount_needs.map(need => need.arrival).max()
     expect lines_after(paragraph, "amount known ")
-      == [last.map(date => "on {date}") else "from the start"]
+      == [last.map(when => "on {when}") else "from the start"]
   }
 
-  lines = needs.map(((need, purpose)) => (need.date, "{in_words(need)}, {purpose}")).sorted()
+  lines = needs.map(((need, purpose)) => (need.date, "{need.in_words()}, {purpose}")).sorted()
   expected: List<Text> = if lines.is_empty() { ["nothing"] } else { lines.map(line => line.1) }
   expect lines_after(paragraph, "needs ") == expected
 
   var late = Set<Text>()
   for (need, _) in needs {
-    gap = need.date.number() - event.date.number()
+    gap = need.arrival.date.number() - event.deadline.date.number()
     if gap > 0 {
-      late.add("{in_words(need)}, {gap.with_noun("day", "days")} later")
+      late.add("{need.in_words()}, {gap.with_noun("day", "days")} later")
+    } else if need.arrival > event.deadline {
+      late.add("{need.in_words()}, later that day")
     }
   }
 
@@ -238,3 +261,27 @@ test "the report agrees with the model, on accepted and rejected contracts alike
 }
 
 test "the report agrees with the model for any seed" (seed: Int) { _ = compare_with_model(seed) }
+
+fn findings_in(text: Str) -> List<Finding> {
+  book = read_book([text])
+  book.contracts.flat_map(contract => judge(book.formulas, contract.term).findings)
+}
+
+test "no timing ever excuses a backward dependency" {
+  set_time_limit(120s)
+  var kept = 0, added = 0
+  for seed in 0..1000 {
+    text = any_file(seed).0
+    timed = findings_in(text) catch Mistake(_) { continue }
+    plain = findings_in(without_timings(text))
+    expect plain.map(finding => finding.event.action.date)
+      == timed.map(finding => finding.event.action.date)
+    for at, finding in plain {
+      expect finding.backward.all(found => timed[at].backward.has(found))
+      kept += finding.backward.size
+      added += timed[at].backward.size - finding.backward.size
+    }
+  }
+
+  expect kept > 300 and added > 300
+}

@@ -31,6 +31,16 @@ awk 'BEGIN {
 }' > input
 expect 0 400000 'needs S on'
 
+# The same with timings, and with each rate fixed on the day that it's paid.
+awk 'BEGIN {
+  print "observable R following C published 1 business day in C later at 13:00"
+  print "currency JPY following C cutoff 1 business day in C earlier at 06:00"
+  print "template swap { for s, e in periods(every 3 months from 2027-01-15 to 2037-01-15) {"
+  print "  A pays B JPY R(e) * days(s, e) on e  B pays A JPY 1 on e } }"
+  for (i = 0; i < 10000; i++) print "contract c" i " { include swap }"
+}' > input
+expect 1 400000 'error: depends on R on' --brief
+
 # Thirty years of daily choices, each of which depends on all those before it.
 cat > input <<'END'
 contract american {

@@ -1,11 +1,21 @@
 // The model's expressions, and what they stand for.
 import ./dates { Date, Refused, Rule, Unit, schedule }
+import ./timings { Timing, When }
 
-// An observation or a decision, in the words of the report.
-pub data Need { subject: Text, date: Date }
+// An observation or a decision. The report has `subject` before its date, and `suffix` after it.
+pub data Need { subject: Text, date: Date, suffix: Text = "", arrival: When }
+
+pub fn Need.in_words(self) -> Text { "{@subject} on {@date}{@suffix}" }
 
 // An observable or a currency.
-pub data Market { name: Text, rule: Rule? }
+pub data Market { name: Text, rule: Rule?, timing: Timing? }
+
+fn Market.observed(self, written: Date) -> Need {
+  date = written.adjusted(@rule)
+  timing = @timing else return Need { subject: @name, date, arrival: When { date } }
+  arrival = timing.after(date)
+  Need { subject: @name, date, suffix: " (published {arrival})", arrival }
+}
 
 // The text is for the checker, and the form is for the model.
 pub data Expression { text: Text, form: Form }
@@ -89,9 +99,8 @@ pub fn Names.evaluate(self, form: Form) -> Value {
       if ends.size == 1 { fail Refused { words: "a period needs two dates" } }
       :list(List.filled_by(ends.size - 1, at => Value.list(ends[at..at + 2])))
     }
-    :observe(market, dates) => @evaluate(dates).for_each_date(date => :needs([
-      Need { subject: market.name, date: date.adjusted(market.rule) },
-    ]))
+    :observe(market, dates) =>
+      @evaluate(dates).for_each_date(date => :needs([market.observed(date)]))
     :compute(operands) => :needs(operands.flat_map(operand => @evaluate(operand).all_needs()))
     :call(parameters, arguments, body) => @for_call(parameters, arguments).evaluate(body)
   }

@@ -5,9 +5,10 @@ import ../calendars { date_of }
 import ../reports { Reporter }
 import ../sources { Mistake, Source }
 import ../verdicts { judge, needs }
-import ./dates { Calendar, Date, Refused }
-import ./expressions { Expression, Form, Market, Names }
+import ./dates { Calendar, Refused }
+import ./expressions { Expression, Form, Market, Names, Need }
 import ./markets { any_calendar, any_date, any_rule, any_unit, one_of }
+import ./timings { any_timing }
 
 pub type Kind = date | dates | amount | condition
 
@@ -48,8 +49,11 @@ pub fn Generator.new(seed: Int) -> Generator {
 
 fn Generator.declare_markets(edit self, keyword: Str, adjusted: [Str], plain: Str) -> List<Market> {
   (text, rule) = any_rule(edit @rng, @calendars)
-  @lines.push("{keyword} {adjusted.join(", ")} {text} {keyword} {plain}")
-  adjusted.map(name => Market { name, rule }) + [Market { name: plain, rule: none }]
+  (timing_text, timing) = any_timing(edit @rng, keyword, @calendars)
+  (plain_text, plain_timing) = any_timing(edit @rng, keyword, @calendars)
+  @lines.push("{keyword} {adjusted.join(", ")} {text} {timing_text} {keyword} {plain} {plain_text}")
+  adjusted.map(name => Market { name, rule, timing })
+    + [Market { name: plain, rule: none, timing: plain_timing }]
 }
 
 pub fn Generator.any_kind(edit self) -> Kind { Kind.all[@rng.below(Kind.all.size)] }
@@ -246,15 +250,15 @@ fn Generator.computed(edit self, shapes: [Str], depth: Int) -> Expression {
 }
 
 // The payment's title has the amount as it's written, and the list of expressions has its date.
-fn expect_shown(book: Book, text: Str, amount: Expression, known: Date?) {
+fn expect_shown(book: Book, text: Str, amount: Expression, observations: [Need]) {
   sources = [Source { name: "generated", text }]
   reporter = Reporter { sources, formulas: book.formulas }
   paragraph = reporter.finding(judge(book.formulas, book.contracts[0].term).findings[0], true)
-  shown = paragraph.lines()[1].trim_prefix("  2028-01-01  Bank pays Client XAU ")
+  shown = paragraph.lines()[1].trim_prefix("  2028-01-01  Bank pays Client XAG ")
   expect shown == amount.text or "({shown})" == amount.text
 
-  when = known.map(date => "on {date}") else "from the start"
-  what = if amount.form is :observe(market, _) { "{market.name} {when}" } else { shown }
+  when = observations.map(need => need.arrival).max().map(last => "on {last}") else "from the start"
+  what = if amount.form is :observe(..) { observations[0].in_words() } else { shown }
   expect reporter.expressions("", 0, book.formulas.nodes.size)
     .contains("  known {when.pad_end(14)}  {what}  (")
 }
@@ -264,7 +268,7 @@ test "an amount has the model's observations, and is shown as it's written" (see
   values = List.filled_by(4, _ => made.declare_let()).filter_map(value => value)
   made.locals = []
   amount = made.expression(:amount)
-  text = "{made.lines.join("\n")} contract c \{ Bank pays Client XAU {amount.text} on 2028-01-01 }"
+  text = "{made.lines.join("\n")} currency XAG contract c \{ Bank pays Client XAG {amount.text} on 2028-01-01 }"
   expected = {
     for (name, form) in values { names.globals[name] = names.evaluate(form) }
     names.evaluate(amount.form).all_needs()
@@ -277,11 +281,9 @@ test "an amount has the model's observations, and is shown as it's written" (see
   found = needs(book.formulas, book.contracts[0].term.events()[0]).for_amount.map(id => {
     fact = book.formulas.fact(id)
     :observation(name, _) = fact.subject else panic("there's no choice")
-    "{name} {date_of(fact.date.day)}"
+    "{name} {date_of(fact.date.day)} {fact.arrival()}"
   })
 
-  expect Set.of(found) == Set.of(expected.map(need => "{need.subject} {need.date}"))
-  if amount.form is not :name(_) {
-    expect_shown(book, text, amount, expected.map(need => need.date).max())
-  }
+  expect Set.of(found) == Set.of(expected.map(need => "{need.subject} {need.date} {need.arrival}"))
+  if amount.form is not :name(_) { expect_shown(book, text, amount, expected) }
 }

@@ -1,13 +1,14 @@
 // Generates statements, templates and contracts.
 import ./expressions { Form, Market }
 import ./generator { Generator, Parameters, add_name, forms, texts }
+import ./timings { any_choice_time }
 
 pub type Block = List<Statement>
 
 pub type Statement =
   | bind(Text, Form)
   | pay(parties: Text, currency: Market, amount: Form, date: Form)
-  | choose(party: Text, date: Form, options: List<Block>)
+  | choose(party: Text, date: Form, time: Text, options: List<Block>)
   | branch(test: Form, arms: List<Block>)
   | repeat(names: List<Text>, items: Form, body: Block)
   | stop
@@ -60,7 +61,7 @@ fn in_parentheses(text: Str) -> Text {
 fn always_stops(block: [Statement]) -> Bool {
   block.any(statement => match statement {
     :stop => true
-    :choose(_, _, arms) | :branch(_, arms) => arms.all(arm => always_stops(arm))
+    :choose(_, _, _, arms) | :branch(_, arms) => arms.all(arm => always_stops(arm))
     :bind(..) | :pay(..) | :repeat(..) | :include(..) => false
   })
 }
@@ -113,11 +114,12 @@ fn Author.nested(edit self, party: Str, depth: Int) -> (Text, Statement) {
   match @made.rng.below(4) {
     0 => {
       date = @made.expression(:date)
+      (time_text, time) = any_choice_time(edit @made.rng)
       arms = List.filled_by(2 + @made.rng.below(2), _ => @block(depth))
       options = List.filled_by(arms.size, at => "option{at} {arms[at].0}").join(" ")
       (
-        "{party} chooses on {date.text} \{ {options} }",
-        :choose(party, date.form, arms.map(arm => arm.1)),
+        "{party} chooses on {date.text} {time_text} \{ {options} }",
+        :choose(party, date.form, time, arms.map(arm => arm.1)),
       )
     }
     1 => {
