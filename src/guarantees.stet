@@ -1,14 +1,17 @@
 // SPEC.md's rules, proved of contracts as they're written. This joins the claims about reading a
 // book to those about judging it. None of it runs.
 import ./books { read_book }
+import ./calendars { Day }
 import ./formulas { Formulas, Id, Need, is_by, known_with_last_fact, needs_of_computed }
 import ./instants { Instant }
-import ./meanings { Meaning, builtin_meaning, market_day, observed, publication }
+import ./meanings { Meaning, builtin_meaning, market_day, observation, observed, publication }
 import ./plans { Plan, plan_of }
 import ./readings { reading_of }
 import ./terms { Action, Term, contains, decides_stop, governs, may_stop, must_stop }
 import ./values { Market }
 import ./verdicts { depends_backward, judge }
+
+part guarantees/untimed
 
 // A contract is accepted just if, as it's written, nothing in it depends on something later.
 pub proof fn accepted_unless_it_sees_ahead(files: [Str], at: Size) {
@@ -34,13 +37,21 @@ pub proof fn average_waits_for_every_date(
   require id < all.nodes.size
   require all.needs_of(id) == builtin_meaning(:average, [observed(market, :list(dates))]).needs()
 
-  claim is_by(all.nodes[id].known, when) == every date in dates {
-    if market_day(market, date) is some(day) {
-      is_by(publication(market, day) else Instant { day }, when)
-    }
-  }
+  claim is_by(all.nodes[id].known, when)
+    == every date in dates { is_by(arrival_of(market, date), when) }
 
   known_with_last_need(all, id, when)
+  prove all.needs_of(id) == observed(market, :list(dates)).needs()
+  prove has_later(all.needs_of(id), when)
+    == any date in dates { has_later(observation(market, date).needs(), when) }
+  prove every date in dates {
+    has_later(observation(market, date).needs(), when) == not is_by(arrival_of(market, date), when)
+  }
+}
+
+spec fn arrival_of(observable: Market, date: Meaning) -> Instant? {
+  day = try market_day(observable, date)
+  publication(observable, day) else Instant { day }
 }
 
 // Any amount or condition is known at the last arrival in it, and no sooner.

@@ -67,5 +67,7 @@ pub fn decision_guards(formulas: Formulas, needs: Needs, guards: [Guard]) -> Lis
   }
 
   by_test = Map.of(guards, guard => (guard.test, guard))
-  needs.for_guards.filter(id => formulas.fact(id).subject is :decision(..)).map(id => by_test[id])
+  needs.for_guards
+    .filter(id => formulas.nodes[id].formula is :fact(fact) and fact.subject is :decision(..))
+    .map(id => by_test[id])
 }

@@ -139,11 +139,15 @@ pub fn Market.adjust(self, date: ContractDate, place: Place) -> ContractDate {
 }
 
 pub fn Market.published(self, day: Day, place: Place) -> Instant? {
+  claim fails == (@timing is some(published) and published.day_later(day) is none)
+
   timing = try @timing
   dating(place, () => timing.later(day))
 }
 
 pub fn Market.cutoff(self, day: Day, place: Place) -> Instant? {
+  claim fails == (@timing is some(cutoff) and cutoff.day_earlier(day) is none)
+
   timing = try @timing
   dating(place, () => timing.earlier(day))
 }

@@ -1,0 +1,126 @@
+// Timings can only count against a contract.
+part of guarantees
+
+// A contract that would see ahead without its timings is rejected with them. So nothing that's
+// accepted depends on an observation or a decision with a later date than its own.
+pub proof fn timings_excuse_nothing(files: [Str], at: Size) {
+  claim if read_book(files) returns book
+      and at < book.contracts.size
+      and judge(book.formulas, book.contracts[at].term) returns verdict
+      and sees_ahead(untimed(reading_of(files).contracts[at].plan)) {
+    not verdict.is_accepted()
+  }
+
+  accepted_unless_it_sees_ahead(files, at)
+  if read_book(files) returns book and at < book.contracts.size {
+    still_sees_ahead(book.formulas, book.contracts[at].term)
+  }
+}
+
+// The plan with every arrival and deadline at the end of its own date.
+spec fn untimed(plan: Plan) -> Plan {
+  match plan {
+    :payment(payer, receiver, currency, amount, day, _) =>
+      :payment(payer, receiver, currency, untimed_needs(amount), day, Instant { day })
+    :choice(party, day, _) => :choice(party, day, Instant { day })
+    :sequence(plans) => :sequence(plans.map(inner => untimed(inner)))
+    :branch(test, arms) => :branch(untimed_needs(test), arms.map(arm => untimed(arm)))
+    :included(inner) => :included(untimed(inner))
+    :stop | :nonsense => plan
+  }
+}
+
+spec fn untimed_needs(needs: [Need]) -> List<Need> {
+  needs.map(need => Need {
+    day: need.day,
+    subject: match need.subject {
+      :observation(observable, _) => :observation(observable, none)
+      :decision(party, options, _) => :decision(party, options, none)
+    },
+  })
+}
+
+proof fn still_sees_ahead(all: Formulas, term: Term) {
+  claim if sees_ahead(untimed(plan_of(term, all))) { sees_ahead(plan_of(term, all)) }
+
+  prove every when: Instant { is_no_easier(plan_of(term, all), when) } by {
+    deadlines_come_no_later(all, term, when)
+  }
+}
+
+proof fn late_needs_stay_late(all: Formulas, id: Id, day: Day, when: Instant) {
+  decreases id
+
+  claim if when.day <= day and has_later(untimed_needs(all.needs_of(id)), Instant { day }) {
+    has_later(all.needs_of(id), when)
+  }
+
+  prove every need in all.needs_of(id) { need.arrival().day >= need.day } by {
+    reads_what_is_written(all, id, need)
+  }
+}
+
+spec fn stops_no_sooner(plan: Plan, day: Day, when: Instant) -> Bool {
+  can_stop(untimed(plan)) == can_stop(plan)
+    and always_stops(untimed(plan)) == always_stops(plan)
+    and (when.day > day
+      or stop_is_open_at(plan, when)
+      or not stop_is_open_at(untimed(plan), Instant { day }))
+}
+
+proof fn open_stops_stay_open(all: Formulas, term: Term, day: Day, when: Instant) {
+  claim stops_no_sooner(plan_of(term, all), day, when)
+
+  if term is :branch(test, _) { late_needs_stay_late(all, test, day, when) }
+  if term is :sequence(terms) | :branch(_, terms) {
+    prove every inner in terms { stops_no_sooner(plan_of(inner, all), day, when) } by {
+      open_stops_stay_open(all, inner, day, when)
+    }
+  }
+}
+
+spec fn is_due_by(plan: Plan, day: Day) -> Bool {
+  any due: Instant { due.day <= day and is_due_at(plan, due) }
+}
+
+// Whether what's due then without timings is due no later with them, and still sees ahead if it
+// did.
+spec fn is_no_easier(plan: Plan, when: Instant) -> Bool {
+  (not is_due_at(untimed(plan), when) or (when.time is none and is_due_by(plan, when.day)))
+    and (not sees_ahead_at(untimed(plan), when) or sees_ahead(plan))
+}
+
+proof fn deadlines_come_no_later(all: Formulas, term: Term, when: Instant) {
+  claim is_no_easier(plan_of(term, all), when)
+
+  if term is :action(action) {
+    prove is_due_at(plan_of(term, all), action.deadline())
+    if action.act is :payment(paid) {
+      late_needs_stay_late(all, paid.amount, when.day, action.deadline())
+    }
+  }
+
+  if term is :included(inner) { deadlines_come_no_later(all, inner, when) }
+  if term is :branch(test, _) {
+    prove every due: Instant {
+      if due.day <= when.day
+          and has_later(untimed_needs(all.needs_of(test)), Instant { day: when.day }) {
+        has_later(all.needs_of(test), due)
+      }
+    } by {
+      late_needs_stay_late(all, test, when.day, due)
+    }
+  }
+
+  if term is :sequence(terms) | :branch(_, terms) {
+    prove every inner in terms { is_no_easier(plan_of(inner, all), when) } by {
+      deadlines_come_no_later(all, inner, when)
+    }
+
+    prove every inner in terms {
+      every due: Instant { stops_no_sooner(plan_of(inner, all), when.day, due) }
+    } by {
+      open_stops_stay_open(all, inner, when.day, due)
+    }
+  }
+}
