@@ -358,11 +358,7 @@ fn expand_options(edit evaluator: Evaluator, options: [Option]) -> List<Term> {
 
   var arms = List<Term>()
   arms.reserve(options.size)
-  for option in options {
-    invariant evaluator.follows(old evaluator)
-
-    arms.push(expand_block(edit evaluator, option.body))
-  }
+  for option in options { arms.push(expand_block(edit evaluator, option.body)) }
 
   arms
 }

@@ -399,6 +399,7 @@ fn add_events(term: Term, guards: Guards, edit events: List<Event>) {
           }
         }
 
+        // The events stay in the order written. Without this, the proof takes a long search.
         invariant events.map(event => event.action)
           == (old events).map(event => event.action)
             + terms[..at].flat_map(done => actions_in(done))
