@@ -38,7 +38,25 @@ You may take the name of a built-in function, such as `average`. That hides it o
 | `include name`, `include name(arguments)` | A contract or a template, as a part of this one. |
 | `stop` | Cancels everything **written** after it in this contract or template, including a loop's later rounds. It cancels nothing written before it, whatever the dates, and nothing in a contract that includes this one. |
 
-A payment or a choice needs every observation in the conditions around it, and the decision of every choice around it. It also needs those that decide whether an earlier `stop` is reached. A payment needs the observations in its amount too. If any need is dated after it, the contract is rejected.
+A payment or a choice needs every observation in the conditions around it, and the decision of every choice around it. It also needs those that decide whether an earlier `stop` is reached. A payment needs the observations in its amount too. If any need arrives after its deadline, the contract is rejected. One that arrives at the deadline is soon enough.
+
+## Arrivals and deadlines
+
+```
+observable SOFR preceding NewYork published 1 business day in NewYork later at 13:00
+observable SPX following NewYork published at 21:00
+observable CPI, RPI published 6 weeks later
+currency JPY modified following Tokyo cutoff 1 business day in Tokyo earlier at 06:00
+```
+
+An observable may have a `published`, and a currency a `cutoff`. Each follows any adjustment, applies to every name in its declaration, and has a length, a time or both. The length is any length of time, or a name for one. A time is HH:MM, from 00:00 to 23:59, and all times are on one clock. `published`, `cutoff`, `later`, `earlier` and `at` can still be used as names.
+
+- An observation *arrives* on its adjusted date plus any length, at its time.
+- A payment's *deadline* is its adjusted date minus any length, at its time.
+- A choice's date and time are both its deadline and its decision's arrival.
+- With no time, it's the end of the day, after 23:59. So a decision with no time is too late for a cutoff at 15:00 that day.
+- Lengths count as in the shifts below, except that 0 business days `earlier` means `preceding`. The result isn't adjusted again.
+- An amount or a condition is known at the last arrival in it.
 
 ## Dates
 

@@ -176,18 +176,23 @@ test "a reader that goes away ends the tool with 141" with scenarios {
 const example_markets: [u8] = embed "../examples/markets.txt"
 const example_desk: [u8] = embed "../examples/desk.txt"
 const example_easter: [u8] = embed "../examples/easter.txt"
+const example_timings: [u8] = embed "../examples/timings.txt"
 
 test "the examples get the verdicts that they speak of" with scenarios {
   with_tool(() => {
     write_file("markets", example_markets)
     write_file("desk", example_desk)
     write_file("easter", example_easter)
+    write_file("timings", example_timings)
 
     desk = run_command("--expressions markets desk")
     expect desk.exit_code == 0 and desk.stdout.ends_with("\n4 accepted, 0 rejected\n")
     easter = run_command("markets easter")
     expect easter.exit_code == 1
       and easter.stdout.contains("error: depends on FTSE on 2027-03-30, 1 day later")
+    timings = run_command("--brief markets timings").stdout
+    expect timings.contains("(published 2027-06-16 at 13:00), later that day")
+    expect timings.ends_with("contract three_days_later: accepted\n1 accepted, 1 rejected\n")
   })
 }
 
