@@ -30,7 +30,15 @@ pub data Need { subject: Subject, day: Day }
 pub fn Fact.need(self) -> Need { Need { subject: @subject, day: @date.day } }
 
 pub fn Fact.arrival(self) -> Instant { @subject.arrival(@date.day) }
-pub spec fn Need.arrival(self) -> Instant { @subject.arrival(@day) }
+
+// This doesn't call the code, so that a slip in either one shows.
+pub spec fn Need.arrival(self) -> Instant {
+  match @subject {
+    :observation(_, some(published)) => published
+    :observation(_, none) => Instant { day: @day }
+    :decision(_, _, time) => Instant { day: @day, time }
+  }
+}
 
 // A constant is computed from nothing, and an average from all of its observations.
 pub type Formula = fact(Fact) | computed(operands: List<Id>)
