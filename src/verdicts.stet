@@ -85,13 +85,14 @@ fn backward_dependencies(formulas: Formulas, event: Event) -> List<Backward> {
 
   var all = List<Backward>()
   sources = sources_of(event)
+  deadline = event.action.deadline()
   for at, source in sources {
     invariant every found: Backward {
       all.has(found) == (sources[..at].has(found.source) and is_backward(formulas, event, found))
     }
 
-    late = late_facts(formulas, source, event.action.deadline())
-    all.append(late.map(fact => Backward { fact, source }))
+    late = late_facts(formulas, source, deadline)
+    if not late.is_empty() { all.append(late.map(fact => Backward { fact, source })) }
   }
 
   all
