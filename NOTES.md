@@ -1,33 +1,34 @@
 # Notes
 
 ## Open questions about the spec
-- **In what order are one party's decisions of one day listed?** Lines are to keep their order, so needs are still sorted by their own date and then by their words. A decision's time is among its words, so the one at 10:00 comes before the one at 15:00, and one with no time comes last. The alternative is to ignore the times, and sort these by their options' names.
+- **May a zone excuse a need that has a later date?** A price of June 16 that's published at `08:00 UTC+09:00` arrives on June 15 at 23:00, which is in time for a payment on June 15. But that contract is rejected without its timings, so rules 1 and 9 forbid accepting it, and the ticket on zones doesn't lift them. It stays rejected, and its moments are printed as converted. The same goes for a cutoff that a zone moves into the next day, and for a choice, whose own date is the one before conversion. The alternative is to go by UTC alone, which gives up rule 9 and SPEC.md's comparison of dates.
 
 ## Rules that must always hold
 1. No accepted payment or choice depends on an observation or a decision made after it, whether through its amount or through a condition.
-2. A contract is accepted exactly when everything that each payment and choice needs, through an amount, a condition or a choice, arrives by its deadline. Every need that arrives later is reported.
+2. A contract is accepted exactly when everything that each payment and choice needs, through an amount, a condition or a choice, arrives by its deadline, whatever zones they're written in, and has no later date of its own. Every other need is reported.
 3. Dates are compared after business day adjustment, and an adjusted date is the business day that its convention names.
 4. An expression is known at the last arrival in it, and no sooner. So an average is known only when all of its observations have arrived, in whatever order they're written.
 5. Every possible payment is listed, with all the observations and decisions that it needs, and no others.
 6. Input that can't be understood is refused with its place, and is never accepted on a guess.
 7. A contract means the same wherever it's included as it did when it got its verdict, whatever has been declared since.
-8. An observation arrives on its adjusted date plus its `published` length, and a payment's deadline is its adjusted date minus its `cutoff` length, each at its time. Neither is adjusted again. A choice's date and time are both its deadline and its decision's arrival. With no time, it's the end of the day, after 23:59.
-9. A contract that's rejected without any timings is never accepted with them. So nothing arrives before its own date, and no deadline is after its payment's date: 0 business days `earlier` means `preceding`.
-10. Timings change nothing in the report on input that has none, even if it uses `published`, `cutoff`, `later`, `earlier` or `at` as a name.
+8. An observation arrives on its adjusted date plus its `published` length, and a payment's deadline is its adjusted date minus its `cutoff` length, each at its time. A choice's date and time are both its deadline and its decision's arrival. Each date and time is then converted from its zone to UTC, and isn't adjusted again. A time with no zone is in UTC. With no time, it's the end of the day in UTC, after 23:59.
+9. A contract that's rejected without any timings is never accepted with them. So 0 business days `earlier` means `preceding`, and no zone excuses a need whose own date is after its payment's or its choice's.
+10. Timings change nothing in the report on input that has none, even if it uses `published`, `cutoff`, `later`, `earlier` or `at` as a name. Nor do zones on input that has none, even if it uses `UTC` as a name.
 
 ## Other rules that a user would notice
 LANGUAGE.md has the rules of the language.
 - The first mistake in the input ends the run, and no contract gets a verdict. So does input that has no contract at all.
-- Payments and choices are listed in the order written, under their own dates. Their needs and errors are listed by the date observed or decided, and not by arrival. An error that would be repeated word for word under one of them is shown once.
+- Payments and choices are listed in the order written, a payment under its own date and a choice under its date in UTC. Their needs and errors are listed by the date printed, which is an observation's own and not its arrival's, and a decision's in UTC. An error that would be repeated word for word under one of them is shown once.
 - A payment's amount is shown as it's written. If it's just a name, the expression that the name stands for is shown, and an observation with its adjusted date.
 - A decision that's needed "to be" an option has to be that one if the choice is reached. One that's needed "not to stop" has several options that can lead to the payment.
 - "Moved from" lists a date's adjustments since it was last shifted.
 - A payment to oneself is refused, and so is a statement or a loop's round that comes after a certain `stop`.
 - If two dates of a schedule are adjusted to the same day, both are kept.
 - Monthly steps have no end-of-month rule: a schedule from February 28 stays on the 28th.
-- An arrival or a deadline that leaves its calendar is refused even if no verdict depends on it.
+- An arrival or a deadline that leaves its calendar is refused even if no verdict depends on it. Converting to UTC asks no calendar, and is refused only for leaving the years 0 to 9999.
+- `UTC-00:00` and `UTC+00:00` both mean `UTC`.
 - A `published` or a `cutoff` is shown in the report even if it moves nothing, as with `0 days`.
-- An error counts calendar days from the deadline's date to the arrival's. On the same date it says "later that day".
+- An error counts calendar days from the deadline's date to the arrival's, both in UTC. On the same date it says "later that day". If the need arrives in time but has a later date, it gives their own dates instead.
 - A holiday outside its calendar's range is refused, as a likely typing mistake.
 - A comment ends only at LF or CR LF. Any other line break in it, such as a lone CR or U+2028, is refused, since it would hide the next line.
 - After a number, `business` and the units of time always begin a length of time, even if a party has that name.
@@ -38,6 +39,7 @@ LANGUAGE.md has the rules of the language.
 
 The owner has decided these, which were open questions:
 - Times decide whether the same day is soon enough. A need that arrives at the deadline is, so a payment or a choice with no time may use anything that arrives on its deadline's date.
+- Among the needs, one party's decisions of one day are listed by the time printed, with an untimed one last.
 - A late decision is as bad as a late observation.
 - Numbers are never worked out. `0 * price` depends on the price, and both sides of every condition count as possible.
 - Asking a calendar about a date that it doesn't cover is refused, for an arrival or a deadline too.
