@@ -3,7 +3,7 @@
 // Nothing is priced, so a formula only says what it's worked out from. Formulas refer to earlier
 // ones by number, so one that's used many times is stored and dated once.
 import ./calendars { ContractDate, Day }
-import ./instants { Instant, Time }
+import ./instants { Instant, Stamp, Time }
 import ./sources { Place }
 
 pub type Id = Size
@@ -20,9 +20,8 @@ fn Subject.arrival(self, day: Day) -> Instant {
   }
 }
 
-// Something that nobody can know before it arrives, which is never before its date.
+// Something that nobody can know before it arrives.
 pub data Fact { subject: Subject, date: ContractDate }
-  where subject.arrival(date.day).day >= date.day
 
 // A fact without the story of how its date came about.
 pub data Need { subject: Subject, day: Day }
@@ -30,6 +29,8 @@ pub data Need { subject: Subject, day: Day }
 pub fn Fact.need(self) -> Need { Need { subject: @subject, day: @date.day } }
 
 pub fn Fact.arrival(self) -> Instant { @subject.arrival(@date.day) }
+
+pub fn Fact.stamp(self) -> Stamp { Stamp { day: @date.day, instant: @arrival() } }
 
 // This doesn't call the code, so that a slip in either one shows.
 pub spec fn Need.arrival(self) -> Instant {
@@ -43,17 +44,21 @@ pub spec fn Need.arrival(self) -> Instant {
 // A constant is computed from nothing, and an average from all of its observations.
 pub type Formula = fact(Fact) | computed(operands: List<Id>)
 
-// When something becomes known, or none if it's known from the start.
-pub type Known = Instant?
+// The last date and the last arrival among something's facts, or none if it's known from the start.
+pub type Known = Stamp?
 
-pub fn is_by(known: Known, when: Instant) -> Bool {
-  if known is some(arrival) { not arrival.is_after(when) } else { true }
+pub fn is_by(known: Known, when: Stamp) -> Bool {
+  if known is some(last) { not last.misses(when) } else { true }
 }
 
 pub fn later(a: Known, b: Known) -> Known {
-  claim every when: Instant { is_by(result, when) == (is_by(a, when) and is_by(b, when)) }
+  claim every when: Stamp { is_by(result, when) == (is_by(a, when) and is_by(b, when)) }
 
-  if a is some(when) and is_by(b, when) { a } else { b }
+  (some(first), some(second)) = (a, b) else return a else b
+  Stamp {
+    day: max(first.day, second.day),
+    instant: if first.instant.is_after(second.instant) { first.instant } else { second.instant },
+  }
 }
 
 pub data Node { formula: Formula, known: Known, place: Place }
@@ -64,9 +69,9 @@ pub type Formulas { pub readonly nodes: List<Node> }
 // Whether a node's date follows from those of the nodes before it.
 spec fn is_dated(earlier: [Node], node: Node) -> Bool {
   match node.formula {
-    :fact(fact) => node.known == fact.arrival()
+    :fact(fact) => node.known == fact.stamp()
     :computed(operands) => (every operand in operands { operand < earlier.size })
-      and every when: Instant {
+      and every when: Stamp {
         is_by(node.known, when) == every operand in operands { is_by(earlier[operand].known, when) }
       }
   }
@@ -80,9 +85,9 @@ pub fn Formulas.add(edit self, take formula: Formula, place: Place) -> Id {
 
   var known: Known = none
   match formula {
-    :fact(fact) => known = fact.arrival()
+    :fact(fact) => known = fact.stamp()
     :computed(operands) => for at, operand in operands {
-      invariant every when: Instant {
+      invariant every when: Stamp {
         is_by(known, when) == every done in operands[..at] { is_by(@nodes[done].known, when) }
       }
 
@@ -157,15 +162,13 @@ pub spec fn Formulas.reads(self, id: Int, fact: Int) -> Bool {
   }
 }
 
-// Whether `fact` is the number of a fact that arrives after `when`.
-pub spec fn Formulas.is_after(self, fact: Int, when: Instant) -> Bool {
-  0 <= fact < @nodes.size
-    and @nodes[fact].formula is :fact(found)
-    and found.arrival().is_after(when)
+// Whether `fact` is the number of a fact that arrives, or is dated, after `when`.
+pub spec fn Formulas.is_after(self, fact: Int, when: Stamp) -> Bool {
+  0 <= fact < @nodes.size and @nodes[fact].formula is :fact(found) and found.stamp().misses(when)
 }
 
-// A formula is known at an instant just if it reads no fact that arrives after it.
-pub proof fn known_with_last_fact(formulas: Formulas, id: Id, when: Instant) {
+// A formula is known in time just if it reads no fact that comes too late.
+pub proof fn known_with_last_fact(formulas: Formulas, id: Id, when: Stamp) {
   require id < formulas.nodes.size
   decreases id
 

@@ -12,7 +12,8 @@ test "an average is known on the last of its days, in whatever order they come" 
   var formulas = Formulas()
   fixings = days.map(day => observe(edit formulas, day))
   average = compute(edit formulas, fixings)
-  expect formulas.nodes[average].known == days.max().map(day => Instant { day })
+  expect formulas.nodes[average].known
+    == days.max().map(day => Stamp { day, instant: Instant { day } })
   expect formulas.facts_behind([average]).sorted() == fixings
 }
 
@@ -22,6 +23,6 @@ test "a formula that's shared is visited once" {
   price = observe(edit formulas, 5)
   var doubled = price
   for _ in 0..200 { doubled = compute(edit formulas, [doubled, doubled]) }
-  expect formulas.nodes[doubled].known == Instant { day: 5 }
+  expect formulas.nodes[doubled].known == Stamp { day: 5, instant: Instant { day: 5 } }
   expect formulas.facts_behind([doubled, price, doubled]) == [price]
 }

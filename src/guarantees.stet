@@ -3,7 +3,7 @@
 import ./books { read_book }
 import ./calendars { Day }
 import ./formulas { Formulas, Id, Need, is_by, known_with_last_fact, needs_of_computed }
-import ./instants { Instant }
+import ./instants { Instant, Stamp }
 import ./meanings { Meaning, builtin_meaning, market_day, observation, observed, publication }
 import ./plans { Plan, plan_of }
 import ./readings { reading_of }
@@ -32,7 +32,7 @@ pub proof fn average_waits_for_every_date(
   id: Id,
   market: Market,
   dates: [Meaning],
-  when: Instant,
+  when: Stamp,
 ) {
   require id < all.nodes.size
   require all.needs_of(id) == builtin_meaning(:average, [observed(market, :list(dates))]).needs()
@@ -49,13 +49,13 @@ pub proof fn average_waits_for_every_date(
   }
 }
 
-spec fn arrival_of(observable: Market, date: Meaning) -> Instant? {
+spec fn arrival_of(observable: Market, date: Meaning) -> Stamp? {
   day = try market_day(observable, date)
-  publication(observable, day) else Instant { day }
+  Stamp { day, instant: publication(observable, day) else Instant { day } }
 }
 
 // Any amount or condition is known at the last arrival in it, and no sooner.
-pub proof fn known_with_last_need(all: Formulas, id: Id, when: Instant) {
+pub proof fn known_with_last_need(all: Formulas, id: Id, when: Stamp) {
   require id < all.nodes.size
 
   claim is_by(all.nodes[id].known, when) == not has_later(all.needs_of(id), when)
@@ -86,14 +86,15 @@ spec fn reads_need(all: Formulas, id: Id, need: Need) -> Bool {
 }
 
 spec fn sees_ahead(plan: Plan) -> Bool {
-  any when: Instant { sees_ahead_at(plan, when) }
+  any when: Stamp { sees_ahead_at(plan, when) }
 }
 
-// Whether a payment or a choice with this deadline depends on a later fact: through its amount, a
+// Whether a payment or a choice that's due then depends on a later fact: through its amount, a
 // test around it, or a test that decides whether the contract has stopped before it.
-spec fn sees_ahead_at(plan: Plan, when: Instant) -> Bool {
+spec fn sees_ahead_at(plan: Plan, when: Stamp) -> Bool {
   match plan {
-    :payment(_, _, _, amount, _, due) => due == when and has_later(amount, when)
+    :payment(_, _, _, amount, day, instant) =>
+      when == Stamp { day, instant } and has_later(amount, when)
     :branch(test, arms) => any arm in arms {
       sees_ahead_at(arm, when) or (is_due_at(arm, when) and has_later(test, when))
     }
@@ -107,21 +108,21 @@ spec fn sees_ahead_at(plan: Plan, when: Instant) -> Bool {
   }
 }
 
-spec fn has_later(needs: [Need], when: Instant) -> Bool {
-  any need in needs { need.arrival().is_after(when) }
+spec fn has_later(needs: [Need], when: Stamp) -> Bool {
+  any need in needs { need.arrival().is_after(when.instant) or need.day > when.day }
 }
 
-spec fn is_due_at(plan: Plan, when: Instant) -> Bool {
+spec fn is_due_at(plan: Plan, when: Stamp) -> Bool {
   match plan {
-    :payment(_, _, _, _, _, due) | :choice(_, _, due) => due == when
+    :payment(_, _, _, _, day, instant) | :choice(_, day, instant) => when == Stamp { day, instant }
     :sequence(plans) | :branch(_, plans) => any inner in plans { is_due_at(inner, when) }
     :included(inner) => is_due_at(inner, when)
     :stop | :nonsense => false
   }
 }
 
-// Whether a fact that arrives later has a say in whether the plan stops.
-spec fn stop_is_open_at(plan: Plan, when: Instant) -> Bool {
+// Whether a later fact has a say in whether the plan stops.
+spec fn stop_is_open_at(plan: Plan, when: Stamp) -> Bool {
   can_stop(plan) and not always_stops(plan) and match plan {
     :sequence(plans) => any inner in plans { stop_is_open_at(inner, when) }
     :branch(test, arms) => has_later(test, when) or any arm in arms { stop_is_open_at(arm, when) }
@@ -151,37 +152,37 @@ proof fn judged_by_its_plan(all: Formulas, term: Term) {
     any fact: Id { depends_backward(all, term, action, fact) }
   }
 
-  prove every when: Instant {
+  prove every when: Stamp {
     sees_ahead_at(plan_of(term, all), when) == has_backward_at(all, term, when)
   } by {
     same_backward(all, term, when)
   }
 }
 
-spec fn reads_later(all: Formulas, id: Id, when: Instant) -> Bool {
+spec fn reads_later(all: Formulas, id: Id, when: Stamp) -> Bool {
   any fact: Id { all.reads(id, fact) and all.is_after(fact, when) }
 }
 
-spec fn has_action_at(term: Term, when: Instant) -> Bool {
-  any action: Action { contains(term, action) and action.deadline() == when }
+spec fn has_action_at(term: Term, when: Stamp) -> Bool {
+  any action: Action { contains(term, action) and action.due() == when }
 }
 
-spec fn has_later_stop(all: Formulas, term: Term, when: Instant) -> Bool {
+spec fn has_later_stop(all: Formulas, term: Term, when: Stamp) -> Bool {
   any test: Id { decides_stop(term, test) and reads_later(all, test, when) }
 }
 
-spec fn has_backward_at(all: Formulas, term: Term, when: Instant) -> Bool {
+spec fn has_backward_at(all: Formulas, term: Term, when: Stamp) -> Bool {
   any action: Action {
-    action.deadline() == when and is_backward(all, term, action, when)
+    action.due() == when and is_backward(all, term, action, when)
   }
 }
 
-spec fn is_backward(all: Formulas, term: Term, action: Action, when: Instant) -> Bool {
+spec fn is_backward(all: Formulas, term: Term, action: Action, when: Stamp) -> Bool {
   (contains(term, action) and action.act is :payment(paid) and reads_later(all, paid.amount, when))
     or any test: Id { governs(term, test, action) and reads_later(all, test, when) }
 }
 
-proof fn same_later_facts(all: Formulas, id: Id, when: Instant) {
+proof fn same_later_facts(all: Formulas, id: Id, when: Stamp) {
   decreases id
 
   claim has_later(all.needs_of(id), when) == reads_later(all, id, when)
@@ -196,7 +197,7 @@ proof fn same_later_facts(all: Formulas, id: Id, when: Instant) {
   }
 }
 
-proof fn same_actions(all: Formulas, term: Term, when: Instant) {
+proof fn same_actions(all: Formulas, term: Term, when: Stamp) {
   claim is_due_at(plan_of(term, all), when) == has_action_at(term, when)
 
   if term is :included(inner) { same_actions(all, inner, when) }
@@ -209,14 +210,14 @@ proof fn same_actions(all: Formulas, term: Term, when: Instant) {
   }
 }
 
-spec fn stop_alike(all: Formulas, term: Term, when: Instant) -> Bool {
+spec fn stop_alike(all: Formulas, term: Term, when: Stamp) -> Bool {
   plan = plan_of(term, all)
   can_stop(plan) == may_stop(term)
     and always_stops(plan) == must_stop(term)
     and stop_is_open_at(plan, when) == has_later_stop(all, term, when)
 }
 
-proof fn same_stops(all: Formulas, term: Term, when: Instant) {
+proof fn same_stops(all: Formulas, term: Term, when: Stamp) {
   claim stop_alike(all, term, when)
 
   if term is :branch(test, _) { same_later_facts(all, test, when) }
@@ -225,7 +226,7 @@ proof fn same_stops(all: Formulas, term: Term, when: Instant) {
   }
 }
 
-proof fn same_backward(all: Formulas, term: Term, when: Instant) {
+proof fn same_backward(all: Formulas, term: Term, when: Stamp) {
   claim sees_ahead_at(plan_of(term, all), when) == has_backward_at(all, term, when)
 
   if term is :action(action) and action.act is :payment(paid) {

@@ -32,3 +32,10 @@ pub fn at_time(time: Time?) -> Text {
 pub Instant is Shown {
   fn text(self) -> Text { "{date_of(@day)}{at_time(@time)}" }
 }
+
+// An arrival or a deadline, with the own date of its observation, payment or choice. A need has to
+// be in time by both, since a zone can put the two in different orders.
+pub data Stamp { day: Day, instant: Instant }
+
+// Whether it's later in either way. So each of two stamps may miss the other.
+pub fn Stamp.misses(self, due: Stamp) -> Bool { @day > due.day or @instant.is_after(due.instant) }

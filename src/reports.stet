@@ -1,6 +1,6 @@
 // Puts findings into words.
 import ./calendars { ContractDate, Day, date_of }
-import ./formulas { Formulas, Id, Known, Need }
+import ./formulas { Fact, Formulas, Id, Known, Need }
 import ./instants { at_time }
 import ./purposes { Use, decision_guards, observation_uses }
 import ./sources { Place, Source }
@@ -59,7 +59,7 @@ fn Reporter.excerpt(self, id: Id) -> Text { @formulas.nodes[id].place.excerpt(@s
 fn Reporter.label(self, id: Id) -> Text { @formulas.nodes[id].place.label(@sources) }
 
 fn known(when: Known) -> Text {
-  if when is some(last) { "known on {last}" } else { "known from the start" }
+  if when is some(last) { "known on {last.instant}" } else { "known from the start" }
 }
 
 fn moves(date: ContractDate) -> Text {
@@ -102,11 +102,18 @@ fn Reporter.needs(self, event: Event) -> Text {
   lines.map(((_, line)) => "    needs {line}\n").join("")
 }
 
+fn gap(fact: Fact, action: Action) -> Text {
+  if not fact.arrival().is_after(action.deadline()) {
+    return "whose own date, {date_of(fact.date.day)}, is after {date_of(action.date.day)}"
+  }
+
+  days = fact.arrival().day - action.deadline().day
+  if days == 0 { "later that day" } else { "{days.with_noun("day", "days")} later" }
+}
+
 fn Reporter.backward(self, action: Action, found: Backward) -> Text {
   fact = @formulas.fact(found.fact)
-  days = fact.arrival().day - action.deadline().day
-  gap = if days == 0 { "later that day" } else { "{days.with_noun("day", "days")} later" }
-  headline = "    error: depends on {need_text(fact.need())}, {gap}\n"
+  headline = "    error: depends on {need_text(fact.need())}, {gap(fact, action)}\n"
   origin = "at {@label(found.fact)}{moves(fact.date)}\n"
   if fact.subject is :decision(..) { return "{headline}      decided {origin}" }
   route = if amount_of(action) == found.source {

@@ -2,6 +2,7 @@
 import time
 import ./calendars { Calendar, ContractDate, Day }
 import ./formulas { Fact, Formulas, Id }
+import ./instants { Instant }
 import ./sources { Place }
 import ./terms { Action, Payment, Term }
 
@@ -23,9 +24,9 @@ pub fn london() -> Calendar {
 
 pub const nowhere = Place { file: 0, line: 1, column: 1, start: 0, end: 0 }
 
-pub fn observe(edit formulas: Formulas, day: Day) -> Id {
+pub fn observe(edit formulas: Formulas, day: Day, published: Instant? = none) -> Id {
   formulas.add(
-    :fact(Fact { subject: :observation("SPX", none), date: ContractDate { day } }),
+    :fact(Fact { subject: :observation("SPX", published), date: ContractDate { day } }),
     nowhere,
   )
 }

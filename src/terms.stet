@@ -2,18 +2,18 @@
 // whether each of its payments and choices takes place.
 import ./calendars { ContractDate, Day }
 import ./formulas { Id }
-import ./instants { Instant, Time }
+import ./instants { Instant, Stamp, Time }
 import ./sources { Place }
 
 pub data Payment { payer: Text, receiver: Text, currency: Text, amount: Id, cutoff: Instant? }
 pub type Act = payment(Payment) | choice(party: Text, time: Time?)
 
-// Its deadline is never after its date.
 pub data Action { act: Act, date: ContractDate, place: Place }
-  where act.deadline(date.day).day <= date.day
 
 // When all that it needs has to have arrived.
 pub fn Action.deadline(self) -> Instant { @act.deadline(@date.day) }
+
+pub fn Action.due(self) -> Stamp { Stamp { day: @date.day, instant: @deadline() } }
 
 fn Act.deadline(self, day: Day) -> Instant {
   match self {

@@ -1,6 +1,6 @@
 // What each payment and choice needs, and whether any of that comes too late.
 import ./formulas { Formulas, Id, is_by, known_with_last_fact }
-import ./instants { Instant }
+import ./instants { Stamp }
 import ./terms {
   Action, Event, Term, actions_in, allows_arm, contains, governs, lists_action, lists_guard,
 }
@@ -24,7 +24,7 @@ spec fn is_source(term: Term, action: Action, source: Id) -> Bool {
 }
 
 pub spec fn depends_backward(formulas: Formulas, term: Term, action: Action, fact: Id) -> Bool {
-  depends(formulas, term, action, fact) and formulas.is_after(fact, action.deadline())
+  depends(formulas, term, action, fact) and formulas.is_after(fact, action.due())
 }
 
 // The formulas that an event uses: its amount and its guards' tests.
@@ -64,11 +64,11 @@ pub fn needs(formulas: Formulas, event: Event) -> Needs {
   }
 }
 
-// A fact that misses the deadline of an event that needs it, and the amount or the test that reads
-// it.
+// A fact that misses the deadline or the date of an event that needs it, and the amount or the test
+// that reads it.
 pub data Backward { fact: Id, source: Id }
 
-fn late_facts(formulas: Formulas, source: Id, when: Instant) -> List<Id> {
+fn late_facts(formulas: Formulas, source: Id, when: Stamp) -> List<Id> {
   claim every fact: Id {
     result.has(fact) == (formulas.reads(source, fact) and formulas.is_after(fact, when))
   }
@@ -77,7 +77,7 @@ fn late_facts(formulas: Formulas, source: Id, when: Instant) -> List<Id> {
   proof known_with_last_fact(formulas, source, when)
   if is_by(known, when) { return [] }
   formulas.facts_behind([source])
-    .filter(fact => formulas.nodes[fact].formula is :fact(found) and found.arrival().is_after(when))
+    .filter(fact => formulas.nodes[fact].formula is :fact(found) and found.stamp().misses(when))
 }
 
 fn backward_dependencies(formulas: Formulas, event: Event) -> List<Backward> {
@@ -85,13 +85,13 @@ fn backward_dependencies(formulas: Formulas, event: Event) -> List<Backward> {
 
   var all = List<Backward>()
   sources = sources_of(event)
-  deadline = event.action.deadline()
+  due = event.action.due()
   for at, source in sources {
     invariant every found: Backward {
       all.has(found) == (sources[..at].has(found.source) and is_backward(formulas, event, found))
     }
 
-    late = late_facts(formulas, source, deadline)
+    late = late_facts(formulas, source, due)
     if not late.is_empty() { all.append(late.map(fact => Backward { fact, source })) }
   }
 
@@ -101,7 +101,7 @@ fn backward_dependencies(formulas: Formulas, event: Event) -> List<Backward> {
 spec fn is_backward(formulas: Formulas, event: Event, found: Backward) -> Bool {
   uses_source(event, found.source)
     and formulas.reads(found.source, found.fact)
-    and formulas.is_after(found.fact, event.action.deadline())
+    and formulas.is_after(found.fact, event.action.due())
 }
 
 pub data Finding { event: Event, backward: List<Backward> }

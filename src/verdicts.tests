@@ -1,3 +1,4 @@
+import ./instants { Instant }
 import ./samples { compute, observe, pay }
 
 const nothing: Term = :sequence([])
@@ -36,4 +37,14 @@ test "a later observation that a payment doesn't use is no obstacle" {
     :sequence([:branch(price, [pay(price, 10), nothing]), pay(compute(edit formulas, []), 1)])
   expect judge(formulas, term).is_accepted()
   expect judge(formulas, nothing).is_accepted()
+}
+
+test "a need with a later date is backward, even if it arrives in time and before the others" {
+  var formulas = Formulas()
+  early = observe(edit formulas, 10, Instant { day: 9, time: 23 * 60 })
+  other = observe(edit formulas, 9)
+  amount = compute(edit formulas, each([early, other], [other, early]))
+  expect judge(formulas, pay(amount, 10)).is_accepted()
+  expect judge(formulas, pay(amount, 9)).findings[0].backward
+    == [Backward { fact: early, source: amount }]
 }

@@ -40,35 +40,31 @@ spec fn untimed_needs(needs: [Need]) -> List<Need> {
   })
 }
 
+spec fn end_of(day: Day) -> Stamp { Stamp { day, instant: Instant { day } } }
+
 proof fn still_sees_ahead(all: Formulas, term: Term) {
   claim if sees_ahead(untimed(plan_of(term, all))) { sees_ahead(plan_of(term, all)) }
 
-  prove every when: Instant { is_no_easier(plan_of(term, all), when) } by {
+  prove every when: Stamp { is_no_easier(plan_of(term, all), when) } by {
     deadlines_come_no_later(all, term, when)
   }
 }
 
-proof fn late_needs_stay_late(all: Formulas, id: Id, day: Day, when: Instant) {
-  decreases id
-
-  claim if when.day <= day and has_later(untimed_needs(all.needs_of(id)), Instant { day }) {
+proof fn late_needs_stay_late(all: Formulas, id: Id, day: Day, when: Stamp) {
+  claim if when.day <= day and has_later(untimed_needs(all.needs_of(id)), end_of(day)) {
     has_later(all.needs_of(id), when)
-  }
-
-  prove every need in all.needs_of(id) { need.arrival().day >= need.day } by {
-    reads_what_is_written(all, id, need)
   }
 }
 
-spec fn stops_no_sooner(plan: Plan, day: Day, when: Instant) -> Bool {
+spec fn stops_no_sooner(plan: Plan, day: Day, when: Stamp) -> Bool {
   can_stop(untimed(plan)) == can_stop(plan)
     and always_stops(untimed(plan)) == always_stops(plan)
     and (when.day > day
       or stop_is_open_at(plan, when)
-      or not stop_is_open_at(untimed(plan), Instant { day }))
+      or not stop_is_open_at(untimed(plan), end_of(day)))
 }
 
-proof fn open_stops_stay_open(all: Formulas, term: Term, day: Day, when: Instant) {
+proof fn open_stops_stay_open(all: Formulas, term: Term, day: Day, when: Stamp) {
   claim stops_no_sooner(plan_of(term, all), day, when)
 
   if term is :branch(test, _) { late_needs_stay_late(all, test, day, when) }
@@ -80,31 +76,30 @@ proof fn open_stops_stay_open(all: Formulas, term: Term, day: Day, when: Instant
 }
 
 spec fn is_due_by(plan: Plan, day: Day) -> Bool {
-  any due: Instant { due.day <= day and is_due_at(plan, due) }
+  any due: Stamp { due.day <= day and is_due_at(plan, due) }
 }
 
 // Whether what's due then without timings is due no later with them, and still sees ahead if it
 // did.
-spec fn is_no_easier(plan: Plan, when: Instant) -> Bool {
-  (not is_due_at(untimed(plan), when) or (when.time is none and is_due_by(plan, when.day)))
+spec fn is_no_easier(plan: Plan, when: Stamp) -> Bool {
+  (not is_due_at(untimed(plan), when) or (when == end_of(when.day) and is_due_by(plan, when.day)))
     and (not sees_ahead_at(untimed(plan), when) or sees_ahead(plan))
 }
 
-proof fn deadlines_come_no_later(all: Formulas, term: Term, when: Instant) {
+proof fn deadlines_come_no_later(all: Formulas, term: Term, when: Stamp) {
   claim is_no_easier(plan_of(term, all), when)
 
   if term is :action(action) {
-    prove is_due_at(plan_of(term, all), action.deadline())
+    prove is_due_at(plan_of(term, all), action.due())
     if action.act is :payment(paid) {
-      late_needs_stay_late(all, paid.amount, when.day, action.deadline())
+      late_needs_stay_late(all, paid.amount, when.day, action.due())
     }
   }
 
   if term is :included(inner) { deadlines_come_no_later(all, inner, when) }
   if term is :branch(test, _) {
-    prove every due: Instant {
-      if due.day <= when.day
-          and has_later(untimed_needs(all.needs_of(test)), Instant { day: when.day }) {
+    prove every due: Stamp {
+      if due.day <= when.day and has_later(untimed_needs(all.needs_of(test)), end_of(when.day)) {
         has_later(all.needs_of(test), due)
       }
     } by {
@@ -118,7 +113,7 @@ proof fn deadlines_come_no_later(all: Formulas, term: Term, when: Instant) {
     }
 
     prove every inner in terms {
-      every due: Instant { stops_no_sooner(plan_of(inner, all), when.day, due) }
+      every due: Stamp { stops_no_sooner(plan_of(inner, all), when.day, due) }
     } by {
       open_stops_stay_open(all, inner, when.day, due)
     }
