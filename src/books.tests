@@ -304,3 +304,54 @@ test "an observable and a currency keep their timings under other names" {
     `
   expect outcome_of_file(text) == "06-01! 06-01"
 }
+
+test "a zone is converted last, and may lead into the day before or after" {
+  expect arrival("published at 08:00 {each("UTC", "UTC+00:00", "UTC-00:00")}")
+    == "2027-03-26 at 08:00"
+  expect arrival("published at 08:00 UTC{each("-", " -", "- ", " - ")}03:30")
+    == "2027-03-26 at 11:30"
+  expect arrival("following London published at 08:59 UTC+09:00") == "2027-03-29 at 23:59"
+  expect arrival("published 1 business day in London later at 00:00 UTC+14:00")
+    == "2027-03-29 at 10:00"
+  expect deadline("preceding London cutoff at 23:59 UTC-12:00") == "2027-03-26 at 11:59"
+  expect deadline("cutoff 0 business days in London earlier at 20:00 UTC-04:00")
+    == "2027-03-26 at 00:00"
+}
+
+test "a length or a calendar may be called UTC" {
+  expect arrival("published UTC later at 07:00 UTC", "let UTC = 1 day") == "2027-03-27 at 07:00"
+  expect arrival("following UTC published at 07:00", "let UTC = London") == "2027-03-30 at 07:00"
+}
+
+test "a zone that's malformed or out of range is refused" {
+  expect arrival("published at 08:00 {each("UTC-12:01", "UTC-14:00", "UTC+14:01")}")
+    == "a zone has to be from UTC-12:00 to UTC+14:00"
+  offset = each("9:00", "09:60", "24:00")
+  expect arrival("published at 08:00 UTC+{offset}")
+    == "{offset} isn't a time of the form HH:MM, from 00:00 to 23:59"
+  expect arrival("published at 08:00 UTC{each("+", "+0900", "+-09:00")}")
+    .starts_with("expected hours and minutes")
+  expect arrival("published at 08:00 {each("utc", "EST", "+09:00", "UTC 09:00", "UTC UTC")}")
+    .starts_with("expected a declaration")
+}
+
+test "a zone with no time is refused" {
+  expect arrival("published UTC") == "expected `later`, but found the keyword `let`"
+  expect arrival("published UTC+09:00") == "expected an expression, but found `09:00`"
+  expect deadline("cutoff at UTC+09:00") == "expected a time, such as `15:00`, but found `UTC`"
+  expect deadline("cutoff 1 day earlier UTC+09:00").starts_with("expected a declaration")
+}
+
+test "a conversion may leave its calendar, but not the years 0 to 9999" {
+  names = `
+    observable Late following London published at 23:59 UTC-00:01
+    observable Last published at 23:59 UTC-00:01
+    currency JPY cutoff at 00:00 UTC+00:01
+    `
+  expect outcome_of_file(
+    "{names} contract c \{ Bank pays Client XAU Late(2027-12-31) on 2027-12-31 }"
+  ) == "12-31!"
+  body = each("let x = Last(9999-12-31)", "Bank pays Client JPY 1 on 0000-01-01")
+  expect outcome_of_file("{names} contract c \{ {body} }")
+    == "this leads to a date outside the years 0 to 9999"
+}

@@ -1,4 +1,4 @@
-// The moments at which facts arrive and deadlines fall. All times are on one clock.
+// The moments at which facts arrive and deadlines fall. They're all in UTC.
 import ./calendars { Day, date_of }
 
 // A time of day, in minutes since midnight.

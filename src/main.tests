@@ -441,3 +441,196 @@ test "24:00 is refused" with scenarios {
     refusal("book.txt:1:24: 24:00 isn't a time of the form HH:MM, from 00:00 to 23:59"),
   )
 }
+
+test "a publication and a cutoff are compared in UTC" with scenarios {
+  input = `
+    observable SOFR preceding NewYork published 1 business day in NewYork later at 08:00 UTC-04:00
+    currency JPY modified following Tokyo cutoff 1 business day in Tokyo earlier at 15:00 UTC+09:00
+    contract coupon {
+      Bank pays Client JPY 100 * SOFR(2027-06-15) on 2027-06-17
+    }
+    `
+  expected = `
+    contract coupon: REJECTED
+
+      2027-06-17  Bank pays Client JPY 100 * SOFR(2027-06-15)
+        at book.txt:4:3
+        cutoff on 2027-06-16 at 06:00
+        amount known on 2027-06-16 at 12:00
+        needs SOFR on 2027-06-15 (published 2027-06-16 at 12:00), for the amount
+        error: depends on SOFR on 2027-06-15 (published 2027-06-16 at 12:00), later that day
+          through the amount
+          observed at book.txt:4:30
+
+    0 accepted, 1 rejected
+
+    `
+  expect_result(input, CommandResult { exit_code: 1, stdout: expected })
+}
+
+test "one moment in three zones is a tie, and UTC is still a name" with scenarios {
+  input = `
+    party UTC
+    observable NIFTY published at 15:30 UTC+05:30
+    currency GBP modified following London cutoff at 11:00 UTC + 01:00
+    currency EUR cutoff at 10:00 UTC
+    contract just_in_time {
+      Bank pays UTC GBP 2 * NIFTY(2027-06-15) on 2027-06-15
+      UTC pays Bank EUR 3 * NIFTY(2027-06-15) on 2027-06-15
+    }
+    `
+  expected = `
+    contract just_in_time: accepted
+
+      2027-06-15  Bank pays UTC GBP 2 * NIFTY(2027-06-15)
+        at book.txt:6:3
+        cutoff on 2027-06-15 at 10:00
+        amount known on 2027-06-15 at 10:00
+        needs NIFTY on 2027-06-15 (published 2027-06-15 at 10:00), for the amount
+
+      2027-06-15  UTC pays Bank EUR 3 * NIFTY(2027-06-15)
+        at book.txt:7:3
+        cutoff on 2027-06-15 at 10:00
+        amount known on 2027-06-15 at 10:00
+        needs NIFTY on 2027-06-15 (published 2027-06-15 at 10:00), for the amount
+
+    1 accepted, 0 rejected
+
+    `
+  expect_result(input, CommandResult { stdout: expected })
+}
+
+test "Friday evening in New York is Saturday, and isn't adjusted again" with scenarios {
+  input = `
+    observable Close following NewYork published at 20:00 UTC-04:00
+    currency USD modified following NewYork
+    contract friday {
+      Bank pays Client USD 5 * Close(2027-06-11) on 2027-06-11
+    }
+    `
+  expected = `
+    expressions of friday
+      known from the start  5  (book.txt:4:24)
+      known on 2027-06-12 at 00:00  Close on 2027-06-11 (published 2027-06-12 at 00:00)  (book.txt:4:28)
+      known on 2027-06-12 at 00:00  5 * Close(2027-06-11)  (book.txt:4:24)
+
+    contract friday: REJECTED
+
+      2027-06-11  Bank pays Client USD 5 * Close(2027-06-11)
+        at book.txt:4:3
+        amount known on 2027-06-12 at 00:00
+        needs Close on 2027-06-11 (published 2027-06-12 at 00:00), for the amount
+        error: depends on Close on 2027-06-11 (published 2027-06-12 at 00:00), 1 day later
+          through the amount
+          observed at book.txt:4:28
+
+    0 accepted, 1 rejected
+
+    `
+  expect_result(input, CommandResult { exit_code: 1, stdout: expected }, "--expressions")
+}
+
+test "Monday morning in Tokyo is before the end of Sunday" with scenarios {
+  input = `
+    observable Rainfall
+    currency JPY modified following Tokyo cutoff at 08:00 UTC+09:00
+    contract sunday_rain {
+      Bank pays Client JPY 7 * Rainfall(2027-06-13) on 2027-06-14
+    }
+    contract saturday_rain {
+      Bank pays Client JPY 7 * Rainfall(2027-06-12) on 2027-06-14
+    }
+    `
+  expected = `
+    contract sunday_rain: REJECTED
+
+      2027-06-14  Bank pays Client JPY 7 * Rainfall(2027-06-13)
+        at book.txt:4:3
+        cutoff on 2027-06-13 at 23:00
+        error: depends on Rainfall on 2027-06-13, later that day
+          through the amount
+          observed at book.txt:4:28
+
+    contract saturday_rain: accepted
+    1 accepted, 1 rejected
+
+    `
+  expect_result(input, CommandResult { exit_code: 1, stdout: expected }, "--brief")
+}
+
+test "zones run from UTC-12:00 to UTC+14:00" with scenarios {
+  input = `
+    observable Tide published at 14:00 UTC+14:00
+    currency USD cutoff at 11:59 UTC-12:00
+    contract far_apart {
+      Bank pays Client USD 9 * Tide(2027-06-15) on 2027-06-15
+    }
+    `
+  expected = `
+    contract far_apart: accepted
+
+      2027-06-15  Bank pays Client USD 9 * Tide(2027-06-15)
+        at book.txt:4:3
+        cutoff on 2027-06-15 at 23:59
+        amount known on 2027-06-15 at 00:00
+        needs Tide on 2027-06-15 (published 2027-06-15 at 00:00), for the amount
+
+    1 accepted, 0 rejected
+
+    `
+  expect_result(input, CommandResult { stdout: expected })
+}
+
+test "a zone beyond UTC+14:00 is refused" with scenarios {
+  input = `
+    currency JPY cutoff at 15:00 UTC+14:01
+    contract fee { Bank pays Client JPY 1 on 2027-06-15 }
+    `
+  expect_result(input, refusal("book.txt:1:30: a zone has to be from UTC-12:00 to UTC+14:00"))
+}
+
+test "a zone without its minutes is refused" with scenarios {
+  input = `
+    currency JPY cutoff at 15:00 UTC+9
+    contract fee { Bank pays Client JPY 1 on 2027-06-15 }
+    `
+  expect_result(
+    input,
+    refusal("book.txt:1:34: expected hours and minutes, as in `UTC+09:00`, but found `9`"),
+  )
+}
+
+test "no zone lets a payment use the next day's price" with scenarios {
+  input = `
+    observable Open published at 08:00 UTC+09:00
+    observable Fix published at 00:00
+    currency GBP
+    currency USD cutoff at 20:00 UTC-04:00
+    contract early_price { Bank pays Client GBP Open(2027-06-16) on 2027-06-15 }
+    contract late_cutoff { Bank pays Client USD Fix(2027-06-16) on 2027-06-15 }
+    contract same_day { Bank pays Client USD Open(2027-06-16) on 2027-06-16 }
+    `
+  expected = `
+    contract early_price: REJECTED
+
+      2027-06-15  Bank pays Client GBP Open(2027-06-16)
+        at book.txt:5:24
+        error: depends on Open on 2027-06-16 (published 2027-06-15 at 23:00), whose own date, 2027-06-16, is after 2027-06-15
+          through the amount
+          observed at book.txt:5:45
+
+    contract late_cutoff: REJECTED
+
+      2027-06-15  Bank pays Client USD Fix(2027-06-16)
+        at book.txt:6:24
+        cutoff on 2027-06-16 at 00:00
+        error: depends on Fix on 2027-06-16 (published 2027-06-16 at 00:00), whose own date, 2027-06-16, is after 2027-06-15
+          through the amount
+          observed at book.txt:6:45
+
+    contract same_day: accepted
+    1 accepted, 2 rejected
+
+    `
+  expect_result(input, CommandResult { exit_code: 1, stdout: expected }, "--brief")
+}

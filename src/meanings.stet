@@ -45,13 +45,13 @@ pub spec fn market_day(market: Market, date: Meaning) -> Day? {
 // When an observation arrives, given its adjusted date, if its observable has a `published`.
 pub spec fn publication(observable: Market, day: Day) -> Instant? {
   timing = try observable.timing
-  Instant { day: try timing.day_later(day), time: timing.time }
+  timing.arrival(day)
 }
 
 // A payment's deadline, given its adjusted date.
 pub spec fn payment_deadline(currency: Market, day: Day) -> Instant? {
   timing = currency.timing else return Instant { day }
-  Instant { day: try timing.day_earlier(day), time: timing.time }
+  timing.deadline(day)
 }
 
 pub spec fn observation(market: Market, date: Meaning) -> Meaning {

@@ -8,6 +8,7 @@ import ./syntax {
   Operator, Option, Statement, Step, Template, Transfer,
 }
 import ./tokens { Token, tokenize }
+import ./zones { LocalTime, Zone }
 
 part parser/declarations, parser/expressions, parser/statements
 
@@ -85,6 +86,19 @@ fn Parser.time(edit self) -> Time? {
   :time(time) = @peek().kind else fail @expected("a time, such as `15:00`")
   @at += 1
   time
+}
+
+// Reads `at 15:00` and any zone, if that comes next.
+fn Parser.local_time(edit self) -> LocalTime? { LocalTime { time: try @time(), zone: @zone() } }
+
+fn Parser.zone(edit self) -> Zone {
+  place = @peek().place
+  if not @eat("UTC") { return 0 }
+  sign = if @eat("+") { 1 } else if @eat("-") { -1 } else { return 0 }
+  :time(minutes) = @peek().kind else fail @expected("hours and minutes, as in `UTC+09:00`")
+  @at += 1
+  Zone.of(sign * minutes)
+    else fail Mistake { place, message: "a zone has to be from UTC-12:00 to UTC+14:00" }
 }
 
 // Reads what comes after `for`.

@@ -3,6 +3,7 @@ import ./calendars { Calendar, Convention, Day }
 import ./instants { Time }
 import ./schedules { Count, Unit }
 import ./sources { Place }
+import ./zones { LocalTime }
 
 pub data Name { text: Text, place: Place }
 pub data Expression { form: Form, place: Place }
@@ -76,7 +77,7 @@ pub data Option { name: Name, body: Block }
 pub data Adjustment { convention: Convention, calendar: Expression }
 
 // What follows `published` or `cutoff`, as in `1 day later at 13:00`. It has at least one part.
-pub data Offset { length: Expression?, time: Time? }
+pub data Offset { length: Expression?, time: LocalTime? }
 
 pub data Function { parameters: List<Name>, body: Expression }
 pub data Template { parameters: List<Name>, body: Block }

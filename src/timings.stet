@@ -1,26 +1,29 @@
 // When an observation is published, and when a payment has to be sent.
 import ./calendars { Day }
-import ./instants { Instant, Time }
+import ./instants { Instant }
 import ./schedules { Tenor }
+import ./zones { LocalTime, to_utc, utc_instant }
 
 // What a `published` or a `cutoff` says. With no length written, it's 0 days.
-pub data Timing { length: Tenor = Tenor { count: 0, unit: :days }, time: Time? }
+pub data Timing { length: Tenor = Tenor { count: 0, unit: :days }, time: LocalTime? }
 
-// The day on which an observation arrives, or none if that's beyond the calendar or the range of
-// dates.
+// The day on which an observation arrives in its own zone, or none if that's beyond the calendar or
+// the range of dates.
 pub spec fn Timing.day_later(self, day: Day) -> Day? { @length.shifted_day(day, 1) }
 
+pub spec fn Timing.arrival(self, day: Day) -> Instant? { utc_instant(try @day_later(day), @time) }
+
 pub fn Timing.later(self, day: Day) -> Instant {
-  claim @day_later(day) == if succeeds { some(result.day) } else { none }
-  claim if succeeds { result.time == @time }
+  claim @arrival(day) == if succeeds { some(result) } else { none }
 
-  // Nothing is published before the day that it's observed.
-  claim if succeeds { result.day >= day }
+  // In its own zone, nothing is published before the day that it's observed.
+  claim if succeeds { @day_later(day) is some(local) and local >= day }
 
-  Instant { day: @length.shift(day, 1), time: @time }
+  to_utc(@length.shift(day, 1), @time)
 }
 
-// The day of a payment's deadline, or none if that's beyond the calendar or the range of dates.
+// The day of a payment's deadline in its own zone, or none if that's beyond the calendar or the
+// range of dates.
 pub spec fn Timing.day_earlier(self, day: Day) -> Day? {
   (0, :business_days(calendar)) =
     (@length.count, @length.unit) else return @length.shifted_day(day, -1)
@@ -28,17 +31,20 @@ pub spec fn Timing.day_earlier(self, day: Day) -> Day? {
   if calendar.covers(preceding) { Day.of(preceding) } else { none }
 }
 
-pub fn Timing.earlier(self, day: Day) -> Instant {
-  claim @day_earlier(day) == if succeeds { some(result.day) } else { none }
-  claim if succeeds { result.time == @time }
+pub spec fn Timing.deadline(self, day: Day) -> Instant? {
+  utc_instant(try @day_earlier(day), @time)
+}
 
-  // No cutoff gives a payment more time than it had.
-  claim if succeeds { result.day <= day }
+pub fn Timing.earlier(self, day: Day) -> Instant {
+  claim @deadline(day) == if succeeds { some(result) } else { none }
+
+  // In its own zone, no cutoff is after the day of its payment.
+  claim if succeeds { @day_earlier(day) is some(local) and local <= day }
 
   // A shift by 0 business days would lead to the following one.
   if @length.count == 0 and @length.unit is :business_days(calendar) {
-    return Instant { day: calendar.adjust(day, :preceding), time: @time }
+    return to_utc(calendar.adjust(day, :preceding), @time)
   }
 
-  Instant { day: @length.shift(day, -1), time: @time }
+  to_utc(@length.shift(day, -1), @time)
 }

@@ -139,14 +139,14 @@ pub fn Market.adjust(self, date: ContractDate, place: Place) -> ContractDate {
 }
 
 pub fn Market.published(self, day: Day, place: Place) -> Instant? {
-  claim fails == (@timing is some(published) and published.day_later(day) is none)
+  claim fails == (@timing is some(published) and published.arrival(day) is none)
 
   timing = try @timing
   dating(place, () => timing.later(day))
 }
 
 pub fn Market.cutoff(self, day: Day, place: Place) -> Instant? {
-  claim fails == (@timing is some(cutoff) and cutoff.day_earlier(day) is none)
+  claim fails == (@timing is some(cutoff) and cutoff.deadline(day) is none)
 
   timing = try @timing
   dating(place, () => timing.earlier(day))
