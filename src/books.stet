@@ -2,7 +2,6 @@
 import ./contexts { Context, meaning_in }
 import ./evaluator { Evaluator, Whole, most_open_calls }
 import ./formulas { Fact, Formulas, Id }
-import ./instants { Time }
 import ./parser { parse }
 import ./plans {
   after_all, after_statement, block_plans, choice_plan, include_plan, option_plans, payment_plan,
@@ -15,7 +14,8 @@ import ./syntax {
 }
 import ./terms { Action, Payment, Term }
 import ./timings { Timing }
-import ./values { Declared, Market, Operand, Rule, meanings_of }
+import ./values { Declared, Market, Operand, Rule, dating, meanings_of }
+import ./zones { LocalTime, to_utc }
 
 // The formulas from `first_formula` up to `end_formula` are those that were made for this contract.
 pub data Contract { name: Text, term: Term, first_formula: Id, end_formula: Id }
@@ -323,7 +323,7 @@ fn expand_choice(
   edit evaluator: Evaluator,
   holder: Expression,
   day: Expression,
-  time: Time?,
+  time: LocalTime?,
   options: [Option],
 ) -> Term {
   claim if succeeds { evaluator.follows(old evaluator) }
@@ -338,11 +338,15 @@ fn expand_choice(
 
   party = evaluator.evaluate(holder).party()
   date = evaluator.evaluate(day).date()
+  instant = dating(day.place, () => to_utc(date.day, time))
   place = holder.place.through(day.place)
-  fact = Fact { subject: :decision(party, options.map(option => option.name.text), time), date }
+  fact = Fact { subject: :decision(party, options.map(option => option.name.text), instant), date }
   decision = evaluator.formulas.add(:fact(fact), place)
   arms = expand_options(edit evaluator, options)
-  :sequence([:action(Action { act: :choice(party, time), date, place }), :branch(decision, arms)])
+  :sequence([
+    :action(Action { act: :choice(party, instant), date, place }),
+    :branch(decision, arms),
+  ])
 }
 
 fn expand_options(edit evaluator: Evaluator, options: [Option]) -> List<Term> {

@@ -355,3 +355,21 @@ test "a conversion may leave its calendar, but not the years 0 to 9999" {
   expect outcome_of_file("{names} contract c \{ {body} }")
     == "this leads to a date outside the years 0 to 9999"
 }
+
+test "a choice's zone may make a need late, but excuses none that has a later date" {
+  tokyo = `Client chooses on 2027-06-02 at 08:00 UTC+09:00 { a { stop } b {} }`
+  new_york = `Bank chooses on 2027-06-01 at 20:00 UTC-04:00 { a { stop } b {} }`
+  pay = "Bank pays Client USD 1 on"
+  expect outcome("{each(tokyo, new_york)} {pay} 2027-06-01 {pay} 2027-06-02")
+    .ends_with(" 06-01! 06-02")
+  expect outcome("{new_york} {tokyo}") == "06-01 06-02!"
+  expect outcome("{tokyo} {new_york}") == "06-02 06-01!"
+  expect outcome("if SPX(2027-06-01) > 1 \{ {tokyo} } else \{ {new_york} }") == "06-02! 06-01"
+}
+
+test "a choice's zone needs a time, and can't lead outside the years 0 to 9999" {
+  expect outcome(`Bank chooses on 2027-06-01 UTC { a {} b {} }`) == "expected `\{`, but found `UTC`"
+  when = each("0000-01-01 at 00:00 UTC+00:01", "9999-12-31 at 23:59 UTC-00:01")
+  expect outcome("Bank chooses on {when} \{ a \{} b \{} }")
+    == "this leads to a date outside the years 0 to 9999"
+}

@@ -3,20 +3,20 @@
 // Nothing is priced, so a formula only says what it's worked out from. Formulas refer to earlier
 // ones by number, so one that's used many times is stored and dated once.
 import ./calendars { ContractDate, Day }
-import ./instants { Instant, Stamp, Time }
+import ./instants { Instant, Stamp }
 import ./sources { Place }
 
 pub type Id = Size
 
 pub type Subject =
   | observation(observable: Text, published: Instant?)
-  | decision(party: Text, options: List<Text>, time: Time?)
+  | decision(party: Text, options: List<Text>, made: Instant)
 
 // When it arrives, if it's observed or decided on this day.
 fn Subject.arrival(self, day: Day) -> Instant {
   match self {
     :observation(_, published) => published else Instant { day }
-    :decision(_, _, time) => Instant { day, time }
+    :decision(_, _, made) => made
   }
 }
 
@@ -37,7 +37,7 @@ pub spec fn Need.arrival(self) -> Instant {
   match @subject {
     :observation(_, some(published)) => published
     :observation(_, none) => Instant { day: @day }
-    :decision(_, _, time) => Instant { day: @day, time }
+    :decision(_, _, made) => made
   }
 }
 

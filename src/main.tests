@@ -634,3 +634,42 @@ test "no zone lets a payment use the next day's price" with scenarios {
     `
   expect_result(input, CommandResult { exit_code: 1, stdout: expected }, "--brief")
 }
+
+test "choices in two zones are compared and shown in UTC" with scenarios {
+  input = `
+    currency USD modified following NewYork cutoff at 14:00
+    contract two_cuts {
+      Client chooses on 2027-06-15 at 15:00 UTC+09:00 {
+        extend {
+          Client chooses on 2027-06-15 at 10:00 UTC-04:00 {
+            exercise { Bank pays Client USD 100 on 2027-06-15 }
+            lapse {}
+          }
+        }
+        lapse {}
+      }
+    }
+    `
+  expected = `
+    contract two_cuts: accepted
+
+      2027-06-15  Client chooses at 06:00
+        at book.txt:3:3
+        needs nothing
+
+      2027-06-15  Client chooses at 14:00
+        at book.txt:5:7
+        needs the decision of Client on 2027-06-15 at 06:00, to be extend
+
+      2027-06-15  Bank pays Client USD 100
+        at book.txt:6:20
+        cutoff on 2027-06-15 at 14:00
+        amount known from the start
+        needs the decision of Client on 2027-06-15 at 06:00, to be extend
+        needs the decision of Client on 2027-06-15 at 14:00, to be exercise
+
+    1 accepted, 0 rejected
+
+    `
+  expect_result(input, CommandResult { stdout: expected })
+}

@@ -1,6 +1,5 @@
 // Reads tokens into syntax.
 import ./calendars { Calendar, Convention, Day, Weekday, date_of }
-import ./instants { Time }
 import ./schedules { Count, Unit }
 import ./sources { Mistake, Place }
 import ./syntax {
@@ -80,16 +79,13 @@ fn Parser.convention(edit self) -> Convention? {
   none
 }
 
-// Reads `at 15:00`, if that comes next.
-fn Parser.time(edit self) -> Time? {
+// Reads `at 15:00` and any zone, if that comes next.
+fn Parser.time(edit self) -> LocalTime? {
   if not @eat("at") { return none }
   :time(time) = @peek().kind else fail @expected("a time, such as `15:00`")
   @at += 1
-  time
+  LocalTime { time, zone: @zone() }
 }
-
-// Reads `at 15:00` and any zone, if that comes next.
-fn Parser.local_time(edit self) -> LocalTime? { LocalTime { time: try @time(), zone: @zone() } }
 
 fn Parser.zone(edit self) -> Zone {
   place = @peek().place

@@ -2,10 +2,11 @@
 import ./calendars { Day }
 import ./contexts { Context, Named }
 import ./formulas { Formulas, Need }
-import ./instants { Instant, Time }
+import ./instants { Instant }
 import ./meanings { Meaning, market_day, payment_deadline }
 import ./syntax { Expression, Name, Option, Statement, Transfer }
 import ./terms { Term }
+import ./zones { LocalTime, utc_instant }
 
 // A contract as it's written, with its loops and templates expanded. It has the shape of a Term,
 // but each amount and test is spelled out as the facts in it.
@@ -62,18 +63,20 @@ pub spec fn choice_plan(
   context: Context,
   holder: Expression,
   date: Expression,
-  time: Time?,
+  time: LocalTime?,
   options: [Option],
 ) -> Plan {
   decreases (max(context.calls_left, 0), 1 + options.sum(option => option_weight(option)), 0)
 
   :fixed(:party(party)) = context.meaning(holder) else return :nonsense
   :date(day) = context.meaning(date) else return :nonsense
-  decision = Need { subject: :decision(party, options.map(option => option.name.text), time), day }
-  :sequence([
-    :choice(party, day, Instant { day, time }),
-    :branch([decision], option_plans(context, options)),
-  ])
+  instant = utc_instant(day, time) else return :nonsense
+  decision = Need {
+    subject: :decision(party, options.map(option => option.name.text), instant),
+    day,
+  }
+
+  :sequence([:choice(party, day, instant), :branch([decision], option_plans(context, options))])
 }
 
 pub spec fn statement_plan(context: Context, statement: Statement) -> Plan {

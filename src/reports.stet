@@ -12,7 +12,8 @@ pub data Reporter { sources: [Source], formulas: read Formulas }
 // A paragraph about one payment or choice. A brief one leaves out what it needs.
 pub fn Reporter.finding(self, finding: Finding, is_brief: Bool) -> Text {
   action = finding.event.action
-  var text = "\n  {date_of(action.date.day)}  {@action(action)}\n"
+  day = if action.act is :choice(_, deadline) { deadline.day } else { action.date.day }
+  var text = "\n  {date_of(day)}  {@action(action)}\n"
   text.add("    at {action.place.label(@sources)}{moves(action.date)}\n")
   if action.act is :payment(payment) and payment.cutoff is some(cutoff) {
     text.add("    cutoff on {cutoff}\n")
@@ -27,7 +28,7 @@ pub fn Reporter.finding(self, finding: Finding, is_brief: Bool) -> Text {
   }
 
   backward = finding.backward.sorted_by(
-    found => (@formulas.fact(found.fact).date.day, found.fact, found.source)
+    found => (listed_day(@formulas.fact(found.fact)), found.fact, found.source)
   )
 
   // The rounds of a loop often give the same error, which is shown once.
@@ -36,10 +37,15 @@ pub fn Reporter.finding(self, finding: Finding, is_brief: Bool) -> Text {
   text + errors.keys().join("")
 }
 
+// An observation is listed by its own date, and a decision by its date in UTC.
+fn listed_day(fact: Fact) -> Day {
+  if fact.subject is :decision(_, _, made) { made.day } else { fact.date.day }
+}
+
 fn Reporter.action(self, action: Action) -> Text {
   match action.act {
     :payment(payment) => "{payment.payer} pays {payment.receiver} {payment.currency} {@amount(payment.amount, action.place)}"
-    :choice(party, time) => "{party} chooses{at_time(time)}"
+    :choice(party, deadline) => "{party} chooses{at_time(deadline.time)}"
   }
 }
 
@@ -75,7 +81,7 @@ fn need_text(need: Need) -> Text {
     :observation(observable, none) => "{observable} on {date_of(need.day)}"
     :observation(observable, some(arrival)) =>
       "{observable} on {date_of(need.day)} (published {arrival})"
-    :decision(party, _, time) => "the decision of {party} on {date_of(need.day)}{at_time(time)}"
+    :decision(party, _, made) => "the decision of {party} on {made}"
   }
 }
 
@@ -92,9 +98,9 @@ fn Reporter.needs(self, event: Event) -> Text {
     .map((need, use) => (need.day, "{need_text(need)}, for {use_text(use)}"))
   for guard in decision_guards(@formulas, needed, event.guards.list()) {
     need = @formulas.fact(guard.test).need()
-    :decision(_, options, _) = need.subject else panic("these are the guards of decisions")
+    :decision(_, options, made) = need.subject else panic("these are the guards of decisions")
     option = if guard.arm is some(arm) { "to be {options[arm]}" } else { "not to stop" }
-    lines.push((need.day, "{need_text(need)}, {option}"))
+    lines.push((made.day, "{need_text(need)}, {option}"))
   }
 
   if lines.is_empty() { return "    needs nothing\n" }

@@ -109,3 +109,25 @@ test "needs and errors are in the order of their dates, and not of their arrival
     "error: depends on SPX on 2027-06-02, 1 day later",
   ]
 }
+
+test "a choice and its decision are listed by their date and time in UTC" {
+  body = `
+    Bank chooses on 2027-06-01 at 22:00 UTC-04:00 { call { stop } a {} }
+    Bank chooses on 2027-06-02 at 08:00 UTC+09:00 { call { stop } c {} }
+    Bank chooses on 2027-06-01 { call { stop } b {} }
+    Client chooses on 2027-06-01 at 08:00 UTC+09:00 { lapse {} exercise {} }
+    `
+  expect last_paragraph(body) == [
+    "2027-05-31  Client chooses at 23:00",
+    "at c:5:1",
+    "needs the decision of Bank on 2027-06-01 at 23:00, to be c",
+    "needs the decision of Bank on 2027-06-01, to be b",
+    "needs the decision of Bank on 2027-06-02 at 02:00, to be a",
+    "error: depends on the decision of Bank on 2027-06-01 at 23:00, 1 day later",
+    "decided at c:3:1",
+    "error: depends on the decision of Bank on 2027-06-01, 1 day later",
+    "decided at c:4:1",
+    "error: depends on the decision of Bank on 2027-06-02 at 02:00, 2 days later",
+    "decided at c:2:1",
+  ]
+}

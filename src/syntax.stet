@@ -1,6 +1,5 @@
 // The contract language as it's written. LANGUAGE.md describes it.
 import ./calendars { Calendar, Convention, Day }
-import ./instants { Time }
 import ./schedules { Count, Unit }
 import ./sources { Place }
 import ./zones { LocalTime }
@@ -57,7 +56,7 @@ pub type Block = List<Statement>
 pub type Command =
   | bind(Binding)
   | pay(Transfer)
-  | choose(party: Expression, date: Expression, time: Time?, options: List<Option>)
+  | choose(party: Expression, date: Expression, time: LocalTime?, options: List<Option>)
   | branch(test: Expression, if_true: Block, if_false: Block)
   | repeat(Loop, body: Block)
   | stop

@@ -2,11 +2,11 @@
 // whether each of its payments and choices takes place.
 import ./calendars { ContractDate, Day }
 import ./formulas { Id }
-import ./instants { Instant, Stamp, Time }
+import ./instants { Instant, Stamp }
 import ./sources { Place }
 
 pub data Payment { payer: Text, receiver: Text, currency: Text, amount: Id, cutoff: Instant? }
-pub type Act = payment(Payment) | choice(party: Text, time: Time?)
+pub type Act = payment(Payment) | choice(party: Text, deadline: Instant)
 
 pub data Action { act: Act, date: ContractDate, place: Place }
 
@@ -18,7 +18,7 @@ pub fn Action.due(self) -> Stamp { Stamp { day: @date.day, instant: @deadline() 
 fn Act.deadline(self, day: Day) -> Instant {
   match self {
     :payment(payment) => payment.cutoff else Instant { day }
-    :choice(_, time) => Instant { day, time }
+    :choice(_, deadline) => deadline
   }
 }
 

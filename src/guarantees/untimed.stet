@@ -35,7 +35,7 @@ spec fn untimed_needs(needs: [Need]) -> List<Need> {
     day: need.day,
     subject: match need.subject {
       :observation(observable, _) => :observation(observable, none)
-      :decision(party, options, _) => :decision(party, options, none)
+      :decision(party, options, _) => :decision(party, options, Instant { day: need.day })
     },
   })
 }

@@ -46,12 +46,12 @@ fn Parser.offset(edit self, word: Str, direction: Str) -> Offset? {
   // `at` may also be the name of a length, or of a function that gives one.
   if @peek().text == "at" {
     next = @tokens[@at + 1].text
-    if next != direction and next != "(" { return Offset { length: none, time: @local_time() } }
+    if next != direction and next != "(" { return Offset { length: none, time: @time() } }
   }
 
   length = @expression()
   @skip(direction)
-  Offset { length, time: @local_time() }
+  Offset { length, time: @time() }
 }
 
 fn Parser.calendar(edit self) -> Declaration {
