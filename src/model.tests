@@ -51,7 +51,7 @@ fn Model.write_out(edit self, block: [Statement], take names: Names) -> List<Ste
         amount_needs = names.evaluate(amount).all_needs()
         date = names.evaluate(day).as_date().adjusted(currency.rule)
         steps.push(@add_event(ModelEvent {
-          title: "{parties} {currency.name}",
+          title: "{date}  {parties} {currency.name}",
           date,
           deadline: if currency.timing is some(cutoff) {
             cutoff.before(date)
@@ -64,8 +64,9 @@ fn Model.write_out(edit self, block: [Statement], take names: Names) -> List<Ste
       }
       :choose(party, day, time, options) => {
         date = names.evaluate(day).as_date()
-        (when, suffix) = (When { date, time }, time_words(time))
-        title = "{party} chooses{suffix}\n"
+        when = time.on(date)
+        suffix = time_words(when.time)
+        title = "{when.date}  {party} chooses{suffix}\n"
         steps.push(@add_event(ModelEvent { title, date, deadline: when, amount_needs: none }))
         decision = Need { subject: "the decision of {party}", date, suffix, arrival: when }
         steps.push(@add_branch([decision], options, names))
@@ -155,7 +156,7 @@ fn model_needs(model: Model, runs: Runs, event: Size) -> List<(Need, Text)> {
   var needs = List<(Need, Text)>(), in_conditions = Set<Need>()
   for number, test in model.tests {
     if not matters(runs, number, event) { continue }
-    if test.needs is [need] and need.subject.starts_with("the decision") {
+    if test.needs is [need] and need.is_decision() {
       needs.push((need, option_needed(runs, number, event)))
     } else {
       in_conditions.extend(test.needs)
@@ -178,7 +179,7 @@ fn lines_after(paragraph: Str, prefix: Str) -> List<Text> {
 
 // Returns whether the event depends on nothing later.
 fn compare_event(paragraph: Str, event: ModelEvent, needs: [(Need, Text)]) -> Bool {
-  expect paragraph.trim().starts_with("{event.date}  {event.title}")
+  expect paragraph.trim().starts_with(event.title)
   cutoffs: List<Text> = if event.has_cutoff { ["{event.deadline}"] } else { [] }
   expect lines_after(paragraph, "cutoff on ") == cutoffs
   if event.amount_needs is some(amount_needs) {
@@ -187,7 +188,8 @@ fn compare_event(paragraph: Str, event: ModelEvent, needs: [(Need, Text)]) -> Bo
       == [last.map(when => "on {when}") else "from the start"]
   }
 
-  lines = needs.map(((need, purpose)) => (need.date, "{need.in_words()}, {purpose}")).sorted()
+  lines =
+    needs.map(((need, purpose)) => (need.shown_date(), "{need.in_words()}, {purpose}")).sorted()
   expected: List<Text> = if lines.is_empty() { ["nothing"] } else { lines.map(line => line.1) }
   expect lines_after(paragraph, "needs ") == expected
 
@@ -198,6 +200,8 @@ fn compare_event(paragraph: Str, event: ModelEvent, needs: [(Need, Text)]) -> Bo
       late.add("{need.in_words()}, {gap.with_noun("day", "days")} later")
     } else if need.arrival > event.deadline {
       late.add("{need.in_words()}, later that day")
+    } else if need.date > event.date {
+      late.add("{need.in_words()}, whose own date, {need.date}, is after {event.date}")
     }
   }
 

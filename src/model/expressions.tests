@@ -2,10 +2,16 @@
 import ./dates { Date, Refused, Rule, Unit, schedule }
 import ./timings { Timing, When }
 
-// An observation or a decision. The report has `subject` before its date, and `suffix` after it.
+// An observation or a decision. The report has `subject` before its shown date, and `suffix` after.
 pub data Need { subject: Text, date: Date, suffix: Text = "", arrival: When }
 
-pub fn Need.in_words(self) -> Text { "{@subject} on {@date}{@suffix}" }
+pub fn Need.is_decision(self) -> Bool { @subject.starts_with("the decision") }
+
+pub fn Need.shown_date(self) -> Date {
+  if @is_decision() { @arrival.date } else { @date }
+}
+
+pub fn Need.in_words(self) -> Text { "{@subject} on {@shown_date()}{@suffix}" }
 
 // An observable or a currency.
 pub data Market { name: Text, rule: Rule?, timing: Timing? }

@@ -1,14 +1,14 @@
 // Generates statements, templates and contracts.
 import ./expressions { Form, Market }
 import ./generator { Generator, Parameters, add_name, forms, texts }
-import ./timings { any_choice_time }
+import ./timings { Stated, any_choice_time }
 
 pub type Block = List<Statement>
 
 pub type Statement =
   | bind(Text, Form)
   | pay(parties: Text, currency: Market, amount: Form, date: Form)
-  | choose(party: Text, date: Form, time: Text, options: List<Block>)
+  | choose(party: Text, date: Form, time: Stated, options: List<Block>)
   | branch(test: Form, arms: List<Block>)
   | repeat(names: List<Text>, items: Form, body: Block)
   | stop
