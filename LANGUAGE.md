@@ -31,31 +31,35 @@ You may take the name of a built-in function, such as `average`. That hides it o
 | Statement | Meaning |
 |-|-|
 | `Bank pays Client GBP amount on date` | A payment. |
-| `Client chooses on date { exercise { … } lapse { … } }` | A choice among two or more options, whose names are up to you. It may have a time, as in `on date at 15:00`. |
+| `Client chooses on date { exercise { … } lapse { … } }` | A choice among two or more options, whose names are up to you. It may have a time, as in `on date at 15:00` or `on date at 15:00 UTC+09:00`. |
 | `if condition { … } else { … }` | The `else` is optional, and may be an `else if`. |
 | `for date in dates { … }` | The block once for each item of a list. `for start, end in periods(dates)` takes each item apart. |
 | `let name = expression` | A name that lasts to the end of the block. |
 | `include name`, `include name(arguments)` | A contract or a template, as a part of this one. |
 | `stop` | Cancels everything **written** after it in this contract or template, including a loop's later rounds. It cancels nothing written before it, whatever the dates, and nothing in a contract that includes this one. |
 
-A payment or a choice needs every observation in the conditions around it, and the decision of every choice around it. It also needs those that decide whether an earlier `stop` is reached. A payment needs the observations in its amount too. If any need arrives after its deadline, the contract is rejected. One that arrives at the deadline is soon enough.
+A payment or a choice needs every observation in the conditions around it, and the decision of every choice around it. It also needs those that decide whether an earlier `stop` is reached. A payment needs the observations in its amount too. If any need arrives after its deadline, or has a later date, the contract is rejected. One that arrives at the deadline is soon enough.
 
 ## Arrivals and deadlines
 
 ```
-observable SOFR preceding NewYork published 1 business day in NewYork later at 13:00
+observable SOFR preceding NewYork published 1 business day in NewYork later at 08:00 UTC-04:00
 observable SPX following NewYork published at 21:00
 observable CPI, RPI published 6 weeks later
-currency JPY modified following Tokyo cutoff 1 business day in Tokyo earlier at 06:00
+currency JPY modified following Tokyo cutoff 1 business day in Tokyo earlier at 15:00 UTC+09:00
 ```
 
-An observable may have a `published`, and a currency a `cutoff`. Each follows any adjustment, applies to every name in its declaration, and has a length, a time or both. The length is any length of time, or a name for one. A time is HH:MM, from 00:00 to 23:59, and all times are on one clock. `published`, `cutoff`, `later`, `earlier` and `at` can still be used as names.
+An observable may have a `published`, and a currency a `cutoff`. Each follows any adjustment, applies to every name in its declaration, and has a length, a time or both. The length is any length of time, or a name for one. A time is HH:MM, from 00:00 to 23:59. `published`, `cutoff`, `later`, `earlier`, `at` and `UTC` can still be used as names.
+
+A time may be followed by a zone: `UTC`, `UTC+HH:MM` or `UTC-HH:MM`, with or without spaces around the sign. Zones run from `UTC-12:00` to `UTC+14:00`, and have no summer time. A time with no zone is in UTC.
 
 - An observation *arrives* on its adjusted date plus any length, at its time.
 - A payment's *deadline* is its adjusted date minus any length, at its time.
 - A choice's date and time are both its deadline and its decision's arrival.
-- With no time, it's the end of the day, after 23:59. So a decision with no time is too late for a cutoff at 15:00 that day.
+- With no time, it's the end of the day in UTC, after 23:59. So a decision with no time is too late for a cutoff at 15:00 that day.
 - Lengths count as in the shifts below, except that 0 business days `earlier` means `preceding`. The result isn't adjusted again.
+- That date and time are then converted to UTC, and not adjusted again either. So Friday at `20:00 UTC-04:00` is Saturday at 00:00. The report gives every moment in UTC, including a choice's and its decision's. Payments and observations keep their own dates.
+- An *own date* is the adjusted date of an observation, a payment or a choice, before any length or zone. A need whose own date is after its payment's or its choice's is rejected, even if a zone makes it arrive in time.
 - An amount or a condition is known at the last arrival in it.
 
 ## Dates

@@ -1,6 +1,6 @@
 # foresight
 
-Checks that a financial contract can't see ahead. It adjusts every date by your calendars, infers when each amount becomes known, and rejects any payment or choice that depends on an observation or a decision that arrives after its deadline. It also lists what each possible payment needs. Nothing is priced.
+Checks that a financial contract can't see ahead. It adjusts every date by your calendars, infers when each amount becomes known, and rejects any payment or choice that depends on an observation or a decision that arrives after its deadline, or has a later date. It also lists what each possible payment needs. Nothing is priced.
 
     stet build -o tmp/foresight
     tmp/foresight examples/markets.txt examples/easter.txt
@@ -28,7 +28,9 @@ New York opens again a day before London, so it prints:
 
 [LANGUAGE.md](LANGUAGE.md) describes how to write calendars and contracts, and [examples/desk.txt](examples/desk.txt) has an Asian call, a Bermudan put, an autocallable and a swaption.
 
-An observable can say when it's `published`, a currency can have a `cutoff`, and a choice can have a time, as LANGUAGE.md describes. [examples/timings.txt](examples/timings.txt) has a SOFR average that's paid in yen. **All times are on one clock, with no time zones or summer time,** so you have to convert them to that clock yourself.
+An observable can say when it's `published`, a currency can have a `cutoff`, and a choice can have a time, as LANGUAGE.md describes. [examples/timings.txt](examples/timings.txt) has a SOFR average that's paid in yen. A time may have a zone, as in `08:00 UTC-04:00`, and the report gives every moment in UTC. **A zone is a fixed offset, with no summer time,** so you have to write the offset that holds on your dates.
+
+A zone never excuses a need with a later date. A payment on June 15 can't use a price of June 16, even one that comes out in Tokyo while it's still June 15 in UTC.
 
 - `--brief` prints only the verdicts and the backward dependencies.
 - `--expressions` first prints the date, and any time, at which each amount and condition becomes known.
@@ -38,10 +40,10 @@ It exits with 0 if every contract is accepted, 1 if any is rejected, 2 if the in
 
 ## What's proved
 
-The proofs begin with what the parser gives, and end before the report is put into words. They're about input that isn't refused. What a contract means is restated from LANGUAGE.md in src/meanings.stet, src/contexts.stet, src/plans.stet, src/readings.stet and src/timings.stet, so a change to the language has to be made there too.
+The proofs begin with what the parser gives, and end before the report is put into words. They're about input that isn't refused. What a contract means is restated from LANGUAGE.md in src/meanings.stet, src/contexts.stet, src/plans.stet, src/readings.stet, src/timings.stet and src/zones.stet, so a change to the language has to be made there too.
 
 **The verdict**
-- A contract is accepted exactly when everything that each of its payments and choices needs, as written and after adjustment, arrives by its deadline (src/guarantees.stet). All of the needs that arrive later are found, and no others (src/verdicts.stet).
+- A contract is accepted exactly when everything that each of its payments and choices needs, as written and after adjustment, arrives by its deadline in UTC and has no later date of its own (src/guarantees.stet). All of the needs that are late in either way are found, and no others (src/verdicts.stet).
 - A contract is rejected if it would be with every arrival and deadline at the end of its own date. So nothing that's accepted depends on an observation or a decision with a later date (src/guarantees/untimed.stet). That deleting the timings from the text has just that effect is only tested.
 - Nothing that arrives after the deadline of an accepted payment or choice can change whether it takes place, or how much is paid, whatever the arithmetic is (src/worlds.stet).
 - A run that finishes its report counts as accepted exactly when every contract that it read is, and it reads as many texts as there are files. That each text is its file's is only tested (src/main.stet).
@@ -54,7 +56,8 @@ The proofs begin with what the parser gives, and end before the report is put in
 **Dates**
 - An adjusted date is the business day that its convention names, and only a weekend or a holiday is moved. An adjustment is refused only if it reaches a day that the calendar doesn't cover (src/calendars.stet).
 - A shift leads to the day that LANGUAGE.md says, and a schedule has just its dates, in order. They fail only by leaving their calendar, or for a shift, the years 0 to 9999. Refusing a schedule that's empty, backward or has a step of 0 is only tested (src/schedules.stet).
-- An arrival or a deadline is at the date and time that LANGUAGE.md says, and is refused only for leaving its calendar or the years 0 to 9999. No arrival is before its observation's date, and no deadline is after its payment's (src/timings.stet).
+- An arrival or a deadline is at the date and time that LANGUAGE.md says, and working it out fails only by leaving its calendar or the years 0 to 9999. In its own zone, no arrival is before its observation's date, and no deadline is after its payment's (src/timings.stet).
+- Whatever their zones, one time counts as after another exactly when it really happens later. A time in UTC stays as it's written (src/zones.stet).
 - Times are compared only on the same date, whose end is after every time (src/instants.stet).
 
 **Needs**
@@ -66,13 +69,13 @@ If a loop or a template repeats a payment or a choice with the very same amount 
 
 ## What's only tested
 
-- Parsing, which includes reading a calendar's holidays, a time and the names of the conventions.
+- Parsing, which includes reading a calendar's holidays, a time, a zone and the names of the conventions.
 - That valid input isn't refused, and which input is, with what message.
-- That input with no timings gets the report that it did before there were any.
+- That input with no timings, or no zones, gets the report that it did before there were any.
 - That every verdict, payment and need that was found is printed.
 - The words and order of the report, the places and "moved from" notes in it, and the number of each exit code.
 
-src/model.tests compares the checker with a model that has its own date arithmetic, and carries each contract out in every possible way. It tries 3,000 generated files, and compares the reports on over 2,000. The rest are refused by both, or have too many branches to try. They have calendars of their own, dates around month ends, timings, and every statement, operator, convention and built-in function. test/large.sh checks a book of 10,000 ten-year swaps, with and without timings, which takes about two seconds and 600 MB, and thirty years of daily choices.
+src/model.tests compares the checker with a model that has its own date arithmetic, and carries each contract out in every possible way. It tries 3,000 generated files, and compares the reports on over 2,000. The rest are refused by both, or have too many branches to try. They have calendars of their own, dates around month ends, timings, zones, and every statement, operator, convention and built-in function. test/large.sh checks a book of 10,000 ten-year swaps, with and without timings and zones, which takes about two seconds and 600 MB, and thirty years of daily choices.
 
 ## What's checked as it runs
 

@@ -41,6 +41,11 @@ awk 'BEGIN {
 }' > input
 expect 1 400000 'error: depends on R on' --brief
 
+# And with zones, which move each arrival and each deadline into another day.
+sed 's/13:00/& UTC+14:00/; s/06:00/& UTC+09:00/' input > zoned
+mv zoned input
+expect 1 400000 ' at 23:00), ' --brief
+
 # Thirty years of daily choices, each of which depends on all those before it.
 cat > input <<'END'
 contract american {
