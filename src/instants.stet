@@ -1,8 +1,8 @@
 // The moments at which facts arrive and deadlines fall. They're all in UTC.
 import ./calendars { Day, date_of }
 
-// A time of day, in minutes since midnight.
-pub type Time = Int where 0 <= it < 24 * 60
+// A time of day, in minutes since midnight. It's narrow because every formula holds some.
+pub type Time = i16 where 0 <= it < 24 * 60
 
 // With no time, it's the end of the day.
 pub data Instant { day: Day, time: Time? = none }

@@ -43,8 +43,8 @@ test "a time is HH:MM, from 00:00 to 23:59" {
     for minute in 0..100 {
       text = "{hour.zero_pad(2)}:{minute.zero_pad(2)}"
       if hour < 24 and minute < 60 {
-        expect tokenize(text, 0).map(token => token.kind) == [:time(60 * hour + minute), :end]
-        expect at_time(60 * hour + minute) == " at {text}"
+        expect tokenize(text, 0).map(token => token.kind) == [:time(Time(60 * hour + minute)), :end]
+        expect at_time(Time(60 * hour + minute)) == " at {text}"
       } else {
         expect tokenize(text, 0) fails Mistake { .. }
       }

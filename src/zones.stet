@@ -14,11 +14,11 @@ const minutes_per_day = 24 * 60
 pub spec fn utc_instant(day: Day, local: LocalTime?) -> Instant? {
   LocalTime { time, zone } = local else return Instant { day }
   if time < zone {
-    Instant { day: try Day.of(day - 1), time: time - zone + 24 * 60 }
+    Instant { day: try Day.of(day - 1), time: Time(time - zone + 24 * 60) }
   } else if time - zone < 24 * 60 {
-    Instant { day, time: time - zone }
+    Instant { day, time: Time(time - zone) }
   } else {
-    Instant { day: try Day.of(day + 1), time: time - zone - 24 * 60 }
+    Instant { day: try Day.of(day + 1), time: Time(time - zone - 24 * 60) }
   }
 }
 
@@ -35,7 +35,7 @@ pub fn to_utc(day: Day, local: LocalTime?) -> Instant {
   minutes = time - zone
   Instant {
     day: Day.of(day + minutes.floor_div(minutes_per_day)) else fail OutOfRange {},
-    time: minutes.floor_mod(minutes_per_day),
+    time: Time(minutes.floor_mod(minutes_per_day)),
   }
 }
 
