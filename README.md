@@ -40,13 +40,15 @@ It exits with 0 if every contract is accepted, 1 if any is rejected, 2 if the in
 
 ## What's proved
 
-The proofs begin with what the parser gives, and end before the report is put into words. They're about input that isn't refused. What a contract means is restated from LANGUAGE.md in src/meanings.stet, src/contexts.stet, src/plans.stet, src/readings.stet, src/timings.stet and src/zones.stet, so a change to the language has to be made there too.
+The proofs begin after the text has been parsed, and end before the report is put into words. They're about input that isn't refused, and say nothing of time or memory. What a contract means is restated from LANGUAGE.md in src/meanings.stet, src/contexts.stet, src/plans.stet, src/readings.stet, src/timings.stet and src/zones.stet, so a change to the language has to be made there too.
+
+A *need* is an observation or a decision that a payment or a choice depends on. The *own date* of any of these is its adjusted date, before any `published`, `cutoff` or zone is applied. A need is *late* if it arrives after the deadline of its payment or choice, or has a later own date.
 
 **The verdict**
-- A contract is accepted exactly when everything that each of its payments and choices needs, as written and after adjustment, arrives by its deadline in UTC and has no later date of its own (src/guarantees.stet). All of the needs that are late in either way are found, and no others (src/verdicts.stet).
-- A contract is rejected if it would be with every arrival and deadline at the end of its own date. So nothing that's accepted depends on an observation or a decision with a later date (src/guarantees/untimed.stet). That deleting the timings from the text has just that effect is only tested.
+- A contract is accepted exactly when none of its needs is late (src/guarantees.stet). Every late need is found, and no other is called late (src/verdicts.stet).
+- No `published`, `cutoff`, time or zone excuses a need with a later own date (src/guarantees/untimed.stet). That an accepted contract stays accepted if you delete them from its text is only tested.
 - Nothing that arrives after the deadline of an accepted payment or choice can change whether it takes place, or how much is paid, whatever the arithmetic is (src/worlds.stet).
-- A run that finishes its report counts as accepted exactly when every contract that it read is, and it reads as many texts as there are files. That each text is its file's is only tested (src/main.stet).
+- A run that finishes its report succeeds exactly when every contract that it read is accepted (src/main.stet). Reading the files that you name is only tested.
 
 **Reading a contract**
 - Names, functions, loops and templates expand into just the payments and choices that are written. No operand is dropped, and every payment and observation gets the adjustment and the timing of its currency or observable, and every choice its time (src/evaluator.stet, src/books.stet).
@@ -57,15 +59,15 @@ The proofs begin with what the parser gives, and end before the report is put in
 - An adjusted date is the business day that its convention names, and only a weekend or a holiday is moved. An adjustment is refused only if it reaches a day that the calendar doesn't cover (src/calendars.stet).
 - A shift leads to the day that LANGUAGE.md says, and a schedule has just its dates, in order. They fail only by leaving their calendar, or for a shift, the years 0 to 9999. Refusing a schedule that's empty, backward or has a step of 0 is only tested (src/schedules.stet).
 - An arrival or a deadline is at the date and time that LANGUAGE.md says, and working it out fails only by leaving its calendar or the years 0 to 9999. In its own zone, no arrival is before its observation's date, and no deadline is after its payment's (src/timings.stet).
-- Whatever their zones, one time counts as after another exactly when it really happens later. A time in UTC stays as it's written (src/zones.stet).
-- Times are compared only on the same date, whose end is after every time (src/instants.stet).
+- Converting times to UTC keeps them in their true order, going by the offsets that you wrote. Nothing checks that an offset is right for its date. A time in UTC stays as it's written (src/zones.stet).
+- Arrivals and deadlines are compared by their dates in UTC, and then by their times. One with no time is at the end of its day in UTC, and not in its market's zone. So a price published at `20:00 UTC-04:00` is late for a payment that day with no cutoff (src/instants.stet, src/zones.stet).
 
 **Needs**
 - Every payment and choice is found, in the order written and as often as it occurs. Its needs are exactly the observations and decisions in its amount and in the conditions and choices that govern it, and those are enough to settle it (src/terms.stet, src/verdicts.stet, src/worlds.stet).
-- A decision's option is named exactly when the payment is inside it, or it's the only one that isn't certain to stop the contract first. If another is chosen, the payment doesn't take place (src/terms.stet, src/worlds.stet).
+- A payment needs a particular option of a choice exactly when it's inside that option, or that's the only option that isn't certain to stop the contract first. If another is chosen, the payment doesn't take place (src/terms.stet, src/worlds.stet).
 - Each observation is rightly marked as being for the amount, a condition or both (src/purposes.stet).
 
-If a loop or a template repeats a payment or a choice with the very same amount and date, the claims about its needs and options cover those copies together. Which copy has which is only tested.
+If a loop or a template repeats a payment or a choice with the very same amount and date, the needs and options are proved for those copies taken together. That each copy is listed with its own is only tested.
 
 ## What's only tested
 
@@ -73,7 +75,8 @@ If a loop or a template repeats a payment or a choice with the very same amount 
 - That valid input isn't refused, and which input is, with what message.
 - That input with no timings, or no zones, gets the report that it did before there were any.
 - That every verdict, payment and need that was found is printed.
-- The words and order of the report, the places and "moved from" notes in it, and the number of each exit code.
+- The words and order of the report, including the amounts, dates and times as they're printed, an error's count of days, the places and the "moved from" notes.
+- The number of each exit code.
 
 src/model.tests compares the checker with a model that has its own date arithmetic, and carries each contract out in every possible way. It tries 3,000 generated files, and compares the reports on over 2,000. The rest are refused by both, or have too many branches to try. They have calendars of their own, dates around month ends, timings, zones, and every statement, operator, convention and built-in function. test/large.sh checks a book of 10,000 ten-year swaps, with and without timings and zones, which takes about two seconds and 600 MB, and thirty years of daily choices.
 
