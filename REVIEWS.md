@@ -38,3 +38,44 @@ README.md or NOTES.md names both of these gaps, so I don't count them as bugs.
 - A template included twice under different conditions, a `stop` written after a later payment, contract text in comments, CR LF and a byte-order mark.
 - The same file twice, links, pipes, odd file names, the report as input, and output that's full or closed.
 - Deep nesting, 740,000 stops, thirty years of timed daily choices, and 1,000 ten-year swaps on daily averages, each in under 2 s. 10,000 swaps that join two calendars at every date took 14 s, which LANGUAGE.md warns of.
+
+## 2027-01-07, again, at 493aa00
+
+The code is the same, so the bug above is still open. I looked elsewhere, and found one more bug, in time alone. I found no wrong verdict, no missing need and no panic.
+
+### Bug: accepting a daily barrier on a large basket takes minutes, even with `--brief`
+
+This correct contract pays on the first day that any of 125 names falls below a barrier. Write out `N1` to `N125` in both lists.
+
+    calendar C from 2027-01-01 to 2040-12-31 { weekend saturday, sunday }
+    party Bank, Client  currency USD
+    observable N1, N2, …, N125
+    let names = [N1, N2, …, N125]
+    contract first_touch {
+      for d in every 1 business day in C from 2027-01-04 to 2032-01-04 {
+        for S in names {
+          if S(d) < 50 { Bank pays Client USD 100 on d  stop }
+        }
+      }
+    }
+
+- **The right answer** is "accepted" within seconds. Nothing is late, and `--brief` prints just two lines. Written as `if any([S(d) < 50 for S in names])`, the same deal takes 0.1 s. Without the `stop`, the same conditions and payments take 0.5 s.
+- **The program,** with `--brief`, took **260 s** and 406 MB to accept it. Three years took 49 s, and one took 4 s. A similar five-year contract took 17 s with 50 names and under 1 s with 10, so only a large basket suffers.
+- Unlike the bug above, this needs no mistake in the contract. Nor is it the slow *full* report that the owner has accepted.
+
+### For the owner to decide
+
+LANGUAGE.md or NOTES.md gives the rule behind each of these, so I don't count them as bugs. None gets a warning.
+
+1. **Moving a knock-out into a template turns it off.** `if S(2027-12-15) > 120 { stop }`, before a payment on 2027-06-15, is rejected. With `template ko(d) { if S(d) > 120 { stop } }` and `include ko(2027-12-15)` in its place, it's accepted, and the payment "needs nothing". Should an `include` that can stop, but has no payment or choice, be refused?
+2. **A local name doesn't reach a shared function.** Take `let expiry = 2027-01-04` and `let payoff(k) = S(expiry) - k` at the top level. A contract that says `let expiry = 2027-12-15` and pays `payoff(100)` on 2027-06-15 is accepted, on January's price. Paying `S(expiry) - 100` is rejected. Should a contract be allowed to hide a top-level name?
+3. **A schedule between month ends can gain a payment.** `every 3 months from 2027-09-30 to 2028-03-31` pays on September 30, December 30, March 30 and March 31. A desk would mean three quarter ends. Is an end-of-month rule wanted?
+4. **A payment can seem to need opposite decisions.** Put `Client chooses on 2027-06-15 { exercise {} lapse { stop } }` in an `if`, and the same choice in its `else`, with the `stop` under `exercise`. A later payment then needs "the decision of Client on 2027-06-15" both "to be exercise" and "to be lapse". It looks impossible, but isn't. Should such a line say "if it's reached"?
+
+### What I tried
+
+- 4,000 generated files that nest conditions, choices, loops, `stop`s and templates, including templates passed as arguments. A separate model agreed on every verdict, and on the needs, options and late needs of all 32,535 payments and choices. Both refused the same 284 files, for what follows a certain `stop`.
+- The same files, which use `published`, `cutoff`, `later`, `earlier`, `at` and `UTC` as names, through the builds from before timings (b1eb770) and before zones (9f1ddaf). The output and exit codes were identical, with `--expressions` and with `--brief`. `--brief` also had just the errors of the full report.
+- A choice at every minute of a leap day, in every allowed zone. All 2,247,840 were printed at the right moment in UTC.
+- `--expressions` through functions, lists and top-level names, shifts and adjustments in one chain, recursion through a parameter, and 497 functions called inside 498 templates.
+- A thirty-year callable range accrual, and five years of daily choices on a running average, each in under 1 s. A five-year knock-out on a 200-day average took 11 s for its full report, and under 0.1 s with `--brief`.
