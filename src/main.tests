@@ -673,3 +673,91 @@ test "choices in two zones are compared and shown in UTC" with scenarios {
     `
   expect_result(input, CommandResult { stdout: expected })
 }
+
+const plain_names = "party Bank, Client\ncurrency USD\nobservable S\n"
+
+// The input begins on the fourth line of its file.
+fn expect_plain_result(input: Str, expected: CommandResult, flag: Str = "") {
+  with_tool(() => {
+    write_file("book.txt", plain_names + input)
+    expect run_command("{flag} book.txt") == expected
+  })
+}
+
+fn lost_stop(place: Str, name: Str) -> Text {
+  "{place}: `{name}` has a `stop` but no payment or choice, and a `stop` ends only its own template or contract"
+}
+
+test "a knock-out that's moved into a template is refused" with scenarios {
+  input = `
+    template ko(d) { if S(d) > 120 { stop } }
+    contract moved {
+      include ko(2027-12-15)
+      Bank pays Client USD 1 on 2027-06-15
+    }
+    `
+  expect_plain_result(input, refusal(lost_stop("book.txt:6:3", "ko")))
+}
+
+test "a contract that only stops can't be included" with scenarios {
+  input = `
+    contract barrier { for d in [2027-09-15, 2027-12-15] { if S(d) > 120 { stop } } }
+    contract note {
+      include barrier
+      Bank pays Client USD 1 on 2027-06-15
+    }
+    `
+  expect_plain_result(input, refusal(lost_stop("book.txt:6:3", "barrier")), "--brief")
+}
+
+test "a lost knock-out in a template says where the template was used" with scenarios {
+  input = `
+    template ko(d) { if S(d) > 120 { stop } }
+    template note(exit) { include exit(2027-12-15) Bank pays Client USD 1 on 2027-06-15 }
+    contract c { include note(ko) }
+    `
+  expect_plain_result(
+    input,
+    refusal(lost_stop("book.txt:5:23", "exit") + "\n  used at book.txt:6:22"),
+  )
+}
+
+test "a stop is allowed beside a payment or a choice, or where it isn't included" with scenarios {
+  input = `
+    template unused(d) { if S(d) > 120 { stop } }
+    template blank(d) {}
+    template coupon(d) { Bank pays Client USD 5 on d }
+    template guarded(d) { if S(d) > 120 { stop } include coupon(d) }
+    template callable(d) { Bank chooses on d { call { stop } wait {} } }
+    contract alone { if S(2027-12-15) > 120 { stop } }
+    contract whole {
+      include blank(2027-12-15)
+      include guarded(2027-12-15)
+      include callable(2027-12-15)
+      Client pays Bank USD 1 on 2027-06-15
+    }
+    `
+  expected = `
+    contract alone: accepted
+
+    contract whole: accepted
+
+      2027-12-15  Bank pays Client USD 5
+        at book.txt:6:22
+        amount known from the start
+        needs S on 2027-12-15, for a condition
+
+      2027-12-15  Bank chooses
+        at book.txt:8:24
+        needs nothing
+
+      2027-06-15  Client pays Bank USD 1
+        at book.txt:14:3
+        amount known from the start
+        needs nothing
+
+    2 accepted, 0 rejected
+
+    `
+  expect_plain_result(input, CommandResult { exit_code: 0, stdout: expected })
+}
