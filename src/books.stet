@@ -12,7 +12,7 @@ import ./sources { Mistake, Place }
 import ./syntax {
   Adjustment, Declaration, Expression, Name, Offset, Option, Statement, Template, Transfer,
 }
-import ./terms { Action, Payment, Term }
+import ./terms { Action, Payment, Term, loses_a_stop }
 import ./timings { Timing }
 import ./values { Declared, Market, Operand, Rule, dating, meanings_of }
 import ./zones { LocalTime, to_utc }
@@ -60,6 +60,10 @@ spec fn means_the_same(whole: Whole, contract: Contract) -> Bool {
     )
 }
 
+spec fn keep_their_stops(contracts: [Contract]) -> Bool {
+  every contract in contracts { not loses_a_stop(contract.term) }
+}
+
 // The files are read in order, and each can use the names that came before.
 pub fn read_book(files: [Str]) -> Book {
   // The book has just the contracts that the files declare, and each is what its text means.
@@ -74,6 +78,9 @@ pub fn read_book(files: [Str]) -> Book {
       every contract in result.contracts { means_the_same(whole, contract) }
     }
   }
+
+  // No knock-out is lost by being moved into a template or a contract of its own.
+  claim if succeeds { keep_their_stops(result.contracts) }
 
   var evaluator = Evaluator {}, contracts = List<Contract>()
   for file, text in files {
@@ -142,6 +149,8 @@ fn declare(edit evaluator: Evaluator, declaration: Declaration, edit contracts: 
     }
   }
 
+  claim if succeeds and keep_their_stops(old contracts) { keep_their_stops(contracts) }
+
   earlier_names = evaluator.globals.size()
   evaluator.earlier_names = earlier_names
   match declaration {
@@ -203,6 +212,7 @@ fn timing_of(edit evaluator: Evaluator, offset: Offset?) -> Frozen<Timing>? {
 fn expand_block(edit evaluator: Evaluator, statements: [Statement]) -> Term {
   max_depth 500
 
+  claim if succeeds { not loses_a_stop(result) }
   claim if succeeds { evaluator.follows(old evaluator) }
   claim every whole: Whole {
     if succeeds and whole.continues(evaluator) {
@@ -249,6 +259,7 @@ fn expand_block(edit evaluator: Evaluator, statements: [Statement]) -> Term {
 fn has_stopped(terms: [Term]) -> Bool { terms.last() is some(term) and term.stopping() is :always }
 
 fn expand(edit evaluator: Evaluator, statement: Statement) -> Term {
+  claim if succeeds { not loses_a_stop(result) }
   claim if succeeds {
     evaluator.is_in_same_call(old evaluator) and evaluator.locals.extends(old evaluator.locals)
   }
@@ -291,6 +302,7 @@ fn expand(edit evaluator: Evaluator, statement: Statement) -> Term {
 }
 
 fn expand_payment(edit evaluator: Evaluator, transfer: Transfer, place: Place) -> Term {
+  claim if succeeds { not loses_a_stop(result) }
   claim if succeeds { evaluator.follows(old evaluator) }
   claim every whole: Whole {
     if succeeds and whole.continues(evaluator) {
@@ -326,6 +338,7 @@ fn expand_choice(
   time: LocalTime?,
   options: [Option],
 ) -> Term {
+  claim if succeeds { not loses_a_stop(result) }
   claim if succeeds { evaluator.follows(old evaluator) }
   claim every whole: Whole {
     if succeeds and whole.continues(evaluator) {
@@ -350,6 +363,10 @@ fn expand_choice(
 }
 
 fn expand_options(edit evaluator: Evaluator, options: [Option]) -> List<Term> {
+  claim if succeeds {
+    every arm in result { not loses_a_stop(arm) }
+  }
+
   claim if succeeds { evaluator.follows(old evaluator) }
   claim every whole: Whole {
     if succeeds and whole.continues(evaluator) {
@@ -374,6 +391,7 @@ fn expand_loop(
   items: [Operand],
   place: Place,
 ) -> Term {
+  claim if succeeds { not loses_a_stop(result) }
   claim if succeeds { evaluator.follows(old evaluator) }
   claim every whole: Whole {
     if succeeds and whole.continues(evaluator) {
@@ -417,6 +435,7 @@ fn expand_loop(
 }
 
 fn expand_include(edit evaluator: Evaluator, name: Name, arguments: [Expression]) -> Term {
+  claim if succeeds { not loses_a_stop(result) }
   claim if succeeds { evaluator.follows(old evaluator) }
   claim every whole: Whole {
     if succeeds and whole.continues(evaluator) {

@@ -76,12 +76,28 @@ fn Model.write_out(edit self, block: [Statement], take names: Names) -> List<Ste
         steps.append(@write_out(body, names.with_item(loop_names, item)))
       }
       :stop => steps.push(:stop)
-      :include(parameters, arguments, body) =>
-        steps.push(:include(@write_out(body, names.for_call(parameters, arguments))))
+      :include(parameters, arguments, body) => {
+        events_before = @events.size
+        included = @write_out(body, names.for_call(parameters, arguments))
+        if has_stop(included) and @events.size == events_before {
+          fail Refused { words: "a `stop` ends only its own template or contract" }
+        }
+
+        steps.push(:include(included))
+      }
     }
   }
 
   steps
+}
+
+fn has_stop(steps: [Step]) -> Bool {
+  steps.any(step => match step {
+    :event(_) => false
+    :branch(_, arms) => arms.any(arm => has_stop(arm))
+    :stop => true
+    :include(included) => has_stop(included)
+  })
 }
 
 fn Model.add_event(edit self, take event: ModelEvent) -> Step {

@@ -131,6 +131,15 @@ pub spec fn actions_in(term: Term) -> List<Action> {
   }
 }
 
+// Whether it includes, at any depth, a term that may stop but has no payment or choice to cancel.
+pub spec fn loses_a_stop(term: Term) -> Bool {
+  match term {
+    :sequence(terms) | :branch(_, terms) => any inner in terms { loses_a_stop(inner) }
+    :included(inner) => loses_a_stop(inner) or (may_stop(inner) and actions_in(inner).is_empty())
+    :action(_) | :stop => false
+  }
+}
+
 pub type Stopping = never_stops | sometimes | always
 
 pub fn Term.stopping(self) -> Stopping {
