@@ -35,7 +35,7 @@ You may take the name of a built-in function, such as `average`. That hides it o
 | `if condition { … } else { … }` | The `else` is optional, and may be an `else if`. |
 | `for date in dates { … }` | The block once for each item of a list. `for start, end in periods(dates)` takes each item apart. |
 | `let name = expression` | A name that lasts to the end of the block. |
-| `include name`, `include name(arguments)` | A contract or a template, as a part of this one. |
+| `include name`, `include name(arguments)` | A contract or a template, as a part of this one. It's refused if that has a `stop` but no payment or choice, counting those that it includes. |
 | `stop` | Cancels everything **written** after it in this contract or template, including a loop's later rounds. It cancels nothing written before it, whatever the dates, and nothing in a contract that includes this one. |
 
 A payment or a choice needs every observation in the conditions around it, and the decision of every choice around it. It also needs those that decide whether an earlier `stop` is reached. A payment needs the observations in its amount too. If any need arrives after its deadline, or has a later date, the contract is rejected. One that arrives at the deadline is soon enough.

@@ -14,6 +14,7 @@
 8. An observation arrives on its adjusted date plus its `published` length, and a payment's deadline is its adjusted date minus its `cutoff` length, each at its time. A choice's date and time are both its deadline and its decision's arrival. Each date and time is then converted from its zone to UTC, and isn't adjusted again. A time with no zone is in UTC. With no time, it's the end of the day in UTC, after 23:59.
 9. A contract that's rejected without any timings is never accepted with them. So 0 business days `earlier` means `preceding`, and no zone excuses a need whose own date is after its payment's or its choice's.
 10. Timings change nothing in the report on input that has none, even if it uses `published`, `cutoff`, `later`, `earlier` or `at` as a name. Nor do zones on input that has none, even if it uses `UTC` as a name.
+11. No contract gets a verdict if it includes one that can stop but has no payment or choice, counting those that it includes.
 
 ## Other rules that a user would notice
 LANGUAGE.md has the rules of the language.

@@ -32,6 +32,8 @@ An observable can say when it's `published`, a currency can have a `cutoff`, and
 
 A zone never excuses a need with a later date. A payment on June 15 can't use a price of June 16, even one that comes out in Tokyo while it's still June 15 in UTC.
 
+**A `stop` ends only its own template or contract,** so write a knock-out beside the payments that it cancels. An `include` of one that has a `stop` but no payment or choice is refused. That check has a limit: a knock-out that pays a rebate isn't refused, and still stops nothing outside itself. The same goes for one that has a choice.
+
 - `--brief` prints only the verdicts and the backward dependencies.
 - `--expressions` first prints the date, and any time, at which each amount and condition becomes known.
 - A file named `-` is standard input.
@@ -54,6 +56,7 @@ A *need* is an observation or a decision that a payment or a choice depends on. 
 - Names, functions, loops and templates expand into just the payments and choices that are written. No operand is dropped, and every payment and observation gets the adjustment and the timing of its currency or observable, and every choice its time (src/evaluator.stet, src/books.stet).
 - An amount or a condition is known at the last arrival in it, and no sooner. So an average waits for every one of its observations to arrive (src/guarantees.stet).
 - No later declaration changes what an included contract means, or what a built-in function's name means in earlier text (src/books.stet, src/contexts.stet).
+- No contract gets a verdict if it includes, at any depth, one that can stop but has no payment or choice (src/books.stet).
 
 **Dates**
 - An adjusted date is the business day that its convention names, and only a weekend or a holiday is moved. An adjustment is refused only if it reaches a day that the calendar doesn't cover (src/calendars.stet).

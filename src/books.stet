@@ -297,7 +297,7 @@ fn expand(edit evaluator: Evaluator, statement: Statement) -> Term {
       expand_loop(edit evaluator, body, head.names, items, statement.place)
     }
     :stop => :stop
-    :include(name, arguments) => expand_include(edit evaluator, name, arguments)
+    :include(name, arguments) => expand_include(edit evaluator, name, arguments, statement.place)
   }
 }
 
@@ -434,7 +434,12 @@ fn expand_loop(
   :sequence(rounds)
 }
 
-fn expand_include(edit evaluator: Evaluator, name: Name, arguments: [Expression]) -> Term {
+fn expand_include(
+  edit evaluator: Evaluator,
+  name: Name,
+  arguments: [Expression],
+  place: Place,
+) -> Term {
   claim if succeeds { not loses_a_stop(result) }
   claim if succeeds { evaluator.follows(old evaluator) }
   claim every whole: Whole {
@@ -449,13 +454,20 @@ fn expand_include(edit evaluator: Evaluator, name: Name, arguments: [Expression]
   callee = evaluator.look_up(name)
   :template(template) = callee.value else fail callee.is_not("a contract or a template")
   operands = evaluator.evaluate_all(arguments)
-  :included(
-    evaluator.inside_call(
-      name,
-      template.definition.parameters,
-      template.earlier_names,
-      operands,
-      (edit inner) => expand_block(edit inner, template.definition.body),
-    )
+  body = evaluator.inside_call(
+    name,
+    template.definition.parameters,
+    template.earlier_names,
+    operands,
+    (edit inner) => expand_block(edit inner, template.definition.body),
   )
+
+  if body.stopping() is not :never_stops and not body.has_action() {
+    fail Mistake {
+      place,
+      message: "`{name.text}` has a `stop` but no payment or choice, and a `stop` ends only its own template or contract",
+    }
+  }
+
+  :included(body)
 }

@@ -140,6 +140,17 @@ pub spec fn loses_a_stop(term: Term) -> Bool {
   }
 }
 
+pub fn Term.has_action(self) -> Bool {
+  claim result == not actions_in(self).is_empty()
+
+  match self {
+    :action(_) => true
+    :sequence(terms) | :branch(_, terms) => terms.any(inner => inner.has_action())
+    :included(inner) => inner.has_action()
+    :stop => false
+  }
+}
+
 pub type Stopping = never_stops | sometimes | always
 
 pub fn Term.stopping(self) -> Stopping {
