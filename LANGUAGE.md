@@ -43,7 +43,7 @@ A payment or a choice needs every observation in the conditions around it, and t
 ## Arrivals and deadlines
 
 ```
-observable SOFR preceding NewYork published 1 business day in NewYork later at 08:00 UTC-04:00
+observable SOFR preceding NewYork published 1 business day in NewYork later at 08:00 UTC-05:00
 observable SPX following NewYork published at 21:00
 observable CPI, RPI published 6 weeks later
 currency JPY modified following Tokyo cutoff 1 business day in Tokyo earlier at 15:00 UTC+09:00
@@ -51,7 +51,7 @@ currency JPY modified following Tokyo cutoff 1 business day in Tokyo earlier at 
 
 An observable may have a `published`, and a currency a `cutoff`. Each follows any adjustment, applies to every name in its declaration, and has a length, a time or both. The length is any length of time, or a name for one. A time is HH:MM, from 00:00 to 23:59. `published`, `cutoff`, `later`, `earlier`, `at` and `UTC` can still be used as names.
 
-A time may be followed by a zone: `UTC`, `UTC+HH:MM` or `UTC-HH:MM`, with or without spaces around the sign. Zones run from `UTC-12:00` to `UTC+14:00`, and have no summer time. A time with no zone is in UTC.
+A time may be followed by a zone: `UTC`, `UTC+HH:MM` or `UTC-HH:MM`, with or without spaces around the sign. Zones run from `UTC-12:00` to `UTC+14:00`, and have no summer time. So write winter's offset for a `published` and summer's for a `cutoff`, as [README.md](README.md) explains. A time with no zone is in UTC.
 
 - An observation *arrives* on its adjusted date plus any length, at its time.
 - A payment's *deadline* is its adjusted date minus any length, at its time.

@@ -28,7 +28,16 @@ New York opens again a day before London, so it prints:
 
 [LANGUAGE.md](LANGUAGE.md) describes how to write calendars and contracts, and [examples/desk.txt](examples/desk.txt) has an Asian call, a Bermudan put, an autocallable and a swaption.
 
-An observable can say when it's `published`, a currency can have a `cutoff`, and a choice can have a time, as LANGUAGE.md describes. [examples/timings.txt](examples/timings.txt) has a SOFR average that's paid in yen. A time may have a zone, as in `08:00 UTC-04:00`, and the report gives every moment in UTC. **A zone is a fixed offset, with no summer time,** so you have to write the offset that holds on your dates.
+An observable can say when it's `published`, a currency can have a `cutoff`, and a choice can have a time, as LANGUAGE.md describes. [examples/timings.txt](examples/timings.txt) has a SOFR average that's paid in yen. A time may have a zone, as in `08:00 UTC-04:00`, and the report gives every moment in UTC.
+
+**A zone is a fixed offset, with no summer time.** Where the clocks change, no one offset holds all year. The safe choice is **winter's offset for a `published`, and summer's for a `cutoff`**, which for New York are `UTC-05:00` and `UTC-04:00`. Take a New York price that's used for a payment on the same day:
+
+    observable X published at 08:00 UTC-04:00   # unsafe: this is summer's offset
+    currency Y cutoff at 12:30
+
+That passes in June and in December, though December's price comes at 13:00 UTC, after the cutoff. With `published at 08:00 UTC-05:00`, both are rejected. So the safe choice may reject a contract that's just in time, as June's is here.
+
+A choice's time is both a deadline and an arrival, so neither offset is always safe for it. Give each choice the offset of its own date, and split a loop of choices where the clocks change.
 
 A zone never excuses a need with a later date. A payment on June 15 can't use a price of June 16, even one that comes out in Tokyo while it's still June 15 in UTC.
 

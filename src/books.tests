@@ -373,3 +373,18 @@ test "a choice's zone needs a time, and can't lead outside the years 0 to 9999" 
   expect outcome("Bank chooses on {when} \{ a \{} b \{} }")
     == "this leads to a date outside the years 0 to 9999"
 }
+
+// These two are README.md's advice, for New York: UTC-05:00 in winter, and UTC-04:00 in summer.
+const all_year = `contract c { for d in [2027-06-15, 2027-12-15] { Bank pays Client Y X(d) on d } }`
+
+test "winter's offset catches a late publication, and may reject one that's just in time" {
+  text = "observable X published at 08:00 ZONE currency Y cutoff at 12:30 {all_year}"
+  expect outcome_of_file(text.replace("ZONE", "UTC-04:00")) == "06-15 12-15"
+  expect outcome_of_file(text.replace("ZONE", "UTC-05:00")) == "06-15! 12-15!"
+}
+
+test "summer's offset catches a missed cutoff, and may reject one that's just met" {
+  text = "observable X published at 12:30 currency Y cutoff at 08:00 ZONE {all_year}"
+  expect outcome_of_file(text.replace("ZONE", "UTC-05:00")) == "06-15 12-15"
+  expect outcome_of_file(text.replace("ZONE", "UTC-04:00")) == "06-15! 12-15!"
+}

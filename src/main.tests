@@ -191,7 +191,7 @@ test "the examples get the verdicts that they speak of" with scenarios {
     expect easter.exit_code == 1
       and easter.stdout.contains("error: depends on FTSE on 2027-03-30, 1 day later")
     timings = run_command("--brief markets timings").stdout
-    expect timings.contains("(published 2027-06-16 at 12:00), later that day")
+    expect timings.contains("(published 2027-06-16 at 13:00), later that day")
     expect timings.ends_with("contract three_days_later: accepted\n1 accepted, 1 rejected\n")
   })
 }
