@@ -34,7 +34,7 @@ You may take the name of a built-in function, such as `average`. That hides it o
 | `Client chooses on date { exercise { … } lapse { … } }` | A choice among two or more options, whose names are up to you. It may have a time, as in `on date at 15:00` or `on date at 15:00 UTC+09:00`. |
 | `if condition { … } else { … }` | The `else` is optional, and may be an `else if`. |
 | `for date in dates { … }` | The block once for each item of a list. `for start, end in periods(dates)` takes each item apart. |
-| `let name = expression` | A name that lasts to the end of the block. |
+| `let name = expression` | A name that lasts to the end of the block. It may hide a top-level one, but doesn't reach into a function or a template that the block uses. To use it there, pass it as an argument. |
 | `include name`, `include name(arguments)` | A contract or a template, as a part of this one. It's refused if that has a `stop` but no payment or choice, counting those that it includes. |
 | `stop` | Cancels everything **written** after it in this contract or template, including a loop's later rounds. It cancels nothing written before it, whatever the dates, and nothing in a contract that includes this one. |
 
@@ -76,6 +76,8 @@ A time may be followed by a zone: `UTC`, `UTC+HH:MM` or `UTC-HH:MM`, with or wit
 | `every 1 business day in London from a to b` | The business days from `a` to `b`. With 5, the first of them and every fifth after it. |
 
 Shifts and adjustments apply from left to right, to a date or to each date of a list. An adjustment straight after `to b` applies to the whole schedule, but a shift there moves only `b`. To shift every date, put the schedule in brackets. The adjustment of a currency or an observable comes last of all, and a choice's date is adjusted only as it's written.
+
+There's no end-of-month rule, so `every 3 months from 2027-09-30 to 2028-03-31` has December 30, March 30 and March 31. To get quarter ends, go back from the first of each next month: `(every 3 months from 2027-10-01 to 2028-04-01) - 1 day`.
 
 Dates never depend on observations. To pay on one of two dates, write an `if` statement.
 

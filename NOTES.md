@@ -1,7 +1,7 @@
 # Notes
 
 ## Open questions about the spec
-- **May a zone excuse a need that has a later date?** A price of June 16 that's published at `08:00 UTC+09:00` arrives on June 15 at 23:00, which is in time for a payment on June 15. But that contract is rejected without its timings, so rules 1 and 9 forbid accepting it, and the ticket on zones doesn't lift them. It stays rejected, and its moments are printed as converted. The same goes for a cutoff that a zone moves into the next day, and for a choice, whose own date is the one before conversion. The alternative is to go by UTC alone, which gives up rule 9 and SPEC.md's comparison of dates.
+None.
 
 ## Rules that must always hold
 1. No accepted payment or choice depends on an observation or a decision made after it, whether through its amount or through a condition.
@@ -25,7 +25,6 @@ LANGUAGE.md has the rules of the language.
 - "Moved from" lists a date's adjustments since it was last shifted.
 - A payment to oneself is refused, and so is a statement or a loop's round that comes after a certain `stop`.
 - If two dates of a schedule are adjusted to the same day, both are kept.
-- Monthly steps have no end-of-month rule: a schedule from February 28 stays on the 28th.
 - An arrival or a deadline that leaves its calendar is refused even if no verdict depends on it. Converting to UTC asks no calendar, and is refused only for leaving the years 0 to 9999.
 - `UTC-00:00` and `UTC+00:00` both mean `UTC`.
 - A `published` or a `cutoff` is shown in the report even if it moves nothing, as with `0 days`.
@@ -34,7 +33,7 @@ LANGUAGE.md has the rules of the language.
 - A comment ends only at LF or CR LF. Any other line break in it, such as a lone CR or U+2028, is refused, since it would hide the next line.
 - After a number, `business` and the units of time always begin a length of time, even if a party has that name.
 - Three numbers joined by `-` with no spaces have to be a date, so `10-2-3` is refused.
-- A name inside a contract, a template or a function may hide a top-level one, but no other.
+- A name inside a contract, a template or a function can't hide another local one.
 - A template or a function looks up top-level names when it's used, so they only have to be declared by then. The name of a built-in function is the exception, as LANGUAGE.md says.
 - Blocks and expressions may each be written 200 deep, and reach 500 deep through templates and functions. Each `else if` is a level deeper.
 
@@ -47,4 +46,7 @@ The owner has decided these, which were open questions:
 - In a template, `average` stays the built-in function if that name is only declared after the template.
 - A shift after `to b` moves only `b`, even in business days, and needs no brackets.
 - A need names a decision only by its party, its date and any time, so two choices may look alike. A payment in a template has the template's place, and not the `include`'s.
+- No zone excuses a need with a later own date, between two choices either. Its moments are still printed as converted.
+- A local name may hide a top-level one, and doesn't reach into a shared function or template.
+- There's no end-of-month rule: a schedule from February 28 stays on the 28th. LANGUAGE.md shows how to get quarter ends.
 - There's no limit on size. So 30 templates that each include the last one twice can use up the memory. A full report on a daily knock-out by a running total takes time that grows with the cube of its length: about 3 seconds for two years and 40 for four, where `--brief` takes under one.

@@ -153,6 +153,21 @@ test "a template sees neither its caller's names nor leaves any behind" {
   ) == "06-01 09-01 02-01"
 }
 
+test "a local name that hides a top-level one doesn't reach into a function or a template" {
+  definitions = `
+    let expiry = 2027-01-04
+    let payoff(strike) = SPX(expiry) - strike
+    template settle { Bank pays Client USD SPX(expiry) on 2027-06-03 }
+    `
+  body = `
+    let expiry = 2027-12-15
+    Bank pays Client USD SPX(expiry) on 2027-06-01
+    Bank pays Client USD payoff(100) on 2027-06-02
+    include settle
+    `
+  expect outcome_of_file("{definitions} contract c \{ {body} }") == "06-01! 06-02 06-03"
+}
+
 const early_average = "Bank pays Client USD average(SPX([2027-01-04, 2027-12-01])) on 2027-03-02"
 const own_average = "let average(x) = first(x)"
 

@@ -38,6 +38,13 @@ test "dates and schedules are shifted and adjusted" {
     == "[2027-02-27, 2027-03-31, 2027-04-27]"
 }
 
+test "there's no end-of-month rule, but quarter ends can be counted back from the first" {
+  expect outcome("every 3 months from 2027-09-30 to 2028-03-31")
+    == "[2027-09-30, 2027-12-30, 2028-03-30, 2028-03-31]"
+  expect outcome("(every 3 months from 2027-10-01 to 2028-04-01) - 1 day")
+    == "[2027-09-30, 2027-12-31, 2028-03-31]"
+}
+
 test "a schedule can start on an adjusted date" {
   expect outcome("every 1 month from 2027-03-26 following L to 2027-05-30")
     == "[2027-03-30, 2027-04-30, 2027-05-30]"
