@@ -1,0 +1,39 @@
+#!/bin/sh
+# Runs the built program, $PROGRAM, on five years of daily knock-outs. Each takes a second or two,
+# but would take minutes if every payment went through all the conditions before it.
+set -eu
+
+names=$(awk 'BEGIN { for (i = 1; i < 125; i++) printf "N%d, ", i; print "N125" }')
+cat > markets <<END
+calendar C from 2027-01-01 to 2040-12-31 { weekend saturday, sunday }
+party Bank, Client
+currency USD
+observable S, $names
+let names = [$names]
+let dates = every 1 business day in C from 2027-01-04 to 2032-01-04
+END
+
+# Checks the contract on standard input, and compares its verdict and its number of errors.
+expect() {
+  verdict=$1 expected_count=$2
+  expected_code=$((expected_count > 0))
+  code=0
+  timeout 40 "$PROGRAM" --brief markets - > out 2>&1 || code=$?
+  count=$(grep -c '^    error: ' out || true)
+  expected="contract $verdict, code $expected_code, $expected_count errors"
+  found="$(head -n 1 out), code $code, $count errors"
+  if [ "$found" != "$expected" ]; then
+    echo "expected '$expected', but got '$found'. Code 124 means that it ran out of time."
+    exit 1
+  fi
+}
+
+expect 'first_touch: accepted' 0 <<'END'
+contract first_touch {
+  for d in dates {
+    for S in names {
+      if S(d) < 50 { Bank pays Client USD 100 on d  stop }
+    }
+  }
+}
+END
