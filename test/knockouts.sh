@@ -37,3 +37,22 @@ contract first_touch {
   }
 }
 END
+
+# A long chain of stops is as quick however it's written, whenever its payments are due, and
+# wherever a mistake is. The yen are paid after the dollars but have the earlier deadline.
+echo 'currency JPY cutoff 2 days earlier' >> markets
+for round in \
+  'if S(d) < 50 { stop }  Bank pays Client USD 1 on d' \
+  'Client chooses on d { sell { stop } hold {} }' \
+  'if S(d) < 50 { Bank pays Client USD 1 on 2032-01-08  Bank pays Client JPY 1 on 2032-01-09  stop }'
+do
+  chain="for d in dates { for S in names { $round } }"
+  stops=$((1305 * 125))
+  case $round in *JPY*) events=$((2 * stops)) ;; *) events=$stops ;; esac
+
+  echo "contract correct { $chain }" | expect 'correct: accepted' 0
+  echo "contract before { if S(2033-01-03) > 1 { stop } $chain }" | expect 'before: REJECTED' $events
+  echo "contract around { if S(2033-01-03) > 1 { $chain } }" | expect 'around: REJECTED' $events
+  echo "contract after { $chain Client pays Bank USD 1 on 2027-01-01 }" |
+    expect 'after: REJECTED' $stops
+done
