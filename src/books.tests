@@ -289,7 +289,7 @@ test "a malformed `published` is refused" {
 fn deadline(words: Str) -> Text {
   text = "currency CHF, JPY {words} contract c \{ Bank pays Client JPY 1 on 2027-03-26 }"
   book = read_book([markets, text]) catch Mistake(e) { return e.message }
-  "{book.contracts[0].term.events()[0].action.deadline()}"
+  "{book.contracts[0].term.outline().events[0].action.deadline()}"
 }
 
 test "a deadline is counted from the adjusted date, and isn't adjusted again" {

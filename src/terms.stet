@@ -232,43 +232,58 @@ pub fn Guards.list(self) -> List<Guard> {
   found
 }
 
-// Adds the guards that whatever follows this term is under.
-fn add_guards_after(term: Term, edit guards: Guards) {
+fn Guards.add_all(edit self, inner: [Guard]) {
   claim every test: Id {
-    guards.has_test(test) == ((old guards).has_test(test) or decides_stop(term, test))
+    @has_test(test) == ((old self).has_test(test) or inner.any(guard => guard.test == test))
   }
 
   claim every test: Id {
     every arm: Size {
-      guards.allows(test, arm)
-        == ((old guards).allows(test, arm) and not needs_other_arm(term, test, arm))
+      @allows(test, arm)
+        == ((old self).allows(test, arm) and inner.all(guard => guard.allows(test, arm)))
     }
   }
 
-  if term.stopping() is not :sometimes { return }
-  if term is :branch(test, arms) {
-    guards = :link(Guard { test, arm: only_way_on(arms) }, Frozen.of(guards))
+  for guard in inner { self = :link(guard, Frozen.of(self)) }
+}
+
+// The guards that whatever follows this term is under.
+fn guards_after(term: Term) -> List<Guard> {
+  claim every test: Id {
+    result.any(guard => guard.test == test) == decides_stop(term, test)
   }
 
+  claim every test: Id {
+    every arm: Size {
+      result.all(guard => guard.allows(test, arm)) == not needs_other_arm(term, test, arm)
+    }
+  }
+
+  if term.stopping() is not :sometimes { return [] }
+  var guards = List<Guard>()
+  if term is :branch(test, arms) { guards.push(Guard { test, arm: only_way_on(arms) }) }
   if term is :sequence(terms) | :branch(_, terms) {
-    spec before = guards
+    spec own = guards
     for at, inner in terms {
       invariant every test: Id {
-        guards.has_test(test)
-          == (before.has_test(test) or any done in terms[..at] { decides_stop(done, test) })
+        guards.any(guard => guard.test == test)
+          == (own.any(guard => guard.test == test)
+            or any done in terms[..at] { decides_stop(done, test) })
       }
 
       invariant every test: Id {
         every arm: Size {
-          guards.allows(test, arm)
-            == (before.allows(test, arm)
+          guards.all(guard => guard.allows(test, arm))
+            == (own.all(guard => guard.allows(test, arm))
               and not any done in terms[..at] { needs_other_arm(done, test, arm) })
         }
       }
 
-      add_guards_after(inner, edit guards)
+      guards.append(guards_after(inner))
     }
   }
+
+  guards
 }
 
 // The arm after which the contract may go on, if there's just one.
@@ -294,31 +309,87 @@ pub spec fn lists_arm(events: [Event], test: Id, arm: Size, action: Action) -> B
   any event in events { event.action == action and event.guards.allows(test, arm) }
 }
 
+// A test governs the events from number `first` up to `end`.
+pub data Span { test: Id, first: Size, end: Size }
+
+pub spec fn covers(spans: [Span], test: Id, event: Int) -> Bool {
+  any span in spans { span.test == test and span.first <= event < span.end }
+}
+
+// The spans say what the guards do, but by test and not by event. A chain of n stops has a few
+// spans for each stop, where going through every event's guards would take n * n / 2 steps.
+pub type Outline { pub readonly events: List<Event>, pub readonly spans: List<Span> }
+  claim every number, event in @events {
+    every test: Id { covers(@spans, test, number) == event.guards.has_test(test) }
+  }
+
 // Every payment and choice in the order written, with the tests that govern it.
-pub fn Term.events(self) -> List<Event> {
-  claim every action: Action { lists_action(result, action) == contains(self, action) }
+pub fn Term.outline(self) -> Outline {
+  claim every action: Action {
+    lists_action(result.events, action) == contains(self, action)
+  }
+
   claim every action: Action {
     every test: Id {
-      lists_guard(result, test, action) == governs(self, test, action)
+      lists_guard(result.events, test, action) == governs(self, test, action)
     }
   }
 
   claim every action: Action {
     every test: Id {
       every arm: Size {
-        lists_arm(result, test, arm, action) == allows_arm(self, test, arm, action)
+        lists_arm(result.events, test, arm, action) == allows_arm(self, test, arm, action)
       }
     }
   }
 
-  claim result.map(event => event.action) == actions_in(self)
+  claim result.events.map(event => event.action) == actions_in(self)
 
-  var events = List<Event>()
-  add_events(self, :empty, edit events)
-  events
+  var events = List<Event>(), spans = List<Span>()
+  add_events(self, :empty, edit events, edit spans)
+  Outline { events, spans }
 }
 
-fn add_events(term: Term, guards: Guards, edit events: List<Event>) {
+// Whether the spans that were added cover just the events from `first` on, and have the tests of
+// their guards, apart from the outer ones.
+spec fn are_spanned(
+  events: [Event],
+  first: Int,
+  outer: Guards,
+  before: [Span],
+  spans: [Span],
+) -> Bool {
+  every number: Size {
+    every test: Id {
+      if first <= number < events.size {
+        (covers(spans, test, number) or outer.has_test(test))
+          == (covers(before, test, number) or events[number].guards.has_test(test))
+      } else {
+        covers(spans, test, number) == covers(before, test, number)
+      }
+    }
+  }
+}
+
+// Each test governs the events from the one that it's paired with up to `end`, if there are any.
+fn add_spans(starts: [(Id, Size)], end: Size, edit spans: List<Span>) {
+  claim every number: Size {
+    every test: Id {
+      covers(spans, test, number)
+        == (covers(old spans, test, number) or (number < end and has_started(starts, test, number)))
+    }
+  }
+
+  for (test, first) in starts {
+    if first < end { spans.push(Span { test, first, end }) }
+  }
+}
+
+spec fn has_started(starts: [(Id, Size)], test: Id, event: Int) -> Bool {
+  any start in starts { start.0 == test and start.1 <= event }
+}
+
+fn add_events(term: Term, guards: Guards, edit events: List<Event>, edit spans: List<Span>) {
   claim every action: Action {
     lists_action(events, action) == (lists_action(old events, action) or contains(term, action))
   }
@@ -345,40 +416,61 @@ fn add_events(term: Term, guards: Guards, edit events: List<Event>) {
   claim events.map(event => event.action)
     == (old events).map(event => event.action) + actions_in(term)
 
+  claim (old events).is_prefix_of(events)
+  claim are_spanned(events, (old events).size, guards, old spans, spans)
+
+  first = events.size
   match term {
     :action(action) => events.push(Event { action, guards })
     :stop => {}
-    :included(inner) => add_events(inner, guards, edit events)
-    :branch(test, arms) => for at, arm in arms {
-      invariant every action: Action {
-        every other: Id {
-          lists_guard(events, other, action)
-            == (lists_guard(old events, other, action) or any done in 0..at {
-              governs(arms[done], other, action)
-                or ((other == test or guards.has_test(other)) and contains(arms[done], action))
-            })
-        }
-      }
-
-      invariant every action: Action {
-        every other: Id {
-          every taken: Size {
-            lists_arm(events, other, taken, action)
-              == (lists_arm(old events, other, taken, action)
-                or (guards.allows(other, taken) and any done in 0..at {
-                  allows_arm(arms[done], other, taken, action) and (other != test or done == taken)
-                }))
+    :included(inner) => add_events(inner, guards, edit events, edit spans)
+    :branch(test, arms) => {
+      for at, arm in arms {
+        invariant every action: Action {
+          every other: Id {
+            lists_guard(events, other, action)
+              == (lists_guard(old events, other, action) or any done in 0..at {
+                governs(arms[done], other, action)
+                  or ((other == test or guards.has_test(other)) and contains(arms[done], action))
+              })
           }
         }
+
+        invariant every action: Action {
+          every other: Id {
+            every taken: Size {
+              lists_arm(events, other, taken, action)
+                == (lists_arm(old events, other, taken, action)
+                  or (guards.allows(other, taken) and any done in 0..at {
+                    allows_arm(arms[done], other, taken, action)
+                      and (other != test or done == taken)
+                  }))
+            }
+          }
+        }
+
+        invariant events.map(event => event.action)
+          == (old events).map(event => event.action) + arms[..at].flat_map(done => actions_in(done))
+
+        invariant (old events).is_prefix_of(events)
+        invariant every number: Size {
+          every other: Id {
+            if first <= number < events.size {
+              (covers(spans, other, number) or guards.has_test(other) or other == test)
+                == (covers(old spans, other, number) or events[number].guards.has_test(other))
+            } else {
+              covers(spans, other, number) == covers(old spans, other, number)
+            }
+          }
+        }
+
+        add_events(arm, :link(Guard { test, arm: at }, Frozen.of(guards)), edit events, edit spans)
       }
 
-      invariant events.map(event => event.action)
-        == (old events).map(event => event.action) + arms[..at].flat_map(done => actions_in(done))
-
-      add_events(arm, :link(Guard { test, arm: at }, Frozen.of(guards)), edit events)
+      add_spans([(test, first)], events.size, edit spans)
     }
     :sequence(terms) => {
-      var current = guards
+      var current = guards, starts = List<(Id, Size)>()
       for at, inner in terms {
         invariant every test: Id {
           current.has_test(test)
@@ -424,9 +516,33 @@ fn add_events(term: Term, guards: Guards, edit events: List<Event>) {
           == (old events).map(event => event.action)
             + terms[..at].flat_map(done => actions_in(done))
 
-        add_events(inner, current, edit events)
-        add_guards_after(inner, edit current)
+        invariant (old events).is_prefix_of(events)
+        invariant every start in starts { first <= start.1 <= events.size }
+        invariant every test: Id {
+          current.has_test(test)
+            == (guards.has_test(test) or has_started(starts, test, events.size))
+        }
+
+        invariant every number: Size {
+          every test: Id {
+            if first <= number < events.size {
+              (covers(spans, test, number)
+                  or guards.has_test(test)
+                  or has_started(starts, test, number))
+                == (covers(old spans, test, number) or events[number].guards.has_test(test))
+            } else {
+              covers(spans, test, number) == covers(old spans, test, number)
+            }
+          }
+        }
+
+        add_events(inner, current, edit events, edit spans)
+        added = guards_after(inner)
+        current.add_all(added)
+        starts.append(added.map(guard => (guard.test, events.size)))
       }
+
+      add_spans(starts, events.size, edit spans)
     }
   }
 }

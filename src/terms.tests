@@ -5,7 +5,7 @@ const nothing: Term = :sequence([])
 // The guards of each event from the outermost in, as a test's number and its arm.
 fn guards_in(terms: [Term]) -> List<Text> {
   Term.sequence(terms)
-    .events()
+    .outline().events
     .map(event => event.guards.list().reversed().map(guard => shown(guard)).join(" "))
 }
 

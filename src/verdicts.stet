@@ -1,8 +1,10 @@
 // What each payment and choice needs, and whether any of that comes too late.
+import ./deadlines { Deadlines }
 import ./formulas { Formulas, Id, is_by, known_with_last_fact }
 import ./instants { Stamp }
 import ./terms {
-  Action, Event, Term, actions_in, allows_arm, contains, governs, lists_action, lists_guard,
+  Action, Event, Outline, Span, Term, actions_in, allows_arm, contains, covers, governs,
+  lists_action, lists_guard,
 }
 
 pub fn amount_of(action: Action) -> Id? {
@@ -27,15 +29,7 @@ pub spec fn depends_backward(formulas: Formulas, term: Term, action: Action, fac
   depends(formulas, term, action, fact) and formulas.is_after(fact, action.due())
 }
 
-// The formulas that an event uses: its amount and its guards' tests.
-fn sources_of(event: Event) -> List<Id> {
-  claim every source: Id { result.has(source) == uses_source(event, source) }
-
-  var sources = event.guards.list().map(guard => guard.test)
-  if amount_of(event.action) is some(amount) { sources.push(amount) }
-  sources
-}
-
+// The formulas that an event uses are its amount and its guards' tests.
 spec fn uses_source(event: Event, source: Id) -> Bool {
   event.guards.has_test(source) or amount_of(event.action) == source
 }
@@ -80,28 +74,74 @@ fn late_facts(formulas: Formulas, source: Id, when: Stamp) -> List<Id> {
     .filter(fact => formulas.nodes[fact].formula is :fact(found) and found.stamp().misses(when))
 }
 
-fn backward_dependencies(formulas: Formulas, event: Event) -> List<Backward> {
-  claim every found: Backward { result.has(found) == is_backward(formulas, event, found) }
-
-  var all = List<Backward>()
-  sources = sources_of(event)
-  due = event.action.due()
-  for at, source in sources {
-    invariant every found: Backward {
-      all.has(found) == (sources[..at].has(found.source) and is_backward(formulas, event, found))
-    }
-
-    late = late_facts(formulas, source, due)
-    if not late.is_empty() { all.append(late.map(fact => Backward { fact, source })) }
+fn backward_in_amount(formulas: Formulas, action: Action) -> List<Backward> {
+  claim every found: Backward {
+    result.has(found)
+      == (amount_of(action) == found.source and found.is_late(formulas, action.due()))
   }
 
-  all
+  source = amount_of(action) else return []
+  late_facts(formulas, source, action.due()).map(fact => Backward { fact, source })
+}
+
+// For each event, what's late in the tests that govern it.
+fn backward_in_tests(formulas: Formulas, spans: [Span], dues: [Stamp]) -> List<List<Backward>> {
+  claim result.size == dues.size
+  claim every event, backward in result {
+    every found: Backward {
+      backward.has(found)
+        == (covers(spans, found.source, event) and found.is_late(formulas, dues[event]))
+    }
+  }
+
+  deadlines = Deadlines(dues)
+  var by_event = List.filled(dues.size, List<Backward>())
+  for at, span in spans {
+    invariant every event, backward in by_event {
+      every found: Backward {
+        backward.has(found)
+          == (covers(spans[..at], found.source, event) and found.is_late(formulas, dues[event]))
+      }
+    }
+
+    late = late_facts(formulas, span.test, deadlines.earliest(span.first, span.end))
+    for done, fact in late {
+      invariant every event, backward in by_event {
+        every found: Backward {
+          backward.has(found)
+            == (found.is_late(formulas, dues[event])
+              and (covers(spans[..at], found.source, event)
+                or (span.first <= event < span.end
+                  and found.source == span.test
+                  and late[..done].has(found.fact))))
+        }
+      }
+
+      missed = deadlines.missed_by(formulas.fact(fact).stamp(), span.first, span.end)
+      add_to_each(edit by_event, missed, Backward { fact, source: span.test })
+    }
+  }
+
+  by_event
+}
+
+fn add_to_each(edit by_event: [List<Backward>], events: [Size], added: Backward) {
+  claim every event, backward in by_event {
+    every found: Backward {
+      backward.has(found)
+        == ((old by_event)[event].has(found) or (found == added and events.has(event)))
+    }
+  }
+
+  for event in events { by_event[event].push(added) }
+}
+
+spec fn Backward.is_late(self, formulas: Formulas, due: Stamp) -> Bool {
+  formulas.reads(@source, @fact) and formulas.is_after(@fact, due)
 }
 
 spec fn is_backward(formulas: Formulas, event: Event, found: Backward) -> Bool {
-  uses_source(event, found.source)
-    and formulas.reads(found.source, found.fact)
-    and formulas.is_after(found.fact, event.action.due())
+  uses_source(event, found.source) and found.is_late(formulas, event.action.due())
 }
 
 pub data Finding { event: Event, backward: List<Backward> }
@@ -161,8 +201,22 @@ pub fn judge(formulas: Formulas, term: Term) -> Verdict {
     every fact: Id { not depends_backward(formulas, term, action, fact) }
   }
 
-  Verdict {
-    findings: term.events()
-      .map(event => Finding { event, backward: backward_dependencies(formulas, event) }),
+  Verdict { findings: findings_of(formulas, term.outline()) }
+}
+
+fn findings_of(formulas: Formulas, outline: Outline) -> List<Finding> {
+  claim result.size == outline.events.size
+  claim every at, event in outline.events { result[at].event == event }
+  claim every finding in result {
+    every found: Backward {
+      finding.backward.has(found) == is_backward(formulas, finding.event, found)
+    }
   }
+
+  events = outline.events
+  in_tests = backward_in_tests(formulas, outline.spans, events.map(event => event.action.due()))
+  List.filled_by(events.size, at => Finding {
+    event: events[at],
+    backward: backward_in_amount(formulas, events[at].action) + in_tests[at],
+  })
 }

@@ -47,12 +47,15 @@ for round in \
   'if S(d) < 50 { Bank pays Client USD 1 on 2032-01-08  Bank pays Client JPY 1 on 2032-01-09  stop }'
 do
   chain="for d in dates { for S in names { $round } }"
-  stops=$((1305 * 125))
-  case $round in *JPY*) events=$((2 * stops)) ;; *) events=$stops ;; esac
+  events=$((1305 * 125)) needs=$((1305 * 125))
+  case $round in
+    *JPY*) events=$((2 * events)) ;;
+    *chooses*) needs=1305 ;;  # One day's decisions all give the same error.
+  esac
 
   echo "contract correct { $chain }" | expect 'correct: accepted' 0
   echo "contract before { if S(2033-01-03) > 1 { stop } $chain }" | expect 'before: REJECTED' $events
   echo "contract around { if S(2033-01-03) > 1 { $chain } }" | expect 'around: REJECTED' $events
   echo "contract after { $chain Client pays Bank USD 1 on 2027-01-01 }" |
-    expect 'after: REJECTED' $stops
+    expect 'after: REJECTED' $needs
 done

@@ -278,7 +278,7 @@ test "an amount has the model's observations, and is shown as it's written" (see
   }
 
   book = read_book([text])
-  found = needs(book.formulas, book.contracts[0].term.events()[0]).for_amount.map(id => {
+  found = needs(book.formulas, book.contracts[0].term.outline().events[0]).for_amount.map(id => {
     fact = book.formulas.fact(id)
     :observation(name, _) = fact.subject else panic("there's no choice")
     "{name} {date_of(fact.date.day)} {fact.arrival()}"

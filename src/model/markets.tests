@@ -89,6 +89,6 @@ test "a schedule that's adjusted and shifted has the model's dates" (seed: Int) 
     return
   }
 
-  events = read_book([text]).contracts[0].term.events()
+  events = read_book([text]).contracts[0].term.outline().events
   expect events.map(event => "{date_of(event.action.date.day)}") == expected
 }
