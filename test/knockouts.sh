@@ -59,3 +59,14 @@ do
   echo "contract after { $chain Client pays Bank USD 1 on 2027-01-01 }" |
     expect 'after: REJECTED' $needs
 done
+
+# Each payment has an error for every later date.
+later_dates=$((1305 * 1304 / 2))
+expect 'accumulator: REJECTED' $later_dates <<'END'
+contract accumulator {
+  for d in dates {
+    if max(S(dates)) > 120 { stop }
+    Client pays Bank USD 100 - S(d) on d
+  }
+}
+END
