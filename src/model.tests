@@ -7,6 +7,7 @@ import ./model/expressions { Names, Need }
 import ./model/statements { Block, Declaration, Statement, any_file }
 import ./model/timings { When, time_words, without_timings }
 import ./reports { Reporter }
+import ./samples { plain_finding }
 import ./sources { Mistake, Source }
 import ./verdicts { Finding, Verdict, judge }
 
@@ -236,7 +237,9 @@ fn compare_contract(reporter: Reporter, verdict: Verdict, model: Model) {
   var is_sound = true
   for number, event in model.events {
     expect runs.any((_, run) => run.events.has(number))
-    paragraph = reporter.finding(verdict.findings[number], false)
+    finding = verdict.findings[number]
+    paragraph = reporter.finding(finding, false)
+    expect paragraph == reporter.finding(plain_finding(reporter.formulas, finding.event), false)
     if not compare_event(paragraph, event, model_needs(model, runs, number)) { is_sound = false }
   }
 

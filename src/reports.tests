@@ -1,5 +1,5 @@
 import ./books { read_book }
-import ./samples { markets }
+import ./samples { markets, plain_finding }
 import ./verdicts { judge }
 
 // The paragraph about the last event of a contract.
@@ -81,6 +81,61 @@ test "a late observation that's made in every round is reported once" {
     "through the amount",
     "observed at c:2:40",
   ]
+}
+
+test "an error that rounds repeat is kept only a few times, and is shown as if all were kept" {
+  condition = each(
+    "max(S(dates)) > 1",
+    "max(S(dates)) > S(d)",
+    "max(S(every 1 day from d to last(dates))) > 1",
+    "any([S(x) > S(last(dates)) for x in dates])",
+    "high > S(d)",
+    "is_out",
+  )
+  round = each(
+    `if TEST { stop } Bank pays Client XAU high on d`,
+    `if TEST { Bank pays Client XAU 1 on d stop }`,
+    `if TEST { Bank chooses on last(dates) { a { stop } b {} } } else { Bank pays Client XAU 1 on d }`,
+  ).replace("TEST", condition)
+
+  // Easter moves five of these dates to one day, in five ways.
+  text = `
+    let dates = every 1 day from 2027-03-24 to 2027-04-02
+    let high = max(SPX(dates))
+    let is_out = high > 1
+    contract c { for d in dates { for S in [SPX, FTSE] { ROUND } } }
+    `
+  for (finding, paragraph) in compared_with_plain(text.replace("ROUND", round)) {
+    // There may be one for each loop or block around the payment.
+    expect finding.backward.size <= 3 * paragraph.count("error: ")
+  }
+}
+
+test "errors are in the order of their observations, whichever round uses one first" {
+  text = `
+    let close(S) = S(2027-06-02)
+    let x0 = close(SPX)  let x1 = close(FTSE)  let x2 = close(SPX)
+    contract c {
+      for x in [ITEMS] { if x > 1 { stop } }
+      if x0 > 2 { stop }
+      Bank pays Client USD 1 on 2027-06-01
+    }
+    `
+  _ = compared_with_plain(text.replace("ITEMS", "x{each(0..3)}, x{each(0..3)}, x{each(0..3)}"))
+}
+
+// Each finding of a rejected contract, with its paragraph, which has to be the slow way's too.
+fn compared_with_plain(text: Str) -> List<(Finding, Text)> {
+  sources = [Source { name: "markets", text: markets }, Source { name: "c", text }]
+  book = read_book([markets, text])
+  reporter = Reporter { sources, formulas: book.formulas }
+  verdict = judge(book.formulas, book.contracts[0].term)
+  expect not verdict.is_accepted()
+  verdict.findings.map(finding => {
+    paragraph = reporter.finding(finding, true)
+    expect paragraph == reporter.finding(plain_finding(book.formulas, finding.event), true)
+    (finding, paragraph)
+  })
 }
 
 test "a choice and its decision are shown with their time" {

@@ -70,3 +70,21 @@ contract accumulator {
   }
 }
 END
+
+# The rounds' conditions needn't be the same to give the same errors, and may share their prices.
+echo 'let high = max(S(dates))' >> markets
+for condition in 'max(S(every 1 business day in C from d to last(dates))) > 120' 'high > S(d)'; do
+  echo "contract c { for d in dates { if $condition { stop }  Client pays Bank USD 1 on d } }" |
+    expect 'c: REJECTED' $later_dates
+done
+
+# Every one of a basket's conditions has the same late price.
+expect 'strike: REJECTED' $((1305 * 125)) <<'END'
+contract strike {
+  for d in dates {
+    for N in names {
+      if N(d) < S(2033-01-03) { Bank pays Client USD 100 on d  stop }
+    }
+  }
+}
+END
