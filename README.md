@@ -56,7 +56,7 @@ The proofs begin after the text has been parsed, and end before the report is pu
 A *need* is an observation or a decision that a payment or a choice depends on. The *own date* of any of these is its adjusted date, before any `published`, `cutoff` or zone is applied. A need is *late* if it arrives after the deadline of its payment or choice, or has a later own date.
 
 **The verdict**
-- A contract is accepted exactly when none of its needs is late (src/guarantees.stet). Every late need is found, and no other is called late (src/verdicts.stet).
+- A contract is accepted exactly when none of its needs is late (src/guarantees.stet). Every late need is found, and no other is called late. If a loop or a template repeats one at the same place, at least one of those copies is found (src/verdicts.stet, src/lateness.stet).
 - No `published`, `cutoff`, time or zone excuses a need with a later own date (src/guarantees/untimed.stet). That an accepted contract stays accepted if you delete them from its text is only tested.
 - Nothing that arrives after the deadline of an accepted payment or choice can change whether it takes place, or how much is paid, whatever the arithmetic is (src/worlds.stet).
 - A run that finishes its report succeeds exactly when every contract that it read is accepted (src/main.stet). Reading the files that you name is only tested.
@@ -90,7 +90,7 @@ If a loop or a template repeats a payment or a choice with the very same amount 
 - The words and order of the report, including the amounts, dates and times as they're printed, an error's count of days, the places and the "moved from" notes.
 - The number of each exit code.
 
-src/model.tests compares the checker with a model that has its own date arithmetic, and carries each contract out in every possible way. It tries 3,000 generated files, and compares the reports on over 2,000. The rest are refused by both, or have too many branches to try. They have calendars of their own, dates around month ends, timings, zones, and every statement, operator, convention and built-in function. test/large.sh checks a book of 10,000 ten-year swaps, with and without timings and zones, which takes about two seconds and 600 MB, and thirty years of daily choices.
+src/model.tests compares the checker with a model that has its own date arithmetic, and carries each contract out in every possible way. It tries 3,000 generated files, and compares the reports on over 2,000. The rest are refused by both, or have too many branches to try. They have calendars of their own, dates around month ends, timings, zones, and every statement, operator, convention and built-in function. test/large.sh checks a book of 10,000 ten-year swaps, with and without timings and zones, which takes about two seconds and 600 MB, and thirty years of daily choices. test/knockouts.sh checks five years of daily knock-outs with `--brief`, on up to 125 names and with various mistakes. Each takes about a second.
 
 ## What's checked as it runs
 

@@ -3,9 +3,10 @@ import time
 import ./calendars { Calendar, ContractDate, Day }
 import ./formulas { Fact, Formulas, Id }
 import ./instants { Instant }
+import ./lateness { Backward }
 import ./sources { Place }
 import ./terms { Action, Event, Payment, Term }
-import ./verdicts { Backward, Finding }
+import ./verdicts { Finding }
 
 pub fn on(text: Str) -> Day {
   (time.Date.parse(text) else panic("not a date")).day_number()

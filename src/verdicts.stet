@@ -1,10 +1,9 @@
 // What each payment and choice needs, and whether any of that comes too late.
-import ./deadlines { Deadlines }
-import ./formulas { Formulas, Id, is_by, known_with_last_fact }
-import ./instants { Stamp }
+import ./formulas { Formulas, Id }
+import ./lateness { Backward, backward_in_tests, late_facts }
 import ./terms {
-  Action, Event, Outline, Span, Term, actions_in, allows_arm, contains, covers, governs,
-  lists_action, lists_guard,
+  Action, Event, Outline, Term, actions_in, allows_arm, contains, governs, lists_action,
+  lists_guard,
 }
 
 pub fn amount_of(action: Action) -> Id? {
@@ -58,22 +57,6 @@ pub fn needs(formulas: Formulas, event: Event) -> Needs {
   }
 }
 
-// A fact that misses the deadline or the date of an event that needs it, and the amount or the test
-// that reads it.
-pub data Backward { fact: Id, source: Id }
-
-fn late_facts(formulas: Formulas, source: Id, when: Stamp) -> List<Id> {
-  claim every fact: Id {
-    result.has(fact) == (formulas.reads(source, fact) and formulas.is_after(fact, when))
-  }
-
-  known = formulas.nodes[source].known
-  proof known_with_last_fact(formulas, source, when)
-  if is_by(known, when) { return [] }
-  formulas.facts_behind([source])
-    .filter(fact => formulas.nodes[fact].formula is :fact(found) and found.stamp().misses(when))
-}
-
 fn backward_in_amount(formulas: Formulas, action: Action) -> List<Backward> {
   claim every found: Backward {
     result.has(found)
@@ -82,62 +65,6 @@ fn backward_in_amount(formulas: Formulas, action: Action) -> List<Backward> {
 
   source = amount_of(action) else return []
   late_facts(formulas, source, action.due()).map(fact => Backward { fact, source })
-}
-
-// For each event, what's late in the tests that govern it.
-fn backward_in_tests(formulas: Formulas, spans: [Span], dues: [Stamp]) -> List<List<Backward>> {
-  claim result.size == dues.size
-  claim every event, backward in result {
-    every found: Backward {
-      backward.has(found)
-        == (covers(spans, found.source, event) and found.is_late(formulas, dues[event]))
-    }
-  }
-
-  deadlines = Deadlines(dues)
-  var by_event = List.filled(dues.size, List<Backward>())
-  for at, span in spans {
-    invariant every event, backward in by_event {
-      every found: Backward {
-        backward.has(found)
-          == (covers(spans[..at], found.source, event) and found.is_late(formulas, dues[event]))
-      }
-    }
-
-    late = late_facts(formulas, span.test, deadlines.earliest(span.first, span.end))
-    for done, fact in late {
-      invariant every event, backward in by_event {
-        every found: Backward {
-          backward.has(found)
-            == (found.is_late(formulas, dues[event])
-              and (covers(spans[..at], found.source, event)
-                or (span.first <= event < span.end
-                  and found.source == span.test
-                  and late[..done].has(found.fact))))
-        }
-      }
-
-      missed = deadlines.missed_by(formulas.fact(fact).stamp(), span.first, span.end)
-      add_to_each(edit by_event, missed, Backward { fact, source: span.test })
-    }
-  }
-
-  by_event
-}
-
-fn add_to_each(edit by_event: [List<Backward>], events: [Size], added: Backward) {
-  claim every event, backward in by_event {
-    every found: Backward {
-      backward.has(found)
-        == ((old by_event)[event].has(found) or (found == added and events.has(event)))
-    }
-  }
-
-  for event in events { by_event[event].push(added) }
-}
-
-spec fn Backward.is_late(self, formulas: Formulas, due: Stamp) -> Bool {
-  formulas.reads(@source, @fact) and formulas.is_after(@fact, due)
 }
 
 spec fn is_backward(formulas: Formulas, event: Event, found: Backward) -> Bool {
@@ -189,10 +116,21 @@ pub fn judge(formulas: Formulas, term: Term) -> Verdict {
     }
   }
 
-  // Every backward dependency is reported, and nothing else is.
+  // Only backward dependencies are reported.
   claim every action: Action {
     every fact: Id {
-      result.reports(action, fact) == depends_backward(formulas, term, action, fact)
+      if result.reports(action, fact) { depends_backward(formulas, term, action, fact) }
+    }
+  }
+
+  // Every one is, though a fact that's repeated at one place needn't be reported each time.
+  claim every action: Action {
+    every fact: Id {
+      if depends_backward(formulas, term, action, fact) {
+        any same: Id {
+          result.reports(action, same) and formulas.nodes.get(same) == formulas.nodes.get(fact)
+        }
+      }
     }
   }
 
@@ -208,8 +146,14 @@ fn findings_of(formulas: Formulas, outline: Outline) -> List<Finding> {
   claim result.size == outline.events.size
   claim every at, event in outline.events { result[at].event == event }
   claim every finding in result {
+    every found in finding.backward { is_backward(formulas, finding.event, found) }
+  }
+
+  claim every finding in result {
     every found: Backward {
-      finding.backward.has(found) == is_backward(formulas, finding.event, found)
+      if is_backward(formulas, finding.event, found) {
+        any kept in finding.backward { kept.looks_like(formulas, found) }
+      }
     }
   }
 

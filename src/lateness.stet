@@ -1,0 +1,178 @@
+// Finds the facts that come too late, without going through each event's guards.
+import ./deadlines { Deadlines }
+import ./formulas { Formulas, Id, Node, is_by, known_with_last_fact }
+import ./instants { Stamp }
+import ./sources { Place }
+import ./terms { Span, covers }
+
+// A fact that misses the deadline or the date of an event that needs it, and the amount or the test
+// that reads it.
+pub data Backward { fact: Id, source: Id }
+
+pub spec fn Backward.is_late(self, formulas: Formulas, due: Stamp) -> Bool {
+  formulas.reads(@source, @fact) and formulas.is_after(@fact, due)
+}
+
+// Whether both are the same fact, written at the same place and read from the same place, as in two
+// rounds of a loop. Their errors have the same words.
+pub spec fn Backward.looks_like(self, formulas: Formulas, other: Backward) -> Bool {
+  formulas.nodes.get(@fact) == formulas.nodes.get(other.fact)
+    and formulas.nodes.get(@source)?.place == formulas.nodes.get(other.source)?.place
+}
+
+spec fn Backward.has_look(self, formulas: Formulas, look: (Node, Place)) -> Bool {
+  formulas.nodes.get(@fact) == look.0 and formulas.nodes.get(@source)?.place == look.1
+}
+
+pub fn late_facts(formulas: Formulas, source: Id, when: Stamp) -> List<Id> {
+  claim every fact: Id {
+    result.has(fact) == (formulas.reads(source, fact) and formulas.is_after(fact, when))
+  }
+
+  known = formulas.nodes[source].known
+  proof known_with_last_fact(formulas, source, when)
+  if is_by(known, when) { return [] }
+  formulas.facts_behind([source])
+    .filter(fact => formulas.nodes[fact].formula is :fact(found) and found.stamp().misses(when))
+}
+
+// A fact in a span's test, which is late for some of the span's events.
+data LateSpan { fact: Id, span: Span }
+
+fn LateSpan.backward(self) -> Backward { Backward { fact: @fact, source: @span.test } }
+
+spec fn is_given(late: [LateSpan], found: Backward, event: Int) -> Bool {
+  any one in late {
+    one.backward() == found and one.span.first <= event < one.span.end
+  }
+}
+
+// Whether this makes a look-alike needless. Errors are listed by their formulas' numbers, so the
+// one that's kept has to come first.
+fn LateSpan.stands_for(self, other: LateSpan) -> Bool {
+  @span.first <= other.span.first
+    and other.span.end <= @span.end
+    and (@fact, @span.test) <= (other.fact, other.span.test)
+}
+
+spec fn has_stand_in(formulas: Formulas, kept: [LateSpan], late: LateSpan) -> Bool {
+  any one in kept {
+    one.stands_for(late) and one.backward().looks_like(formulas, late.backward())
+  }
+}
+
+// The rounds of a loop often have the same late facts, and each round governs all the later ones.
+// So repeats are dropped here, before they'd be copied to every one of those events.
+fn late_spans(formulas: Formulas, spans: [Span], deadlines: Deadlines) -> List<LateSpan> {
+  claim every late in result {
+    spans.has(late.span) and formulas.reads(late.span.test, late.fact)
+  }
+
+  claim every span in spans { is_accounted_for(formulas, result, span, deadlines.dues()) }
+
+  var kept = List<LateSpan>(), last_kept = Map<(Node, Place), LateSpan>()
+  for at, span in spans {
+    invariant every late in kept {
+      spans.has(late.span) and formulas.reads(late.span.test, late.fact)
+    }
+
+    invariant every look, late in last_kept {
+      kept.has(late) and late.backward().has_look(formulas, look)
+    }
+
+    invariant every done in spans[..at] { is_accounted_for(formulas, kept, done, deadlines.dues()) }
+
+    facts = late_facts(formulas, span.test, deadlines.earliest(span.first, span.end)).sorted()
+    for count, fact in facts {
+      invariant every done in facts[..count] {
+        has_stand_in(formulas, kept, LateSpan { fact: done, span })
+      }
+
+      late = LateSpan { fact, span }
+      look = (formulas.nodes[fact], formulas.nodes[span.test].place)
+      if last_kept.get(look) is some(earlier) and earlier.stands_for(late) { continue }
+      last_kept[look] = late
+      kept.push(late)
+    }
+  }
+
+  kept
+}
+
+// Whether every fact that's late for one of the span's events has been kept, or has a stand-in.
+spec fn is_accounted_for(formulas: Formulas, kept: [LateSpan], span: Span, dues: [Stamp]) -> Bool {
+  every event, due in dues {
+    every fact: Id {
+      if span.first <= event < span.end
+          and formulas.reads(span.test, fact)
+          and formulas.is_after(fact, due) {
+        has_stand_in(formulas, kept, LateSpan { fact, span })
+      }
+    }
+  }
+}
+
+// For each event, what's late in the tests that govern it.
+pub fn backward_in_tests(formulas: Formulas, spans: [Span], dues: [Stamp]) -> List<List<Backward>> {
+  claim result.size == dues.size
+  claim every event, backward in result {
+    every found in backward {
+      covers(spans, found.source, event) and found.is_late(formulas, dues[event])
+    }
+  }
+
+  claim every event, backward in result {
+    every found: Backward {
+      if covers(spans, found.source, event) and found.is_late(formulas, dues[event]) {
+        any kept in backward { kept.looks_like(formulas, found) }
+      }
+    }
+  }
+
+  deadlines = Deadlines(dues)
+  all_late = late_spans(formulas, spans, deadlines)
+  var by_event = List.filled(dues.size, List<Backward>())
+  for at, late in all_late {
+    invariant every event, backward in by_event {
+      every found: Backward {
+        backward.has(found)
+          == (is_given(all_late[..at], found, event) and formulas.is_after(found.fact, dues[event]))
+      }
+    }
+
+    missed = deadlines.missed_by(formulas.fact(late.fact).stamp(), late.span.first, late.span.end)
+    add_to_each(edit by_event, missed, late.backward())
+  }
+
+  // Whatever is late has a stand-in, which is just as late, and so was given to the same event.
+  prove every event, due in dues {
+    every found: Backward {
+      if covers(spans, found.source, event) and found.is_late(formulas, due) {
+        any late in all_late {
+          late.span.first <= event < late.span.end and late.backward().looks_like(formulas, found)
+        }
+      }
+    }
+  }
+
+  prove every event, backward in by_event {
+    every late in all_late {
+      if late.span.first <= event < late.span.end and formulas.is_after(late.fact, dues[event]) {
+        backward.has(late.backward())
+      }
+    }
+  }
+
+  by_event
+}
+
+fn add_to_each(edit by_event: [List<Backward>], events: [Size], added: Backward) {
+  claim every event, backward in by_event {
+    every found: Backward {
+      backward.has(found)
+        == ((old by_event)[event].has(found) or (found == added and events.has(event)))
+    }
+  }
+
+  for event in events { by_event[event].push(added) }
+}
