@@ -795,3 +795,99 @@ test "a late condition that every round repeats gives each error once" with scen
     `
   expect_plain_result(input, CommandResult { exit_code: 1, stdout: expected }, "--brief")
 }
+
+test "a decision that can be passed by is needed only if it's reached" with scenarios {
+  input = `
+    contract either {
+      if S(2027-06-01) > 100 {
+        Client chooses on 2027-06-15 { exercise {} lapse { stop } }
+      } else {
+        Client chooses on 2027-06-15 { exercise { stop } lapse {} }
+      }
+      Bank pays Client USD 1 on 2027-07-01
+    }
+    contract certain {
+      if S(2027-06-01) > 100 {
+        Client chooses on 2027-06-15 { exercise {} lapse { stop } }
+      } else { stop }
+      Bank pays Client USD 1 on 2027-07-01
+    }
+    `
+  expected = `
+    contract either: accepted
+
+      2027-06-15  Client chooses
+        at book.txt:6:5
+        needs S on 2027-06-01, for a condition
+
+      2027-06-15  Client chooses
+        at book.txt:8:5
+        needs S on 2027-06-01, for a condition
+
+      2027-07-01  Bank pays Client USD 1
+        at book.txt:10:3
+        amount known from the start
+        needs S on 2027-06-01, for a condition
+        needs the decision of Client on 2027-06-15, to be exercise, if it's reached
+        needs the decision of Client on 2027-06-15, to be lapse, if it's reached
+
+    contract certain: accepted
+
+      2027-06-15  Client chooses
+        at book.txt:14:5
+        needs S on 2027-06-01, for a condition
+
+      2027-07-01  Bank pays Client USD 1
+        at book.txt:16:3
+        amount known from the start
+        needs S on 2027-06-01, for a condition
+        needs the decision of Client on 2027-06-15, to be exercise
+
+    2 accepted, 0 rejected
+
+    `
+  expect_plain_result(input, CommandResult { exit_code: 0, stdout: expected })
+}
+
+test "a late decision is an error even if it may not be reached" with scenarios {
+  input = `
+    contract offer {
+      Bank chooses on 2027-06-01 {
+        offer {
+          Client chooses on 2027-06-15 { redeem { stop } hold {} extend {} }
+          Bank pays Client USD 2 on 2027-06-16
+        }
+        wait {}
+      }
+      Client chooses on 2027-06-14 { yes {} no {} }
+    }
+    `
+  expected = `
+    contract offer: REJECTED
+
+      2027-06-01  Bank chooses
+        at book.txt:5:3
+        needs nothing
+
+      2027-06-15  Client chooses
+        at book.txt:7:7
+        needs the decision of Bank on 2027-06-01, to be offer
+
+      2027-06-16  Bank pays Client USD 2
+        at book.txt:8:7
+        amount known from the start
+        needs the decision of Bank on 2027-06-01, to be offer
+        needs the decision of Client on 2027-06-15, not to stop
+
+      2027-06-14  Client chooses
+        at book.txt:12:3
+        needs the decision of Bank on 2027-06-01, not to stop
+        needs the decision of Client on 2027-06-15, not to stop, if it's reached
+        error: depends on the decision of Client on 2027-06-15, 1 day later
+          decided at book.txt:7:7
+
+    0 accepted, 1 rejected
+
+    `
+  expect_plain_result(input, CommandResult { exit_code: 1, stdout: expected })
+}
