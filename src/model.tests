@@ -167,6 +167,11 @@ fn option_needed(runs: Runs, decision: Size, event: Size) -> Text {
   if chosen.keys() is [only] { "to be option{only}" } else { "not to stop" }
 }
 
+fn proviso(runs: Runs, decision: Size, event: Size) -> Str {
+  is_passed_by = runs.any((_, run) => run.events.has(event) and not run.tests.has(decision))
+  if is_passed_by { ", if it's reached" } else { "" }
+}
+
 // Each need of an event, with what the report should say that it's for.
 fn model_needs(model: Model, runs: Runs, event: Size) -> List<(Need, Text)> {
   in_amount = Set.of(model.events[event].amount_needs else [])
@@ -174,7 +179,7 @@ fn model_needs(model: Model, runs: Runs, event: Size) -> List<(Need, Text)> {
   for number, test in model.tests {
     if not matters(runs, number, event) { continue }
     if test.needs is [need] and need.is_decision() {
-      needs.push((need, option_needed(runs, number, event)))
+      needs.push((need, option_needed(runs, number, event) + proviso(runs, number, event)))
     } else {
       in_conditions.extend(test.needs)
     }
