@@ -15,6 +15,7 @@ None.
 9. A contract that's rejected without any timings is never accepted with them. So 0 business days `earlier` means `preceding`, and no zone excuses a need whose own date is after its payment's or its choice's.
 10. Timings change nothing in the report on input that has none, even if it uses `published`, `cutoff`, `later`, `earlier` or `at` as a name. Nor do zones on input that has none, even if it uses `UTC` as a name.
 11. No contract gets a verdict if it includes one that can stop but has no payment or choice, counting those that it includes.
+12. A decision is marked "if it's reached" exactly when what needs it can take place without reaching that choice.
 
 ## Other rules that a user would notice
 LANGUAGE.md has the rules of the language.
@@ -22,6 +23,7 @@ LANGUAGE.md has the rules of the language.
 - Payments and choices are listed in the order written, a payment under its own date and a choice under its date in UTC. Their needs and errors are listed by the date printed, which is an observation's own and not its arrival's, and a decision's in UTC. An error that would be repeated word for word under one of them is shown once.
 - A payment's amount is shown as it's written. If it's just a name, the expression that the name stands for is shown, and an observation with its adjusted date.
 - A decision that's needed "to be" an option has to be that one if the choice is reached. One that's needed "not to stop" has several options that can lead to the payment.
+- For "if it's reached", each `if` can go either way, even if another tests the very same condition.
 - "Moved from" lists a date's adjustments since it was last shifted.
 - A payment to oneself is refused, and so is a statement or a loop's round that comes after a certain `stop`.
 - If two dates of a schedule are adjusted to the same day, both are kept.

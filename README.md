@@ -43,6 +43,8 @@ A zone never excuses a need with a later date. A payment on June 15 can't use a 
 
 **A `stop` ends only its own template or contract,** so write a knock-out beside the payments that it cancels. An `include` of one that has a `stop` but no payment or choice is refused. That check has a limit: a knock-out that pays a rebate isn't refused, and still stops nothing outside itself. The same goes for one that has a choice.
 
+A decision's "needs" line ends with `, if it's reached` if the payment or choice can take place without reaching that choice. Both sides of every condition, and every option, count as possible. A late decision is an error either way.
+
 - `--brief` prints only the verdicts and the backward dependencies.
 - `--expressions` first prints the date, and any time, at which each amount and condition becomes known.
 - A file named `-` is standard input.
@@ -85,7 +87,7 @@ If a loop or a template repeats a payment or a choice with the very same amount 
 
 - Parsing, which includes reading a calendar's holidays, a time, a zone and the names of the conventions.
 - That valid input isn't refused, and which input is, with what message.
-- That input with no timings, or no zones, gets the report that it did before there were any.
+- That timings and zones change nothing in the report on input that has none.
 - That every verdict, payment and need that was found is printed.
 - The words and order of the report, including the amounts, dates and times as they're printed, an error's count of days, the places and the "moved from" notes.
 - The number of each exit code.

@@ -101,7 +101,8 @@ fn Reporter.needs(self, event: Event) -> Text {
     need = @formulas.fact(guard.test).need()
     :decision(_, options, made) = need.subject else panic("these are the guards of decisions")
     option = if guard.arm is some(arm) { "to be {options[arm]}" } else { "not to stop" }
-    lines.push((made.day, "{need_text(need)}, {option}"))
+    proviso = if guard.is_avoidable { ", if it's reached" } else { "" }
+    lines.push((made.day, "{need_text(need)}, {option}{proviso}"))
   }
 
   if lines.is_empty() { return "    needs nothing\n" }

@@ -179,7 +179,8 @@ pub fn Term.stopping(self) -> Stopping {
 }
 
 // A test that an action depends on, with the arm that has to be taken if only one will do.
-pub data Guard { test: Id, arm: Size? }
+// It's avoidable if the action can take place without reaching it.
+pub data Guard { test: Id, arm: Size?, is_avoidable: Bool = false }
 
 pub spec fn Guard.allows(self, test: Id, arm: Size) -> Bool {
   @test != test or @arm is none or @arm == arm
@@ -247,8 +248,9 @@ fn Guards.add_all(edit self, inner: [Guard]) {
   for guard in inner { self = :link(guard, Frozen.of(self)) }
 }
 
-// The guards that whatever follows this term is under.
-fn guards_after(term: Term) -> List<Guard> {
+// The guards that whatever follows this term is under. The term is avoidable if there's another way
+// on.
+fn guards_after(term: Term, is_avoidable: Bool) -> List<Guard> {
   claim every test: Id {
     result.any(guard => guard.test == test) == decides_stop(term, test)
   }
@@ -260,8 +262,13 @@ fn guards_after(term: Term) -> List<Guard> {
   }
 
   if term.stopping() is not :sometimes { return [] }
-  var guards = List<Guard>()
-  if term is :branch(test, arms) { guards.push(Guard { test, arm: only_way_on(arms) }) }
+  var guards = List<Guard>(), is_inner_avoidable = is_avoidable
+  if term is :branch(test, arms) {
+    arm = only_way_on(arms)
+    guards.push(Guard { test, arm, is_avoidable })
+    if arm is none { is_inner_avoidable = true }
+  }
+
   if term is :sequence(terms) | :branch(_, terms) {
     spec own = guards
     for at, inner in terms {
@@ -279,7 +286,7 @@ fn guards_after(term: Term) -> List<Guard> {
         }
       }
 
-      guards.append(guards_after(inner))
+      guards.append(guards_after(inner, is_inner_avoidable))
     }
   }
 
@@ -537,7 +544,7 @@ fn add_events(term: Term, guards: Guards, edit events: List<Event>, edit spans: 
         }
 
         add_events(inner, current, edit events, edit spans)
-        added = guards_after(inner)
+        added = guards_after(inner, is_avoidable: false)
         current.add_all(added)
         starts.append(added.map(guard => (guard.test, events.size)))
       }
