@@ -79,9 +79,10 @@ A *need* is an observation or a decision that a payment or a choice depends on. 
 **Needs**
 - Every payment and choice is found, in the order written and as often as it occurs. Its needs are exactly the observations and decisions in its amount and in the conditions and choices that govern it, and those are enough to settle it (src/terms.stet, src/verdicts.stet, src/worlds.stet).
 - A payment needs a particular option of a choice exactly when it's inside that option, or that's the only option that isn't certain to stop the contract first. If another is chosen, the payment doesn't take place (src/terms.stet, src/worlds.stet).
+- A decision is marked "if it's reached" exactly when what needs it can take place without reaching that choice. The proof assumes that each decision belongs to just one choice, which is only tested (src/terms.stet, src/verdicts.stet).
 - Each observation is rightly marked as being for the amount, a condition or both (src/purposes.stet).
 
-If a loop or a template repeats a payment or a choice with the very same amount and date, the needs and options are proved for those copies taken together. That each copy is listed with its own is only tested.
+If a loop or a template repeats a payment or a choice with the very same amount and date, the needs, options and marks are proved for those copies taken together. That each copy is listed with its own is only tested.
 
 ## What's only tested
 

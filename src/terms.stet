@@ -121,6 +121,62 @@ pub spec fn allows_arm(term: Term, test: Id, arm: Size, action: Action) -> Bool 
   }
 }
 
+pub spec fn branches_on(term: Term, test: Id) -> Bool {
+  match term {
+    :sequence(terms) => any inner in terms { branches_on(inner, test) }
+    :branch(own, arms) => own == test or any inner in arms { branches_on(inner, test) }
+    :included(inner) => branches_on(inner, test)
+    :action(_) | :stop => false
+  }
+}
+
+// Whether no two arms of a branch both have the test. That's so of a decision, which has one
+// choice.
+pub spec fn is_on_one_side(term: Term, test: Id) -> Bool {
+  match term {
+    :sequence(terms) => every inner in terms { is_on_one_side(inner, test) }
+    :branch(_, arms) => every at, arm in arms {
+      is_on_one_side(arm, test)
+        and not (branches_on(arm, test) and any other in 0..at { branches_on(arms[other], test) })
+    }
+    :included(inner) => is_on_one_side(inner, test)
+    :action(_) | :stop => true
+  }
+}
+
+// Whether there's a way through the term that meets neither a `stop` nor the test deciding one.
+spec fn can_pass_without(term: Term, test: Id) -> Bool {
+  claim if result { not must_stop(term) }
+  claim result or must_stop(term) or (may_stop(term) and branches_on(term, test))
+
+  match term {
+    :sequence(terms) => every inner in terms { can_pass_without(inner, test) }
+    :branch(own, arms) =>
+      not may_stop(term) or (own != test and any arm in arms { can_pass_without(arm, test) })
+    :action(_) | :included(_) => true
+    :stop => false
+  }
+}
+
+// Whether there are ways through the term, and they all meet the test.
+spec fn is_in_the_way(term: Term, test: Id) -> Bool {
+  not must_stop(term) and not can_pass_without(term, test)
+}
+
+// Whether there's a way to the action that doesn't meet the test where it has a say.
+pub spec fn can_occur_without(term: Term, test: Id, action: Action) -> Bool {
+  match term {
+    :action(own) => own == action
+    :sequence(terms) => any at, inner in terms {
+      can_occur_without(inner, test, action)
+        and not any earlier in 0..at { is_in_the_way(terms[earlier], test) }
+    }
+    :branch(own, arms) => own != test and any arm in arms { can_occur_without(arm, test, action) }
+    :included(inner) => can_occur_without(inner, test, action)
+    :stop => false
+  }
+}
+
 // The actions in the order written, each as often as it occurs.
 pub spec fn actions_in(term: Term) -> List<Action> {
   match term {
@@ -186,6 +242,8 @@ pub spec fn Guard.allows(self, test: Id, arm: Size) -> Bool {
   @test != test or @arm is none or @arm == arm
 }
 
+spec fn Guard.must_reach(self, test: Id) -> Bool { @test == test and not @is_avoidable }
+
 // Each round of a Bermudan option has the guards of the round before it and one more. So they're a
 // linked list that the rounds share.
 pub type Guards = empty | link(Guard, outer: Frozen<Guards>)
@@ -205,6 +263,13 @@ pub spec fn Guards.allows(self, test: Id, arm: Size) -> Bool {
   }
 }
 
+pub spec fn Guards.must_reach(self, test: Id) -> Bool {
+  match self {
+    :empty => false
+    :link(guard, outer) => guard.must_reach(test) or outer.must_reach(test)
+  }
+}
+
 // The guards from the innermost outward.
 pub fn Guards.list(self) -> List<Guard> {
   claim every test: Id { result.any(guard => guard.test == test) == @has_test(test) }
@@ -212,6 +277,10 @@ pub fn Guards.list(self) -> List<Guard> {
     every arm: Size {
       result.all(guard => guard.allows(test, arm)) == @allows(test, arm)
     }
+  }
+
+  claim every test: Id {
+    result.any(guard => guard.must_reach(test)) == @must_reach(test)
   }
 
   var found = List<Guard>(), rest = Frozen.of(self)
@@ -224,6 +293,10 @@ pub fn Guards.list(self) -> List<Guard> {
       every arm: Size {
         @allows(test, arm) == (rest.allows(test, arm) and found.all(done => done.allows(test, arm)))
       }
+    }
+
+    invariant every test: Id {
+      @must_reach(test) == (rest.must_reach(test) or found.any(done => done.must_reach(test)))
     }
 
     found.push(guard)
@@ -245,6 +318,10 @@ fn Guards.add_all(edit self, inner: [Guard]) {
     }
   }
 
+  claim every test: Id {
+    @must_reach(test) == ((old self).must_reach(test) or inner.any(guard => guard.must_reach(test)))
+  }
+
   for guard in inner { self = :link(guard, Frozen.of(self)) }
 }
 
@@ -258,6 +335,13 @@ fn guards_after(term: Term, is_avoidable: Bool) -> List<Guard> {
   claim every test: Id {
     every arm: Size {
       result.all(guard => guard.allows(test, arm)) == not needs_other_arm(term, test, arm)
+    }
+  }
+
+  claim every test: Id {
+    if is_on_one_side(term, test) {
+      result.any(guard => guard.must_reach(test))
+        == (not is_avoidable and is_in_the_way(term, test))
     }
   }
 
@@ -283,6 +367,14 @@ fn guards_after(term: Term, is_avoidable: Bool) -> List<Guard> {
           guards.all(guard => guard.allows(test, arm))
             == (own.all(guard => guard.allows(test, arm))
               and not any done in terms[..at] { needs_other_arm(done, test, arm) })
+        }
+      }
+
+      invariant every test: Id {
+        if is_on_one_side(term, test) {
+          guards.any(guard => guard.must_reach(test))
+            == (own.any(guard => guard.must_reach(test))
+              or (not is_inner_avoidable and any done in terms[..at] { is_in_the_way(done, test) }))
         }
       }
 
@@ -316,6 +408,10 @@ pub spec fn lists_arm(events: [Event], test: Id, arm: Size, action: Action) -> B
   any event in events { event.action == action and event.guards.allows(test, arm) }
 }
 
+pub spec fn lists_way_around(events: [Event], test: Id, action: Action) -> Bool {
+  any event in events { event.action == action and not event.guards.must_reach(test) }
+}
+
 // A test governs the events from number `first` up to `end`.
 pub data Span { test: Id, first: Size, end: Size }
 
@@ -346,6 +442,14 @@ pub fn Term.outline(self) -> Outline {
     every test: Id {
       every arm: Size {
         lists_arm(result.events, test, arm, action) == allows_arm(self, test, arm, action)
+      }
+    }
+  }
+
+  claim every action: Action {
+    every test: Id {
+      if is_on_one_side(self, test) {
+        lists_way_around(result.events, test, action) == can_occur_without(self, test, action)
       }
     }
   }
@@ -420,6 +524,16 @@ fn add_events(term: Term, guards: Guards, edit events: List<Event>, edit spans: 
     }
   }
 
+  claim every action: Action {
+    every test: Id {
+      if is_on_one_side(term, test) {
+        lists_way_around(events, test, action)
+          == (lists_way_around(old events, test, action)
+            or (not guards.must_reach(test) and can_occur_without(term, test, action)))
+      }
+    }
+  }
+
   claim events.map(event => event.action)
     == (old events).map(event => event.action) + actions_in(term)
 
@@ -452,6 +566,18 @@ fn add_events(term: Term, guards: Guards, edit events: List<Event>, edit spans: 
                     allows_arm(arms[done], other, taken, action)
                       and (other != test or done == taken)
                   }))
+            }
+          }
+        }
+
+        invariant every action: Action {
+          every other: Id {
+            if is_on_one_side(term, other) {
+              lists_way_around(events, other, action)
+                == (lists_way_around(old events, other, action)
+                  or (other != test
+                    and not guards.must_reach(other)
+                    and any done in 0..at { can_occur_without(arms[done], other, action) }))
             }
           }
         }
@@ -513,6 +639,27 @@ fn add_events(term: Term, guards: Guards, edit events: List<Event>, edit spans: 
                   or (guards.allows(test, arm) and any done in 0..at {
                     allows_arm(terms[done], test, arm, action)
                       and not any earlier in 0..done { needs_other_arm(terms[earlier], test, arm) }
+                  }))
+            }
+          }
+        }
+
+        invariant every test: Id {
+          if is_on_one_side(term, test) {
+            current.must_reach(test)
+              == (guards.must_reach(test)
+                or any earlier in 0..at { is_in_the_way(terms[earlier], test) })
+          }
+        }
+
+        invariant every action: Action {
+          every test: Id {
+            if is_on_one_side(term, test) {
+              lists_way_around(events, test, action)
+                == (lists_way_around(old events, test, action)
+                  or (not guards.must_reach(test) and any done in 0..at {
+                    can_occur_without(terms[done], test, action)
+                      and not any earlier in 0..done { is_in_the_way(terms[earlier], test) }
                   }))
             }
           }

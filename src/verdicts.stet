@@ -2,8 +2,8 @@
 import ./formulas { Formulas, Id }
 import ./lateness { Backward, backward_in_tests, late_facts }
 import ./terms {
-  Action, Event, Outline, Term, actions_in, allows_arm, contains, governs, lists_action,
-  lists_guard,
+  Action, Event, Outline, Term, actions_in, allows_arm, can_occur_without, contains, governs,
+  is_on_one_side, lists_action, lists_guard,
 }
 
 pub fn amount_of(action: Action) -> Id? {
@@ -112,6 +112,17 @@ pub fn judge(formulas: Formulas, term: Term) -> Verdict {
     every test: Id {
       every arm: Size {
         result.allows(test, arm, action) == allows_arm(term, test, arm, action)
+      }
+    }
+  }
+
+  // They mark a decision as avoidable just if the action can take place without reaching it.
+  claim every action: Action {
+    every test: Id {
+      if is_on_one_side(term, test) {
+        result.findings.any(
+          finding => finding.event.action == action and not finding.event.guards.must_reach(test)
+        ) == can_occur_without(term, test, action)
       }
     }
   }

@@ -5,7 +5,8 @@
 import ./formulas { Formulas, Id }
 import ./instants { Instant }
 import ./terms {
-  Action, Term, allows_arm, contains, decides_stop, governs, may_stop, must_stop, needs_other_arm,
+  Action, Term, allows_arm, branches_on, contains, decides_stop, governs, may_stop, must_stop,
+  needs_other_arm,
 }
 import ./verdicts { amount_of, depends, judge }
 
@@ -129,15 +130,6 @@ pub proof fn needs_are_enough(formulas: Formulas, term: Term, action: Action, a:
   // The amount reads only facts that the action depends on.
   if contains(term, action) and amount_of(action) is some(amount) {
     same_value(formulas, amount, a, b)
-  }
-}
-
-spec fn branches_on(term: Term, test: Id) -> Bool {
-  match term {
-    :sequence(terms) => any inner in terms { branches_on(inner, test) }
-    :branch(own, arms) => own == test or any inner in arms { branches_on(inner, test) }
-    :included(inner) => branches_on(inner, test)
-    :action(_) | :stop => false
   }
 }
 
