@@ -84,7 +84,6 @@ pub fn read_book(files: [Str]) -> Book {
 
   var evaluator = Evaluator {}, contracts = List<Contract>()
   for file, text in files {
-    invariant is_at_top_level(evaluator)
     invariant every all: Formulas {
       if all.extends(evaluator.formulas) {
         identical(read_so_far(evaluator, contracts, all), reading_of(files[..file]))

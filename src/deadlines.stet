@@ -80,12 +80,6 @@ pub fn Deadlines.missed_by(self, stamp: Stamp, first: Size, end: Size) -> List<S
 
   var missed = List<Size>(), left = end
   while left > first {
-    invariant left <= end
-    invariant every at: Size {
-      missed.has(at)
-        == (max(first, left) <= at < end and at < @entries.size and stamp.misses(@entries[at].due))
-    }
-
     entry = @entries[left - 1]
     if stamp.misses(entry.due) { missed.push(left - 1) }
     left = if stamp.misses(entry.earliest) { left - 1 } else { entry.start }

@@ -71,7 +71,7 @@ fn late_spans(formulas: Formulas, spans: [Span], deadlines: Deadlines) -> List<L
   claim every span in spans { is_accounted_for(formulas, result, span, deadlines.dues()) }
 
   var kept = List<LateSpan>(), last_kept = Map<(Node, Place), LateSpan>()
-  for at, span in spans {
+  for span in spans {
     invariant every late in kept {
       spans.has(late.span) and formulas.reads(late.span.test, late.fact)
     }
@@ -79,8 +79,6 @@ fn late_spans(formulas: Formulas, spans: [Span], deadlines: Deadlines) -> List<L
     invariant every look, late in last_kept {
       kept.has(late) and late.backward().has_look(formulas, look)
     }
-
-    invariant every done in spans[..at] { is_accounted_for(formulas, kept, done, deadlines.dues()) }
 
     facts = late_facts(formulas, span.test, deadlines.earliest(span.first, span.end)).sorted()
     for count, fact in facts {

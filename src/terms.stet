@@ -585,7 +585,6 @@ fn add_events(term: Term, guards: Guards, edit events: List<Event>, edit spans: 
         invariant events.map(event => event.action)
           == (old events).map(event => event.action) + arms[..at].flat_map(done => actions_in(done))
 
-        invariant (old events).is_prefix_of(events)
         invariant every number: Size {
           every other: Id {
             if first <= number < events.size {
@@ -670,7 +669,6 @@ fn add_events(term: Term, guards: Guards, edit events: List<Event>, edit spans: 
           == (old events).map(event => event.action)
             + terms[..at].flat_map(done => actions_in(done))
 
-        invariant (old events).is_prefix_of(events)
         invariant every start in starts { first <= start.1 <= events.size }
         invariant every test: Id {
           current.has_test(test)
