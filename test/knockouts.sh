@@ -60,6 +60,12 @@ do
     expect 'after: REJECTED' $needs
 done
 
+# Each `else if` is a level deeper, and no level may go through all of those below it many times.
+ladder=$(awk 'BEGIN {
+  for (i = 1; i <= 190; i++) printf "if S(d) < %d { Bank pays Client USD 1 on d  stop } else ", i
+}')
+echo "contract ladder { for d in dates { $ladder {} } }" | expect 'ladder: accepted' 0
+
 # Each payment has an error for every later date.
 later_dates=$((1305 * 1304 / 2))
 expect 'accumulator: REJECTED' $later_dates <<'END'
