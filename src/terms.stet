@@ -325,64 +325,45 @@ fn Guards.add_all(edit self, inner: [Guard]) {
   for guard in inner { self = :link(guard, Frozen.of(self)) }
 }
 
-// The guards that whatever follows this term is under. The term is avoidable if there's another way
-// on.
-fn guards_after(term: Term, is_avoidable: Bool) -> List<Guard> {
-  claim every test: Id {
-    result.any(guard => guard.test == test) == decides_stop(term, test)
+// Whether these are the guards that whatever follows the term is under.
+spec fn are_after(guards: [Guard], term: Term) -> Bool {
+  every test: Id {
+    guards.any(guard => guard.test == test) == decides_stop(term, test)
+      and (every arm: Size {
+        guards.all(guard => guard.allows(test, arm)) == not needs_other_arm(term, test, arm)
+      })
+      and (not is_on_one_side(term, test)
+        or guards.any(guard => guard.must_reach(test)) == is_in_the_way(term, test))
   }
+}
 
-  claim every test: Id {
-    every arm: Size {
-      result.all(guard => guard.allows(test, arm)) == not needs_other_arm(term, test, arm)
-    }
+// The same for several terms, each taken by itself.
+spec fn are_after_each(guards: [Guard], terms: [Term]) -> Bool {
+  every test: Id {
+    guards.any(guard => guard.test == test) == (any term in terms { decides_stop(term, test) })
+      and (every arm: Size {
+        guards.all(guard => guard.allows(test, arm))
+          == not any term in terms { needs_other_arm(term, test, arm) }
+      })
+      and ((any term in terms { not is_on_one_side(term, test) })
+        or guards.any(guard => guard.must_reach(test))
+          == any term in terms { is_in_the_way(term, test) })
   }
+}
 
-  claim every test: Id {
-    if is_on_one_side(term, test) {
-      result.any(guard => guard.must_reach(test))
-        == (not is_avoidable and is_in_the_way(term, test))
-    }
-  }
+// The guards after a term, given those after its parts.
+fn guards_after(term: Term, take inner: List<Guard>) -> List<Guard> {
+  proved require if term is :sequence(terms) | :branch(_, terms) { are_after_each(inner, terms) }
+
+  claim are_after(result, term)
 
   if term.stopping() is not :sometimes { return [] }
-  var guards = List<Guard>(), is_inner_avoidable = is_avoidable
-  if term is :branch(test, arms) {
-    arm = only_way_on(arms)
-    guards.push(Guard { test, arm, is_avoidable })
-    if arm is none { is_inner_avoidable = true }
-  }
+  :branch(test, arms) = term else return inner
+  own = Guard { test, arm: only_way_on(arms) }
+  if own.arm is not none { return [own] + inner }
 
-  if term is :sequence(terms) | :branch(_, terms) {
-    spec own = guards
-    for at, inner in terms {
-      invariant every test: Id {
-        guards.any(guard => guard.test == test)
-          == (own.any(guard => guard.test == test)
-            or any done in terms[..at] { decides_stop(done, test) })
-      }
-
-      invariant every test: Id {
-        every arm: Size {
-          guards.all(guard => guard.allows(test, arm))
-            == (own.all(guard => guard.allows(test, arm))
-              and not any done in terms[..at] { needs_other_arm(done, test, arm) })
-        }
-      }
-
-      invariant every test: Id {
-        if is_on_one_side(term, test) {
-          guards.any(guard => guard.must_reach(test))
-            == (own.any(guard => guard.must_reach(test))
-              or (not is_inner_avoidable and any done in terms[..at] { is_in_the_way(done, test) }))
-        }
-      }
-
-      guards.append(guards_after(inner, is_inner_avoidable))
-    }
-  }
-
-  guards
+  // With several ways on, whatever is in one of them can be passed by.
+  [own] + inner.map(guard => Guard { ..guard, is_avoidable: true })
 }
 
 // The arm after which the contract may go on, if there's just one.
@@ -457,7 +438,7 @@ pub fn Term.outline(self) -> Outline {
   claim result.events.map(event => event.action) == actions_in(self)
 
   var events = List<Event>(), spans = List<Span>()
-  add_events(self, :empty, edit events, edit spans)
+  _ = add_events(self, :empty, edit events, edit spans)
   Outline { events, spans }
 }
 
@@ -500,7 +481,14 @@ spec fn has_started(starts: [(Id, Size)], test: Id, event: Int) -> Bool {
   any start in starts { start.0 == test and start.1 <= event }
 }
 
-fn add_events(term: Term, guards: Guards, edit events: List<Event>, edit spans: List<Span>) {
+// Returns the guards that whatever follows the term is under.
+fn add_events(
+  term: Term,
+  guards: Guards,
+  edit events: List<Event>,
+  edit spans: List<Span>,
+) -> List<Guard> {
+  claim are_after(result, term)
   claim every action: Action {
     lists_action(events, action) == (lists_action(old events, action) or contains(term, action))
   }
@@ -541,10 +529,11 @@ fn add_events(term: Term, guards: Guards, edit events: List<Event>, edit spans: 
   claim are_spanned(events, (old events).size, guards, old spans, spans)
 
   first = events.size
+  var after_parts = List<Guard>()
   match term {
     :action(action) => events.push(Event { action, guards })
     :stop => {}
-    :included(inner) => add_events(inner, guards, edit events, edit spans)
+    :included(inner) => _ = add_events(inner, guards, edit events, edit spans)
     :branch(test, arms) => {
       for at, arm in arms {
         invariant every action: Action {
@@ -596,7 +585,10 @@ fn add_events(term: Term, guards: Guards, edit events: List<Event>, edit spans: 
           }
         }
 
-        add_events(arm, :link(Guard { test, arm: at }, Frozen.of(guards)), edit events, edit spans)
+        invariant are_after_each(after_parts, arms[..at])
+
+        inside: Guards = :link(Guard { test, arm: at }, Frozen.of(guards))
+        after_parts.append(add_events(arm, inside, edit events, edit spans))
       }
 
       add_spans([(test, first)], events.size, edit spans)
@@ -688,13 +680,17 @@ fn add_events(term: Term, guards: Guards, edit events: List<Event>, edit spans: 
           }
         }
 
-        add_events(inner, current, edit events, edit spans)
-        added = guards_after(inner, is_avoidable: false)
+        invariant are_after_each(after_parts, terms[..at])
+
+        added = add_events(inner, current, edit events, edit spans)
         current.add_all(added)
         starts.append(added.map(guard => (guard.test, events.size)))
+        after_parts.append(added)
       }
 
       add_spans(starts, events.size, edit spans)
     }
   }
+
+  guards_after(term, after_parts)
 }
