@@ -84,6 +84,7 @@ pub fn read_book(files: [Str]) -> Book {
 
   var evaluator = Evaluator {}, contracts = List<Contract>()
   for file, text in files {
+    // The book so far is what the earlier files mean.
     invariant every all: Formulas {
       if all.extends(evaluator.formulas) {
         identical(read_so_far(evaluator, contracts, all), reading_of(files[..file]))

@@ -80,6 +80,7 @@ fn late_spans(formulas: Formulas, spans: [Span], deadlines: Deadlines) -> List<L
       kept.has(late) and late.backward().has_look(formulas, look)
     }
 
+    // They're sorted so that the first of several look-alikes stands for the rest.
     facts = late_facts(formulas, span.test, deadlines.earliest(span.first, span.end)).sorted()
     for count, fact in facts {
       invariant every done in facts[..count] {

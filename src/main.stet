@@ -81,6 +81,7 @@ fn print_report(
   if options.expressions { print_expressions(book, reporter, add) }
   var rejected = 0
   for at, contract in book.contracts {
+    // Nothing has been rejected just if every contract so far is sound.
     invariant rejected >= 0
       and (rejected == 0)
         == every done in book.contracts[..at] { is_sound(book.formulas, done.term) }
