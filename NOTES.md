@@ -1,7 +1,7 @@
 # Notes
 
 ## Open questions about the spec
-None.
+- **Does a full report on a mistaken daily knock-out have to be quick too?** If each day of five years tests `max(S(dates))`, `--brief` takes under a second, but the full report has 4 million lines and takes over a minute. That's taken to fall under the decision on size below, since the time limits were set for `--brief`.
 
 ## Rules that must always hold
 1. No accepted payment or choice depends on an observation or a decision made after it, whether through its amount or through a condition.

@@ -93,7 +93,7 @@ If a loop or a template repeats a payment or a choice with the very same amount 
 - The words and order of the report, including the amounts, dates and times as they're printed, an error's count of days, the places and the "moved from" notes.
 - The number of each exit code.
 
-src/model.tests compares the checker with a model that has its own date arithmetic, and carries each contract out in every possible way. It tries 3,000 generated files, and compares the reports on over 2,000. The rest are refused by both, or have too many branches to try. They have calendars of their own, dates around month ends, timings, zones, and every statement, operator, convention and built-in function. test/large.sh checks a book of 10,000 ten-year swaps, with and without timings and zones, which takes about two seconds and 600 MB, and thirty years of daily choices. test/knockouts.sh checks five years of daily knock-outs with `--brief`, on up to 125 names and with various mistakes. Each takes about a second.
+src/model.tests compares the checker with a model that has its own date arithmetic, and carries each contract out in every possible way. It tries 3,000 generated files, and compares the reports on over 2,000. The rest are refused by both, or have too many branches to try. They have calendars of their own, dates around month ends, timings, zones, and every statement, operator, convention and built-in function. test/large.sh checks a book of 10,000 ten-year swaps, with and without timings and zones, which takes about two seconds and 600 MB, and thirty years of daily choices. test/knockouts.sh checks five years of daily knock-outs with `--brief`, on up to 125 names and with various mistakes. Each takes a second or two.
 
 ## What's checked as it runs
 
