@@ -1,6 +1,6 @@
 // These tests run the real main on a simulated machine.
 import server/scenarios { CommandResult, run_command, start_command, write_file }
-import ./samples { markets }
+import ./samples { calendars_and_parties, markets }
 
 const book = `
   contract early { Bank pays Client USD FTSE(2027-03-26) on 2027-03-26 }
@@ -196,22 +196,10 @@ test "the examples get the verdicts that they speak of" with scenarios {
   })
 }
 
-const three_centers = `
-  calendar London from 2027-01-01 to 2027-12-31 {
-    weekend saturday, sunday holidays 2027-03-26, 2027-03-29
-  }
-  calendar NewYork from 2027-01-01 to 2027-12-31 {
-    weekend saturday, sunday holidays 2027-03-26, 2027-06-18
-  }
-  calendar Tokyo from 2027-01-01 to 2027-12-31 {
-    weekend saturday, sunday holidays 2027-05-03, 2027-05-04, 2027-05-05
-  }
-  party Bank, Client
-  `
-
+// Runs the command on a book, which has to declare its own currencies and observables.
 fn expect_result(input: Str, expected: CommandResult, flag: Str = "") {
   with_tool(() => {
-    write_file("markets.txt", three_centers)
+    write_file("markets.txt", calendars_and_parties)
     write_file("book.txt", input)
     expect run_command("{flag} markets.txt book.txt") == expected
   })
@@ -674,56 +662,55 @@ test "choices in two zones are compared and shown in UTC" with scenarios {
   expect_result(input, CommandResult { stdout: expected })
 }
 
-const plain_names = "party Bank, Client\ncurrency USD\nobservable S\n"
-
-// The input begins on the fourth line of its file.
-fn expect_plain_result(input: Str, expected: CommandResult, flag: Str = "") {
-  with_tool(() => {
-    write_file("book.txt", plain_names + input)
-    expect run_command("{flag} book.txt") == expected
-  })
-}
-
 fn lost_stop(place: Str, name: Str) -> Text {
   "{place}: `{name}` has a `stop` but no payment or choice, and a `stop` ends only its own template or contract"
 }
 
 test "a knock-out that's moved into a template is refused" with scenarios {
   input = `
+    currency USD
+    observable S
+
     template ko(d) { if S(d) > 120 { stop } }
     contract moved {
       include ko(2027-12-15)
       Bank pays Client USD 1 on 2027-06-15
     }
     `
-  expect_plain_result(input, refusal(lost_stop("book.txt:6:3", "ko")))
+  expect_result(input, refusal(lost_stop("book.txt:6:3", "ko")))
 }
 
 test "a contract that only stops can't be included" with scenarios {
   input = `
+    currency USD
+    observable S
+
     contract barrier { for d in [2027-09-15, 2027-12-15] { if S(d) > 120 { stop } } }
     contract note {
       include barrier
       Bank pays Client USD 1 on 2027-06-15
     }
     `
-  expect_plain_result(input, refusal(lost_stop("book.txt:6:3", "barrier")), "--brief")
+  expect_result(input, refusal(lost_stop("book.txt:6:3", "barrier")), "--brief")
 }
 
 test "a lost knock-out in a template says where the template was used" with scenarios {
   input = `
+    currency USD
+    observable S
+
     template ko(d) { if S(d) > 120 { stop } }
     template note(exit) { include exit(2027-12-15) Bank pays Client USD 1 on 2027-06-15 }
     contract c { include note(ko) }
     `
-  expect_plain_result(
-    input,
-    refusal(lost_stop("book.txt:5:23", "exit") + "\n  used at book.txt:6:22"),
-  )
+  expect_result(input, refusal(lost_stop("book.txt:5:23", "exit") + "\n  used at book.txt:6:22"))
 }
 
 test "a stop is allowed beside a payment or a choice, or where it isn't included" with scenarios {
   input = `
+    currency USD
+    observable S
+
     template unused(d) { if S(d) > 120 { stop } }
     template blank(d) {}
     template coupon(d) { Bank pays Client USD 5 on d }
@@ -759,11 +746,14 @@ test "a stop is allowed beside a payment or a choice, or where it isn't included
     2 accepted, 0 rejected
 
     `
-  expect_plain_result(input, CommandResult { exit_code: 0, stdout: expected })
+  expect_result(input, CommandResult { exit_code: 0, stdout: expected })
 }
 
 test "a late condition that every round repeats gives each error once" with scenarios {
   input = `
+    currency USD
+    observable S
+
     contract accumulator {
       let dates = every 1 day from 2027-01-04 to 2027-01-06
       for d in dates {
@@ -793,11 +783,14 @@ test "a late condition that every round repeats gives each error once" with scen
     0 accepted, 1 rejected
 
     `
-  expect_plain_result(input, CommandResult { exit_code: 1, stdout: expected }, "--brief")
+  expect_result(input, CommandResult { exit_code: 1, stdout: expected }, "--brief")
 }
 
 test "a decision that can be passed by is needed only if it's reached" with scenarios {
   input = `
+    currency USD
+    observable S
+
     contract either {
       if S(2027-06-01) > 100 {
         Client chooses on 2027-06-15 { exercise {} lapse { stop } }
@@ -846,11 +839,14 @@ test "a decision that can be passed by is needed only if it's reached" with scen
     2 accepted, 0 rejected
 
     `
-  expect_plain_result(input, CommandResult { exit_code: 0, stdout: expected })
+  expect_result(input, CommandResult { exit_code: 0, stdout: expected })
 }
 
 test "a late decision is an error even if it may not be reached" with scenarios {
   input = `
+    currency USD
+    observable S
+
     contract offer {
       Bank chooses on 2027-06-01 {
         offer {
@@ -889,5 +885,5 @@ test "a late decision is an error even if it may not be reached" with scenarios 
     0 accepted, 1 rejected
 
     `
-  expect_plain_result(input, CommandResult { exit_code: 1, stdout: expected })
+  expect_result(input, CommandResult { exit_code: 1, stdout: expected })
 }

@@ -57,16 +57,24 @@ pub fn pay(amount: Id, day: Day) -> Term {
   :action(Action { act: :payment(payment), date: ContractDate { day }, place: nowhere })
 }
 
-// Good Friday closes both markets, and Easter Monday only London.
-pub const markets = `
+// Good Friday closes London and New York, and Easter Monday only London.
+pub const calendars_and_parties = `
   calendar London from 2027-01-01 to 2027-12-31 {
-    weekend saturday, sunday
-    holidays 2027-03-26, 2027-03-29
+    weekend saturday, sunday holidays 2027-03-26, 2027-03-29
   }
-  calendar NewYork from 2027-01-01 to 2027-12-31 { weekend saturday, sunday holidays 2027-03-26 }
+  calendar NewYork from 2027-01-01 to 2027-12-31 {
+    weekend saturday, sunday holidays 2027-03-26, 2027-06-18
+  }
+  calendar Tokyo from 2027-01-01 to 2027-12-31 {
+    weekend saturday, sunday holidays 2027-05-03, 2027-05-04, 2027-05-05
+  }
   party Bank, Client
+  `
+
+pub const markets = """
+  {calendars_and_parties}
   currency USD following NewYork
   currency XAU
   observable FTSE following London
   observable SPX
-  `
+  """
