@@ -1,4 +1,5 @@
-// These tests run the real main on a simulated machine.
+// The command itself: its files, options and exit codes. These tests run the real main on a
+// simulated machine, and other subjects' tests do so through `expect_result`.
 import server/scenarios { CommandResult, run_command, start_command, write_file }
 import ./samples { calendars_and_parties, markets }
 
@@ -9,6 +10,19 @@ const book = `
 
 fn with_tool(scene: fn()) {
   scenarios.run(main, autostart: false, files: [("markets", markets), ("book", book)], scene)
+}
+
+// Runs the command on a book, which has to declare its own currencies and observables.
+pub fn expect_result(input: Str, expected: CommandResult, flag: Str = "") {
+  with_tool(() => {
+    write_file("markets.txt", calendars_and_parties)
+    write_file("book.txt", input)
+    expect run_command("{flag} markets.txt book.txt") == expected
+  })
+}
+
+pub fn refusal(message: Str) -> CommandResult {
+  CommandResult { exit_code: 2, stderr: "{message}\n" }
 }
 
 test "the report lists every payment, and a rejection exits with 1" with scenarios {
@@ -139,8 +153,6 @@ test "a call is shown and dated as a call, and not as its function's body" with 
   })
 }
 
-fn refusal(message: Str) -> CommandResult { CommandResult { exit_code: 2, stderr: "{message}\n" } }
-
 test "input that can't be checked exits with 2, and gives no verdict" with scenarios {
   with_tool(() => {
     write_file("binary", [0xff])
@@ -194,472 +206,6 @@ test "the examples get the verdicts that they speak of" with scenarios {
     expect timings.contains("(published 2027-06-16 at 13:00), later that day")
     expect timings.ends_with("contract three_days_later: accepted\n1 accepted, 1 rejected\n")
   })
-}
-
-// Runs the command on a book, which has to declare its own currencies and observables.
-fn expect_result(input: Str, expected: CommandResult, flag: Str = "") {
-  with_tool(() => {
-    write_file("markets.txt", calendars_and_parties)
-    write_file("book.txt", input)
-    expect run_command("{flag} markets.txt book.txt") == expected
-  })
-}
-
-test "an average can't be paid until its last fixing is published" with scenarios {
-  input = `
-    currency USD modified following NewYork
-    observable SOFR preceding NewYork published 1 business day in NewYork later at 13:00
-    let rate = average(SOFR([2027-06-16, 2027-06-18]))
-    contract early {
-      Bank pays Client USD 100 * rate on 2027-06-17
-    }
-    contract delayed {
-      Bank pays Client USD 100 * rate on 2027-06-18
-    }
-    `
-  expected = `
-    contract early: REJECTED
-
-      2027-06-17  Bank pays Client USD 100 * rate
-        at book.txt:5:3
-        amount known on 2027-06-21 at 13:00
-        needs SOFR on 2027-06-16 (published 2027-06-17 at 13:00), for the amount
-        needs SOFR on 2027-06-17 (published 2027-06-21 at 13:00), for the amount
-        error: depends on SOFR on 2027-06-17 (published 2027-06-21 at 13:00), 4 days later
-          through the amount
-          observed at book.txt:3:20, moved from 2027-06-18 by preceding NewYork
-
-    contract delayed: accepted
-
-      2027-06-21  Bank pays Client USD 100 * rate
-        at book.txt:8:3, moved from 2027-06-18 by modified following NewYork
-        amount known on 2027-06-21 at 13:00
-        needs SOFR on 2027-06-16 (published 2027-06-17 at 13:00), for the amount
-        needs SOFR on 2027-06-17 (published 2027-06-21 at 13:00), for the amount
-
-    1 accepted, 1 rejected
-
-    `
-  expect_result(input, CommandResult { exit_code: 1, stdout: expected })
-}
-
-test "an expression is listed with the time at which it's known" with scenarios {
-  input = `
-    currency GBP modified following London
-    observable CPI published 6 weeks later at 07:00
-    observable FTSE following London
-    contract real_return {
-      Bank pays Client GBP FTSE(2027-06-01) / CPI(2027-05-01) on 2027-06-14
-    }
-    `
-  expected = `
-    expressions of real_return
-      known on 2027-06-01   FTSE on 2027-06-01  (book.txt:5:24)
-      known on 2027-06-12 at 07:00  CPI on 2027-05-01 (published 2027-06-12 at 07:00)  (book.txt:5:43)
-      known on 2027-06-12 at 07:00  FTSE(2027-06-01) / CPI(2027-05-01)  (book.txt:5:24)
-
-    contract real_return: accepted
-
-      2027-06-14  Bank pays Client GBP FTSE(2027-06-01) / CPI(2027-05-01)
-        at book.txt:5:3
-        amount known on 2027-06-12 at 07:00
-        needs CPI on 2027-05-01 (published 2027-06-12 at 07:00), for the amount
-        needs FTSE on 2027-06-01, for the amount
-
-    1 accepted, 0 rejected
-
-    `
-  expect_result(input, CommandResult { stdout: expected }, "--expressions")
-}
-
-test "a choice can't wait for a price that's published later that day" with scenarios {
-  input = `
-    observable SPX following NewYork published at 21:00
-    contract knock_out {
-      if SPX(2027-06-15) > 7000 { stop }
-      Client chooses on 2027-06-15 at 15:00 { exercise {} lapse {} }
-    }
-    `
-  expected = `
-    contract knock_out: REJECTED
-
-      2027-06-15  Client chooses at 15:00
-        at book.txt:4:3
-        error: depends on SPX on 2027-06-15 (published 2027-06-15 at 21:00), later that day
-          through the condition SPX(2027-06-15) > 7000, at book.txt:3:6
-          observed at book.txt:3:6
-
-    0 accepted, 1 rejected
-
-    `
-  expect_result(input, CommandResult { exit_code: 1, stdout: expected }, "--brief")
-}
-
-test "an arrival beyond its calendar is refused" with scenarios {
-  input = `
-    currency USD
-    observable SOFR preceding NewYork published 1 business day in NewYork later
-    contract year_end {
-      Bank pays Client USD SOFR(2027-12-31) on 2028-02-01
-    }
-    `
-  expect_result(input, refusal("book.txt:4:24: the calendar NewYork doesn't cover 2028-01-01"))
-}
-
-test "a condition has to arrive by the cutoff, which a brief report shows" with scenarios {
-  input = `
-    let notice = 1 business day in Tokyo
-    currency JPY modified following Tokyo cutoff notice earlier at 06:00
-    observable NDX, SPX following NewYork published at 21:00
-    contract digital {
-      if NDX(2027-04-30) > SPX(2027-04-29) {
-        Bank pays Client JPY 1_000 on 2027-05-03
-      }
-    }
-    `
-  expected = `
-    contract digital: REJECTED
-
-      2027-05-06  Bank pays Client JPY 1_000
-        at book.txt:6:5, moved from 2027-05-03 by modified following Tokyo
-        cutoff on 2027-04-30 at 06:00
-        error: depends on NDX on 2027-04-30 (published 2027-04-30 at 21:00), later that day
-          through the condition NDX(2027-04-30) > SPX(2027-04-29), at book.txt:5:6
-          observed at book.txt:5:6
-
-    0 accepted, 1 rejected
-
-    `
-  expect_result(input, CommandResult { exit_code: 1, stdout: expected }, "--brief")
-}
-
-test "a need may arrive at the cutoff, but a decision with no time comes later" with scenarios {
-  input = `
-    currency GBP modified following London cutoff at 15:00
-    observable Fix following London published at 15:00
-    contract timed {
-      if Fix(2027-06-15) > 1 {
-        Client chooses on 2027-06-15 at 15:00 {
-          exercise { Bank pays Client GBP 5 on 2027-06-15 }
-          lapse {}
-        }
-      }
-    }
-    contract untimed {
-      Client chooses on 2027-06-15 {
-        cancel { stop }
-        keep {}
-      }
-      Bank pays Client GBP 5 on 2027-06-15
-    }
-    `
-  expected = `
-    contract timed: accepted
-
-      2027-06-15  Client chooses at 15:00
-        at book.txt:5:5
-        needs Fix on 2027-06-15 (published 2027-06-15 at 15:00), for a condition
-
-      2027-06-15  Bank pays Client GBP 5
-        at book.txt:6:18
-        cutoff on 2027-06-15 at 15:00
-        amount known from the start
-        needs Fix on 2027-06-15 (published 2027-06-15 at 15:00), for a condition
-        needs the decision of Client on 2027-06-15 at 15:00, to be exercise
-
-    contract untimed: REJECTED
-
-      2027-06-15  Client chooses
-        at book.txt:12:3
-        needs nothing
-
-      2027-06-15  Bank pays Client GBP 5
-        at book.txt:16:3
-        cutoff on 2027-06-15 at 15:00
-        amount known from the start
-        needs the decision of Client on 2027-06-15, to be keep
-        error: depends on the decision of Client on 2027-06-15, later that day
-          decided at book.txt:12:3
-
-    1 accepted, 1 rejected
-
-    `
-  expect_result(input, CommandResult { exit_code: 1, stdout: expected })
-}
-
-test "0 business days earlier is the preceding one, and a timing's words are still names"
-    with scenarios {
-  input = `
-    currency USD following NewYork cutoff 0 business days in London earlier
-    observable Rain published 1 day later
-    let later = 2027-03-29
-    let cutoff = 2
-    contract weather {
-      let at = 2027-03-25
-      Bank pays Client USD Rain(at) - cutoff on later
-    }
-    `
-  expected = `
-    contract weather: REJECTED
-
-      2027-03-29  Bank pays Client USD Rain(at) - cutoff
-        at book.txt:7:3
-        cutoff on 2027-03-25
-        amount known on 2027-03-26
-        needs Rain on 2027-03-25 (published 2027-03-26), for the amount
-        error: depends on Rain on 2027-03-25 (published 2027-03-26), 1 day later
-          through the amount
-          observed at book.txt:7:24
-
-    0 accepted, 1 rejected
-
-    `
-  expect_result(input, CommandResult { exit_code: 1, stdout: expected })
-}
-
-test "24:00 is refused" with scenarios {
-  input = `
-    currency USD cutoff at 24:00
-    contract fee {
-      Bank pays Client USD 1 on 2027-06-15
-    }
-    `
-  expect_result(
-    input,
-    refusal("book.txt:1:24: 24:00 isn't a time of the form HH:MM, from 00:00 to 23:59"),
-  )
-}
-
-test "a publication and a cutoff are compared in UTC" with scenarios {
-  input = `
-    observable SOFR preceding NewYork published 1 business day in NewYork later at 08:00 UTC-04:00
-    currency JPY modified following Tokyo cutoff 1 business day in Tokyo earlier at 15:00 UTC+09:00
-    contract coupon {
-      Bank pays Client JPY 100 * SOFR(2027-06-15) on 2027-06-17
-    }
-    `
-  expected = `
-    contract coupon: REJECTED
-
-      2027-06-17  Bank pays Client JPY 100 * SOFR(2027-06-15)
-        at book.txt:4:3
-        cutoff on 2027-06-16 at 06:00
-        amount known on 2027-06-16 at 12:00
-        needs SOFR on 2027-06-15 (published 2027-06-16 at 12:00), for the amount
-        error: depends on SOFR on 2027-06-15 (published 2027-06-16 at 12:00), later that day
-          through the amount
-          observed at book.txt:4:30
-
-    0 accepted, 1 rejected
-
-    `
-  expect_result(input, CommandResult { exit_code: 1, stdout: expected })
-}
-
-test "one moment in three zones is a tie, and UTC is still a name" with scenarios {
-  input = `
-    party UTC
-    observable NIFTY published at 15:30 UTC+05:30
-    currency GBP modified following London cutoff at 11:00 UTC + 01:00
-    currency EUR cutoff at 10:00 UTC
-    contract just_in_time {
-      Bank pays UTC GBP 2 * NIFTY(2027-06-15) on 2027-06-15
-      UTC pays Bank EUR 3 * NIFTY(2027-06-15) on 2027-06-15
-    }
-    `
-  expected = `
-    contract just_in_time: accepted
-
-      2027-06-15  Bank pays UTC GBP 2 * NIFTY(2027-06-15)
-        at book.txt:6:3
-        cutoff on 2027-06-15 at 10:00
-        amount known on 2027-06-15 at 10:00
-        needs NIFTY on 2027-06-15 (published 2027-06-15 at 10:00), for the amount
-
-      2027-06-15  UTC pays Bank EUR 3 * NIFTY(2027-06-15)
-        at book.txt:7:3
-        cutoff on 2027-06-15 at 10:00
-        amount known on 2027-06-15 at 10:00
-        needs NIFTY on 2027-06-15 (published 2027-06-15 at 10:00), for the amount
-
-    1 accepted, 0 rejected
-
-    `
-  expect_result(input, CommandResult { stdout: expected })
-}
-
-test "Friday evening in New York is Saturday, and isn't adjusted again" with scenarios {
-  input = `
-    observable Close following NewYork published at 20:00 UTC-04:00
-    currency USD modified following NewYork
-    contract friday {
-      Bank pays Client USD 5 * Close(2027-06-11) on 2027-06-11
-    }
-    `
-  expected = `
-    expressions of friday
-      known from the start  5  (book.txt:4:24)
-      known on 2027-06-12 at 00:00  Close on 2027-06-11 (published 2027-06-12 at 00:00)  (book.txt:4:28)
-      known on 2027-06-12 at 00:00  5 * Close(2027-06-11)  (book.txt:4:24)
-
-    contract friday: REJECTED
-
-      2027-06-11  Bank pays Client USD 5 * Close(2027-06-11)
-        at book.txt:4:3
-        amount known on 2027-06-12 at 00:00
-        needs Close on 2027-06-11 (published 2027-06-12 at 00:00), for the amount
-        error: depends on Close on 2027-06-11 (published 2027-06-12 at 00:00), 1 day later
-          through the amount
-          observed at book.txt:4:28
-
-    0 accepted, 1 rejected
-
-    `
-  expect_result(input, CommandResult { exit_code: 1, stdout: expected }, "--expressions")
-}
-
-test "Monday morning in Tokyo is before the end of Sunday" with scenarios {
-  input = `
-    observable Rainfall
-    currency JPY modified following Tokyo cutoff at 08:00 UTC+09:00
-    contract sunday_rain {
-      Bank pays Client JPY 7 * Rainfall(2027-06-13) on 2027-06-14
-    }
-    contract saturday_rain {
-      Bank pays Client JPY 7 * Rainfall(2027-06-12) on 2027-06-14
-    }
-    `
-  expected = `
-    contract sunday_rain: REJECTED
-
-      2027-06-14  Bank pays Client JPY 7 * Rainfall(2027-06-13)
-        at book.txt:4:3
-        cutoff on 2027-06-13 at 23:00
-        error: depends on Rainfall on 2027-06-13, later that day
-          through the amount
-          observed at book.txt:4:28
-
-    contract saturday_rain: accepted
-    1 accepted, 1 rejected
-
-    `
-  expect_result(input, CommandResult { exit_code: 1, stdout: expected }, "--brief")
-}
-
-test "zones run from UTC-12:00 to UTC+14:00" with scenarios {
-  input = `
-    observable Tide published at 14:00 UTC+14:00
-    currency USD cutoff at 11:59 UTC-12:00
-    contract far_apart {
-      Bank pays Client USD 9 * Tide(2027-06-15) on 2027-06-15
-    }
-    `
-  expected = `
-    contract far_apart: accepted
-
-      2027-06-15  Bank pays Client USD 9 * Tide(2027-06-15)
-        at book.txt:4:3
-        cutoff on 2027-06-15 at 23:59
-        amount known on 2027-06-15 at 00:00
-        needs Tide on 2027-06-15 (published 2027-06-15 at 00:00), for the amount
-
-    1 accepted, 0 rejected
-
-    `
-  expect_result(input, CommandResult { stdout: expected })
-}
-
-test "a zone beyond UTC+14:00 is refused" with scenarios {
-  input = `
-    currency JPY cutoff at 15:00 UTC+14:01
-    contract fee { Bank pays Client JPY 1 on 2027-06-15 }
-    `
-  expect_result(input, refusal("book.txt:1:30: a zone has to be from UTC-12:00 to UTC+14:00"))
-}
-
-test "a zone without its minutes is refused" with scenarios {
-  input = `
-    currency JPY cutoff at 15:00 UTC+9
-    contract fee { Bank pays Client JPY 1 on 2027-06-15 }
-    `
-  expect_result(
-    input,
-    refusal("book.txt:1:34: expected hours and minutes, as in `UTC+09:00`, but found `9`"),
-  )
-}
-
-test "no zone lets a payment use the next day's price" with scenarios {
-  input = `
-    observable Open published at 08:00 UTC+09:00
-    observable Fix published at 00:00
-    currency GBP
-    currency USD cutoff at 20:00 UTC-04:00
-    contract early_price { Bank pays Client GBP Open(2027-06-16) on 2027-06-15 }
-    contract late_cutoff { Bank pays Client USD Fix(2027-06-16) on 2027-06-15 }
-    contract same_day { Bank pays Client USD Open(2027-06-16) on 2027-06-16 }
-    `
-  expected = `
-    contract early_price: REJECTED
-
-      2027-06-15  Bank pays Client GBP Open(2027-06-16)
-        at book.txt:5:24
-        error: depends on Open on 2027-06-16 (published 2027-06-15 at 23:00), whose own date, 2027-06-16, is after 2027-06-15
-          through the amount
-          observed at book.txt:5:45
-
-    contract late_cutoff: REJECTED
-
-      2027-06-15  Bank pays Client USD Fix(2027-06-16)
-        at book.txt:6:24
-        cutoff on 2027-06-16 at 00:00
-        error: depends on Fix on 2027-06-16 (published 2027-06-16 at 00:00), whose own date, 2027-06-16, is after 2027-06-15
-          through the amount
-          observed at book.txt:6:45
-
-    contract same_day: accepted
-    1 accepted, 2 rejected
-
-    `
-  expect_result(input, CommandResult { exit_code: 1, stdout: expected }, "--brief")
-}
-
-test "choices in two zones are compared and shown in UTC" with scenarios {
-  input = `
-    currency USD modified following NewYork cutoff at 14:00
-    contract two_cuts {
-      Client chooses on 2027-06-15 at 15:00 UTC+09:00 {
-        extend {
-          Client chooses on 2027-06-15 at 10:00 UTC-04:00 {
-            exercise { Bank pays Client USD 100 on 2027-06-15 }
-            lapse {}
-          }
-        }
-        lapse {}
-      }
-    }
-    `
-  expected = `
-    contract two_cuts: accepted
-
-      2027-06-15  Client chooses at 06:00
-        at book.txt:3:3
-        needs nothing
-
-      2027-06-15  Client chooses at 14:00
-        at book.txt:5:7
-        needs the decision of Client on 2027-06-15 at 06:00, to be extend
-
-      2027-06-15  Bank pays Client USD 100
-        at book.txt:6:20
-        cutoff on 2027-06-15 at 14:00
-        amount known from the start
-        needs the decision of Client on 2027-06-15 at 06:00, to be extend
-        needs the decision of Client on 2027-06-15 at 14:00, to be exercise
-
-    1 accepted, 0 rejected
-
-    `
-  expect_result(input, CommandResult { stdout: expected })
 }
 
 fn lost_stop(place: Str, name: Str) -> Text {
