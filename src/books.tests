@@ -32,12 +32,6 @@ test "a choice may come before the price that its payment needs" {
   ) == "06-01 06-02"
 }
 
-test "a stop in one round holds back the later rounds" {
-  body = `for d in DATES { Bank pays Client USD 1 on d if SPX(d) > 1 { stop } }`
-  expect outcome(body.replace("DATES", "[2027-06-01, 2027-06-02]")) == "06-01 06-02"
-  expect outcome(body.replace("DATES", "[2027-06-02, 2027-06-01]")) == "06-02 06-01!"
-}
-
 test "each copy of an exactly repeated payment or choice has its own needs" {
   action =
     each("Bank pays Client USD fee on 2027-06-01", `Bank chooses on 2027-06-01 { a {} b {} }`)

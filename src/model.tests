@@ -4,10 +4,10 @@
 import ./books { read_book }
 import ./model/dates { Date, Refused }
 import ./model/expressions { Names, Need }
+import ./model/findings { plain_finding }
 import ./model/statements { Block, Declaration, Statement, any_file }
 import ./model/timings { When, time_words, without_timings }
 import ./reports { Reporter }
-import ./samples { plain_finding }
 import ./sources { Mistake, Source }
 import ./verdicts { Finding, Verdict, judge }
 

@@ -1,5 +1,6 @@
 import ./books { read_book }
-import ./samples { markets, plain_finding }
+import ./model/findings { plain_finding }
+import ./samples { markets }
 import ./verdicts { judge }
 
 // The paragraph about the last event of a contract.

@@ -3,10 +3,8 @@ import time
 import ./calendars { Calendar, ContractDate, Day }
 import ./formulas { Fact, Formulas, Id }
 import ./instants { Instant }
-import ./lateness { Backward }
 import ./sources { Place }
-import ./terms { Action, Event, Payment, Term }
-import ./verdicts { Finding }
+import ./terms { Action, Payment, Term }
 
 pub fn on(text: Str) -> Day {
   (time.Date.parse(text) else panic("not a date")).day_number()
@@ -35,21 +33,6 @@ pub fn observe(edit formulas: Formulas, day: Day, published: Instant? = none) ->
 
 pub fn compute(edit formulas: Formulas, operands: [Id]) -> Id {
   formulas.add(:computed(operands), nowhere)
-}
-
-// The slow way to judge an event, which keeps every late fact of every formula that it uses.
-pub fn plain_finding(formulas: Formulas, event: Event) -> Finding {
-  var sources = event.guards.list().map(guard => guard.test), backward = List<Backward>()
-  if event.action.act is :payment(payment) { sources.push(payment.amount) }
-  for source in sources {
-    for fact in formulas.facts_behind([source]) {
-      if formulas.fact(fact).stamp().misses(event.action.due()) {
-        backward.push(Backward { fact, source })
-      }
-    }
-  }
-
-  Finding { event, backward }
 }
 
 pub fn pay(amount: Id, day: Day) -> Term {
