@@ -207,40 +207,3 @@ test "the examples get the verdicts that they speak of" with scenarios {
     expect timings.ends_with("contract three_days_later: accepted\n1 accepted, 1 rejected\n")
   })
 }
-
-test "a late condition that every round repeats gives each error once" with scenarios {
-  input = `
-    currency USD
-    observable S
-
-    contract accumulator {
-      let dates = every 1 day from 2027-01-04 to 2027-01-06
-      for d in dates {
-        if max(S(dates)) > 120 { stop }
-        Client pays Bank USD 100 - S(d) on d
-      }
-    }
-    `
-  expected = `
-    contract accumulator: REJECTED
-
-      2027-01-04  Client pays Bank USD 100 - S(d)
-        at book.txt:8:5
-        error: depends on S on 2027-01-05, 1 day later
-          through the condition max(S(dates)) > 120, at book.txt:7:8
-          observed at book.txt:7:12
-        error: depends on S on 2027-01-06, 2 days later
-          through the condition max(S(dates)) > 120, at book.txt:7:8
-          observed at book.txt:7:12
-
-      2027-01-05  Client pays Bank USD 100 - S(d)
-        at book.txt:8:5
-        error: depends on S on 2027-01-06, 1 day later
-          through the condition max(S(dates)) > 120, at book.txt:7:8
-          observed at book.txt:7:12
-
-    0 accepted, 1 rejected
-
-    `
-  expect_result(input, CommandResult { exit_code: 1, stdout: expected }, "--brief")
-}

@@ -1,18 +1,38 @@
+// What a paragraph says, then the order of its lines, and last the errors that are repeated.
+import server/scenarios { CommandResult }
 import ./books { read_book }
+import ./main { expect_result }
 import ./model/findings { plain_finding }
 import ./samples { markets }
-import ./verdicts { judge }
+import ./verdicts { Verdict, judge }
 
-// The paragraph about the last event of a contract.
-fn last_paragraph(body: Str, is_brief: Bool = false) -> List<Text> {
+// Each finding of the text's contract, with its paragraph, which has to be the slow model's too.
+fn paragraphs(text: Str, is_brief: Bool) -> List<(Finding, Text)> {
   sources = [
     Source { name: "markets", text: "{markets} observable CPI published 6 weeks later" },
-    Source { name: "c", text: "contract c \{\n{body}\n}" },
+    Source { name: "c", text },
   ]
   book = read_book(sources.map(source => source.text[..]))
-  finding = judge(book.formulas, book.contracts[0].term).findings.last() else panic("no events")
-  text = Reporter { sources, formulas: book.formulas }.finding(finding, is_brief)
-  text.trim().lines().map(line => Text(line.trim()))
+  reporter = Reporter { sources, formulas: book.formulas }
+  judge(book.formulas, book.contracts[0].term).findings.map(finding => {
+    paragraph = reporter.finding(finding, is_brief)
+    expect paragraph == reporter.finding(plain_finding(book.formulas, finding.event), is_brief)
+    (finding, paragraph)
+  })
+}
+
+// The same in brief, for a contract that has to be rejected.
+fn rejected_paragraphs(text: Str) -> List<(Finding, Text)> {
+  found = paragraphs(text, is_brief: true)
+  expect not Verdict { findings: found.map(((finding, _)) => finding) }.is_accepted()
+  found
+}
+
+// The lines about the last event of a contract.
+fn last_paragraph(body: Str, is_brief: Bool = false) -> List<Text> {
+  found = paragraphs("contract c \{\n{body}\n}", is_brief)
+  (_, paragraph) = found.last() else panic("no events")
+  paragraph.trim().lines().map(line => Text(line.trim()))
 }
 
 test "a fixed payment needs nothing" {
@@ -75,6 +95,68 @@ test "a backward dependency says how it arises" {
   ]
 }
 
+test "needs and errors are in the order of their dates, and not of their arrivals" {
+  body = "Bank pays Client USD SPX(2027-06-02) / CPI(2027-05-01) on 2027-06-01"
+  expect last_paragraph(body).filter(line => line.contains(" on ")) == [
+    "amount known on 2027-06-12",
+    "needs CPI on 2027-05-01 (published 2027-06-12), for the amount",
+    "needs SPX on 2027-06-02, for the amount",
+    "error: depends on CPI on 2027-05-01 (published 2027-06-12), 11 days later",
+    "error: depends on SPX on 2027-06-02, 1 day later",
+  ]
+}
+
+test "a choice and its decision are shown with their time" {
+  body = `
+    Bank chooses on 2027-06-01 { call { stop } keep {} }
+    Bank chooses on 2027-06-01 at 09:05 { call { stop } wait {} }
+    Client chooses on 2027-06-01 at 15:00 { lapse {} exercise {} }
+    `
+  expect last_paragraph(body) == [
+    "2027-06-01  Client chooses at 15:00",
+    "at c:4:1",
+    "needs the decision of Bank on 2027-06-01 at 09:05, to be wait",
+    "needs the decision of Bank on 2027-06-01, to be keep",
+    "error: depends on the decision of Bank on 2027-06-01, later that day",
+    "decided at c:2:1",
+  ]
+}
+
+test "a choice and its decision are listed by their date and time in UTC" {
+  body = `
+    Bank chooses on 2027-06-01 at 22:00 UTC-04:00 { call { stop } a {} }
+    Bank chooses on 2027-06-02 at 08:00 UTC+09:00 { call { stop } c {} }
+    Bank chooses on 2027-06-01 { call { stop } b {} }
+    Client chooses on 2027-06-01 at 08:00 UTC+09:00 { lapse {} exercise {} }
+    `
+  expect last_paragraph(body) == [
+    "2027-05-31  Client chooses at 23:00",
+    "at c:5:1",
+    "needs the decision of Bank on 2027-06-01 at 23:00, to be c",
+    "needs the decision of Bank on 2027-06-01, to be b",
+    "needs the decision of Bank on 2027-06-02 at 02:00, to be a",
+    "error: depends on the decision of Bank on 2027-06-01 at 23:00, 1 day later",
+    "decided at c:3:1",
+    "error: depends on the decision of Bank on 2027-06-01, 1 day later",
+    "decided at c:4:1",
+    "error: depends on the decision of Bank on 2027-06-02 at 02:00, 2 days later",
+    "decided at c:2:1",
+  ]
+}
+
+test "errors are in the order of their observations, whichever round uses one first" {
+  text = `
+    let close(S) = S(2027-06-02)
+    let x0 = close(SPX)  let x1 = close(FTSE)  let x2 = close(SPX)
+    contract c {
+      for x in [ITEMS] { if x > 1 { stop } }
+      if x0 > 2 { stop }
+      Bank pays Client USD 1 on 2027-06-01
+    }
+    `
+  _ = rejected_paragraphs(text.replace("ITEMS", "x{each(0..3)}, x{each(0..3)}, x{each(0..3)}"))
+}
+
 test "a late observation that's made in every round is reported once" {
   amount = "average([SPX(d) / SPX(2027-06-02) for d in [2027-01-04, 2027-01-05]])"
   expect last_paragraph("Bank pays Client USD {amount} on 2027-06-01", is_brief: true)[2..] == [
@@ -82,6 +164,43 @@ test "a late observation that's made in every round is reported once" {
     "through the amount",
     "observed at c:2:40",
   ]
+}
+
+test "a late condition that every round repeats gives each error once" with scenarios {
+  input = `
+    currency USD
+    observable S
+
+    contract accumulator {
+      let dates = every 1 day from 2027-01-04 to 2027-01-06
+      for d in dates {
+        if max(S(dates)) > 120 { stop }
+        Client pays Bank USD 100 - S(d) on d
+      }
+    }
+    `
+  expected = `
+    contract accumulator: REJECTED
+
+      2027-01-04  Client pays Bank USD 100 - S(d)
+        at book.txt:8:5
+        error: depends on S on 2027-01-05, 1 day later
+          through the condition max(S(dates)) > 120, at book.txt:7:8
+          observed at book.txt:7:12
+        error: depends on S on 2027-01-06, 2 days later
+          through the condition max(S(dates)) > 120, at book.txt:7:8
+          observed at book.txt:7:12
+
+      2027-01-05  Client pays Bank USD 100 - S(d)
+        at book.txt:8:5
+        error: depends on S on 2027-01-06, 1 day later
+          through the condition max(S(dates)) > 120, at book.txt:7:8
+          observed at book.txt:7:12
+
+    0 accepted, 1 rejected
+
+    `
+  expect_result(input, CommandResult { exit_code: 1, stdout: expected }, "--brief")
 }
 
 test "an error that rounds repeat is kept only a few times, and is shown as if all were kept" {
@@ -106,84 +225,8 @@ test "an error that rounds repeat is kept only a few times, and is shown as if a
     let is_out = high > 1
     contract c { for d in dates { for S in [SPX, FTSE] { ROUND } } }
     `
-  for (finding, paragraph) in compared_with_plain(text.replace("ROUND", round)) {
+  for (finding, paragraph) in rejected_paragraphs(text.replace("ROUND", round)) {
     // There may be one for each loop or block around the payment.
     expect finding.backward.size <= 3 * paragraph.count("error: ")
   }
-}
-
-test "errors are in the order of their observations, whichever round uses one first" {
-  text = `
-    let close(S) = S(2027-06-02)
-    let x0 = close(SPX)  let x1 = close(FTSE)  let x2 = close(SPX)
-    contract c {
-      for x in [ITEMS] { if x > 1 { stop } }
-      if x0 > 2 { stop }
-      Bank pays Client USD 1 on 2027-06-01
-    }
-    `
-  _ = compared_with_plain(text.replace("ITEMS", "x{each(0..3)}, x{each(0..3)}, x{each(0..3)}"))
-}
-
-// Each finding of a rejected contract, with its paragraph, which has to be the slow way's too.
-fn compared_with_plain(text: Str) -> List<(Finding, Text)> {
-  sources = [Source { name: "markets", text: markets }, Source { name: "c", text }]
-  book = read_book([markets, text])
-  reporter = Reporter { sources, formulas: book.formulas }
-  verdict = judge(book.formulas, book.contracts[0].term)
-  expect not verdict.is_accepted()
-  verdict.findings.map(finding => {
-    paragraph = reporter.finding(finding, true)
-    expect paragraph == reporter.finding(plain_finding(book.formulas, finding.event), true)
-    (finding, paragraph)
-  })
-}
-
-test "a choice and its decision are shown with their time" {
-  body = `
-    Bank chooses on 2027-06-01 { call { stop } keep {} }
-    Bank chooses on 2027-06-01 at 09:05 { call { stop } wait {} }
-    Client chooses on 2027-06-01 at 15:00 { lapse {} exercise {} }
-    `
-  expect last_paragraph(body) == [
-    "2027-06-01  Client chooses at 15:00",
-    "at c:4:1",
-    "needs the decision of Bank on 2027-06-01 at 09:05, to be wait",
-    "needs the decision of Bank on 2027-06-01, to be keep",
-    "error: depends on the decision of Bank on 2027-06-01, later that day",
-    "decided at c:2:1",
-  ]
-}
-
-test "needs and errors are in the order of their dates, and not of their arrivals" {
-  body = "Bank pays Client USD SPX(2027-06-02) / CPI(2027-05-01) on 2027-06-01"
-  expect last_paragraph(body).filter(line => line.contains(" on ")) == [
-    "amount known on 2027-06-12",
-    "needs CPI on 2027-05-01 (published 2027-06-12), for the amount",
-    "needs SPX on 2027-06-02, for the amount",
-    "error: depends on CPI on 2027-05-01 (published 2027-06-12), 11 days later",
-    "error: depends on SPX on 2027-06-02, 1 day later",
-  ]
-}
-
-test "a choice and its decision are listed by their date and time in UTC" {
-  body = `
-    Bank chooses on 2027-06-01 at 22:00 UTC-04:00 { call { stop } a {} }
-    Bank chooses on 2027-06-02 at 08:00 UTC+09:00 { call { stop } c {} }
-    Bank chooses on 2027-06-01 { call { stop } b {} }
-    Client chooses on 2027-06-01 at 08:00 UTC+09:00 { lapse {} exercise {} }
-    `
-  expect last_paragraph(body) == [
-    "2027-05-31  Client chooses at 23:00",
-    "at c:5:1",
-    "needs the decision of Bank on 2027-06-01 at 23:00, to be c",
-    "needs the decision of Bank on 2027-06-01, to be b",
-    "needs the decision of Bank on 2027-06-02 at 02:00, to be a",
-    "error: depends on the decision of Bank on 2027-06-01 at 23:00, 1 day later",
-    "decided at c:3:1",
-    "error: depends on the decision of Bank on 2027-06-01, 1 day later",
-    "decided at c:4:1",
-    "error: depends on the decision of Bank on 2027-06-02 at 02:00, 2 days later",
-    "decided at c:2:1",
-  ]
 }
