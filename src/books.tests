@@ -1,3 +1,5 @@
+import server/scenarios { CommandResult }
+import ./main { expect_result }
 import ./outcomes { outcome, outcome_of_file }
 
 test "a holiday can move a payment before its price, or the price after its payment" {
@@ -132,6 +134,39 @@ test "a local name that hides a top-level one doesn't reach into a function or a
     include settle
     `
   expect outcome_of_file("{definitions} contract c \{ {body} }") == "06-01! 06-02 06-03"
+}
+
+test "a contract is judged by its local date, and a shared function by the top-level one"
+    with scenarios {
+  input = `
+    currency USD
+    observable S
+
+    let expiry = 2027-01-04
+    let payoff(k) = S(expiry) - k
+    contract shared {
+      let expiry = 2027-06-17
+      Bank pays Client USD payoff(100) on 2027-06-15
+    }
+    contract local {
+      let expiry = 2027-06-17
+      Bank pays Client USD S(expiry) - 100 on 2027-06-15
+    }
+    `
+  expected = `
+    contract shared: accepted
+    contract local: REJECTED
+
+      2027-06-15  Bank pays Client USD S(expiry) - 100
+        at book.txt:12:3
+        error: depends on S on 2027-06-17, 2 days later
+          through the amount
+          observed at book.txt:12:24
+
+    1 accepted, 1 rejected
+
+    `
+  expect_result(input, CommandResult { exit_code: 1, stdout: expected }, "-b")
 }
 
 const early_average = "Bank pays Client USD average(SPX([2027-01-04, 2027-12-01])) on 2027-03-02"

@@ -109,6 +109,37 @@ test "accepted contracts exit with 0, and may come from standard input" with sce
   })
 }
 
+test "markets need a contract, and move its dates after its own adjustment" with scenarios {
+  declarations = `
+    currency USD following London & NewYork
+    observable FTSE preceding London
+    `
+  input = `
+    contract twice_moved {
+      let close = FTSE(2027-03-26)
+      if close > 8000 {
+        Bank pays Client USD close on 2027-03-26 following NewYork
+      }
+    }
+    `
+  expected = `
+    contract twice_moved: accepted
+
+      2027-03-30  Bank pays Client USD FTSE(2027-03-25)
+        at -:4:5, moved from 2027-03-26 by following NewYork, moved from 2027-03-29 by following London & NewYork
+        amount known on 2027-03-25
+        needs FTSE on 2027-03-25, for the amount and a condition
+
+    1 accepted, 0 rejected
+
+    `
+  with_tool(() => {
+    write_file("markets.txt", "{calendars_and_parties}\n{declarations}")
+    expect run_command("markets.txt") == refusal("foresight: there's no contract to check")
+    expect run_command("markets.txt -", input: input) == CommandResult { stdout: expected }
+  })
+}
+
 test "every expression can be listed with the date on which it's known" with scenarios {
   input = `
     let mean = average(FTSE([2027-03-26, 2027-03-25]))

@@ -122,6 +122,46 @@ test "a choice and its decision are shown with their time" {
   ]
 }
 
+test "one day's decisions are needed by their times, but their errors are as written"
+    with scenarios {
+  input = `
+    currency USD
+    observable S
+
+    contract one_day {
+      Bank chooses on 2027-06-15 { call { stop } keep {} }
+      Bank chooses on 2027-06-15 at 16:00 { call { stop } wait {} }
+      Client chooses on 2027-06-15 at 09:00 { exercise {} lapse {} }
+    }
+    `
+  expected = `
+    contract one_day: REJECTED
+
+      2027-06-15  Bank chooses
+        at book.txt:5:3
+        needs nothing
+
+      2027-06-15  Bank chooses at 16:00
+        at book.txt:6:3
+        needs the decision of Bank on 2027-06-15, to be keep
+        error: depends on the decision of Bank on 2027-06-15, later that day
+          decided at book.txt:5:3
+
+      2027-06-15  Client chooses at 09:00
+        at book.txt:7:3
+        needs the decision of Bank on 2027-06-15 at 16:00, to be wait
+        needs the decision of Bank on 2027-06-15, to be keep
+        error: depends on the decision of Bank on 2027-06-15, later that day
+          decided at book.txt:5:3
+        error: depends on the decision of Bank on 2027-06-15 at 16:00, later that day
+          decided at book.txt:6:3
+
+    0 accepted, 1 rejected
+
+    `
+  expect_result(input, CommandResult { exit_code: 1, stdout: expected })
+}
+
 test "a choice and its decision are listed by their date and time in UTC" {
   body = `
     Bank chooses on 2027-06-01 at 22:00 UTC-04:00 { call { stop } a {} }

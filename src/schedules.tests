@@ -1,3 +1,5 @@
+import server/scenarios { CommandResult }
+import ./main { expect_result }
 import ./calendars { Uncovered }
 import ./samples { london, on }
 
@@ -41,4 +43,33 @@ test "a schedule in business days has only business days" {
   expect dates(london_days(1), "2027-03-24", "2027-03-30") == "2027-03-24 2027-03-25 2027-03-30"
   expect dates(london_days(2), "2027-03-27", "2027-04-04") == "2027-03-30 2027-04-01"
   expect dates(london_days(1), "2027-03-26", "2027-03-29") == ""
+}
+
+test "an average of quarter ends waits for the last day of its last month" with scenarios {
+  input = `
+    currency USD
+    observable S
+
+    let ends = (every 3 months from 2027-10-01 to 2028-04-01) - 1 day
+    contract asian {
+      Bank pays Client USD average(S(ends)) on 2028-03-30
+    }
+    `
+  expected = `
+    contract asian: REJECTED
+
+      2028-03-30  Bank pays Client USD average(S(ends))
+        at book.txt:6:3
+        amount known on 2028-03-31
+        needs S on 2027-09-30, for the amount
+        needs S on 2027-12-31, for the amount
+        needs S on 2028-03-31, for the amount
+        error: depends on S on 2028-03-31, 1 day later
+          through the amount
+          observed at book.txt:6:32
+
+    0 accepted, 1 rejected
+
+    `
+  expect_result(input, CommandResult { exit_code: 1, stdout: expected })
 }

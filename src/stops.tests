@@ -197,3 +197,39 @@ test "a stop is allowed beside a payment or a choice, or where it isn't included
     `
   expect_result(input, CommandResult { exit_code: 0, stdout: expected })
 }
+
+test "a knock-out that pays a rebate isn't refused, and stops nothing outside itself"
+    with scenarios {
+  input = `
+    currency USD
+    observable S
+
+    template ko(d) {
+      if S(d) > 120 {
+        Bank pays Client USD 2 on d
+        stop
+      }
+    }
+    contract rebate {
+      include ko(2027-12-15)
+      Bank pays Client USD 1 on 2027-06-15
+    }
+    `
+  expected = `
+    contract rebate: accepted
+
+      2027-12-15  Bank pays Client USD 2
+        at book.txt:6:5
+        amount known from the start
+        needs S on 2027-12-15, for a condition
+
+      2027-06-15  Bank pays Client USD 1
+        at book.txt:12:3
+        amount known from the start
+        needs nothing
+
+    1 accepted, 0 rejected
+
+    `
+  expect_result(input, CommandResult { stdout: expected })
+}

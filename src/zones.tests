@@ -231,6 +231,31 @@ test "a choice's zone may make a need late, but excuses none that has a later da
   expect outcome("if SPX(2027-06-01) > 1 \{ {tokyo} } else \{ {new_york} }") == "06-02! 06-01"
 }
 
+test "a decision that comes in time but has a later date is shown with both own dates"
+    with scenarios {
+  input = `
+    currency USD
+    observable S
+
+    contract two_desks {
+      Client chooses on 2027-06-16 at 08:00 UTC+09:00 { cancel { stop } keep {} }
+      Bank chooses on 2027-06-15 at 21:00 UTC-04:00 { call {} wait {} }
+    }
+    `
+  expected = `
+    contract two_desks: REJECTED
+
+      2027-06-16  Bank chooses at 01:00
+        at book.txt:6:3
+        error: depends on the decision of Client on 2027-06-15 at 23:00, whose own date, 2027-06-16, is after 2027-06-15
+          decided at book.txt:5:3
+
+    0 accepted, 1 rejected
+
+    `
+  expect_result(input, CommandResult { exit_code: 1, stdout: expected }, "--brief")
+}
+
 test "zones run from UTC-12:00 to UTC+14:00" with scenarios {
   input = `
     observable Tide published at 14:00 UTC+14:00
