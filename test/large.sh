@@ -1,6 +1,7 @@
 #!/bin/sh
 # Runs the built program, $PROGRAM, on inputs that are large, long or deep.
 set -eu
+. "$(dirname "$0")/helpers.sh"
 
 cat > markets <<'END'
 calendar C from 2000-01-01 to 2100-12-31 { weekend saturday, sunday }
@@ -9,27 +10,14 @@ currency USD following C
 observable S following C
 END
 
-# Checks the file called input, and compares the exit code and the number of lines with some text.
-expect() {
-  expected_code=$1 expected_count=$2 text=$3
-  shift 3
-  code=0
-  "$PROGRAM" "$@" markets input > out 2>&1 || code=$?
-  count=$(grep -cF -- "$text" out || true)
-  if [ "$code" != "$expected_code" ] || [ "$count" != "$expected_count" ]; then
-    echo "expected code $expected_code and $expected_count of '$text', but got $code and $count"
-    head -n 5 out
-    exit 1
-  fi
-}
-
 # A book of 10,000 ten-year swaps.
 awk 'BEGIN {
   print "template swap { for s, e in periods(every 3 months from 2027-01-15 to 2037-01-15) {"
   print "  A pays B USD S(s) * days(s, e) on e  B pays A USD 1 on e } }"
   for (i = 0; i < 10000; i++) print "contract c" i " { include swap }"
 }' > input
-expect 0 400000 'needs S on'
+expect_exit 0 "$PROGRAM" markets input
+expect_lines out 400000 'needs S on'
 
 # The same with timings, and with each rate fixed on the day that it's paid.
 awk 'BEGIN {
@@ -39,12 +27,14 @@ awk 'BEGIN {
   print "  A pays B JPY R(e) * days(s, e) on e  B pays A JPY 1 on e } }"
   for (i = 0; i < 10000; i++) print "contract c" i " { include swap }"
 }' > input
-expect 1 400000 'error: depends on R on' --brief
+expect_exit 1 "$PROGRAM" --brief markets input
+expect_lines out 400000 'error: depends on R on'
 
 # And with zones, which move each arrival and each deadline into another day.
 sed 's/13:00/& UTC+14:00/; s/06:00/& UTC+09:00/' input > zoned
 mv zoned input
-expect 1 400000 ' at 23:00), ' --brief
+expect_exit 1 "$PROGRAM" --brief markets input
+expect_lines out 400000 ' at 23:00), '
 
 # Thirty years of daily choices, each of which depends on all those before it.
 cat > input <<'END'
@@ -55,7 +45,8 @@ contract american {
   B pays A USD 1 on 2056-12-29
 }
 END
-expect 1 1 'error: depends on the decision of A on 2057-01-01' --brief
+expect_exit 1 "$PROGRAM" --brief markets input
+expect_lines out 1 'error: depends on the decision of A on 2057-01-01'
 
 # Written out in full, this amount would have 2^100000 terms.
 awk 'BEGIN {
@@ -63,11 +54,14 @@ awk 'BEGIN {
   for (i = 0; i < 100000; i++) print "let x" i + 1 " = x" i " + x" i
   print "contract c { A pays B USD x100000 on 2027-01-04 }"
 }' > input
-expect 1 1 'error: depends on S on 2027-01-05'
+expect_exit 1 "$PROGRAM" markets input
+expect_lines out 1 'error: depends on S on 2027-01-05'
 
 # Recursion is refused before the stack runs out.
 echo 'let f(x) = max([f(y) for y in [x]])  let z = f(1)' > input
-expect 2 1 'uses itself'
+expect_exit 2 "$PROGRAM" markets input
+expect_lines err 1 'uses itself'
 echo 'template t { for x in [1] { A chooses on 2027-01-04 { a { include t } b {} } } }
 contract c { include t }' > input
-expect 2 1 'uses itself'
+expect_exit 2 "$PROGRAM" markets input
+expect_lines err 1 'uses itself'
