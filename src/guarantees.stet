@@ -7,9 +7,10 @@ import ./instants { Instant, Stamp }
 import ./meanings { Meaning, builtin_meaning, market_day, observation, observed, publication }
 import ./plans { Plan, plan_of }
 import ./readings { reading_of }
-import ./terms { Action, Term, contains, decides_stop, governs, may_stop, must_stop }
+import ./terms { Action, Term, contains, may_stop, must_stop }
 import ./values { Market }
 import ./verdicts { depends_backward, judge }
+import ./ways { decides_stop, governs }
 
 part guarantees/untimed
 

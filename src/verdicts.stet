@@ -1,10 +1,8 @@
 // What each payment and choice needs, and whether any of that comes too late.
 import ./formulas { Formulas, Id }
 import ./lateness { Backward, backward_in_tests, late_facts }
-import ./terms {
-  Action, Event, Outline, Term, actions_in, allows_arm, can_occur_without, contains, governs,
-  is_on_one_side, lists_action, lists_guard,
-}
+import ./terms { Action, Event, Outline, Term, actions_in, contains, lists_action, lists_guard }
+import ./ways { allows_arm, can_occur_without, governs, is_on_one_side }
 
 pub fn amount_of(action: Action) -> Id? {
   match action.act {

@@ -4,11 +4,9 @@
 // for a fact to affect a payment, these claims would be false.
 import ./formulas { Formulas, Id }
 import ./instants { Instant }
-import ./terms {
-  Action, Term, allows_arm, branches_on, contains, decides_stop, governs, may_stop, must_stop,
-  needs_other_arm,
-}
+import ./terms { Action, Term, contains, may_stop, must_stop }
 import ./verdicts { amount_of, depends, judge }
+import ./ways { allows_arm, branches_on, decides_stop, governs, needs_other_arm }
 
 // One way that things may turn out: a value for each formula. A test's value is the arm it picks.
 pub spec data World { values: List<Int> }
