@@ -3,7 +3,7 @@ import ./deadlines { Deadlines }
 import ./formulas { Formulas, Id, Node, is_by, known_with_last_fact }
 import ./instants { Stamp }
 import ./sources { Place }
-import ./terms { Span, covers }
+import ./spans { Span, covers }
 
 // A fact that misses the deadline or the date of an event that needs it, and the amount or the test
 // that reads it.

@@ -1,6 +1,7 @@
 // Short answers about a piece of text, for tests that don't need a whole report.
 import ./books { read_book }
 import ./calendars { date_of }
+import ./outlines { outline_of }
 import ./samples { markets }
 import ./sources { Mistake }
 import ./verdicts { judge }
@@ -31,5 +32,5 @@ pub fn arrival(words: Str, names: Str = "") -> Text {
 pub fn deadline(words: Str) -> Text {
   text = "currency CHF, JPY {words} contract c \{ Bank pays Client JPY 1 on 2027-03-26 }"
   book = read_book([markets, text]) catch Mistake(e) { return e.message }
-  "{book.contracts[0].term.outline().events[0].action.deadline()}"
+  "{outline_of(book.contracts[0].term).events[0].action.deadline()}"
 }

@@ -1,6 +1,6 @@
 // What each of an event's needs is for.
 import ./formulas { Formulas, Id, Need }
-import ./terms { Guard }
+import ./guards { Guard }
 import ./verdicts { Needs }
 
 pub type Use = amount | condition | both

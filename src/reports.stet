@@ -3,9 +3,10 @@ import ./calendars { ContractDate, Day, date_of }
 import ./formulas { Fact, Formulas, Id, Known, Need }
 import ./instants { at_time }
 import ./lateness { Backward }
+import ./outlines { Event }
 import ./purposes { Use, decision_guards, observation_uses }
 import ./sources { Place, Source }
-import ./terms { Action, Event }
+import ./terms { Action }
 import ./verdicts { Finding, amount_of, needs }
 
 pub data Reporter { sources: [Source], formulas: read Formulas }

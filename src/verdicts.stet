@@ -1,7 +1,8 @@
 // What each payment and choice needs, and whether any of that comes too late.
 import ./formulas { Formulas, Id }
 import ./lateness { Backward, backward_in_tests, late_facts }
-import ./terms { Action, Event, Outline, Term, actions_in, contains, lists_action, lists_guard }
+import ./outlines { Event, Outline, lists_action, lists_guard, outline_of }
+import ./terms { Action, Term, actions_in, contains }
 import ./ways { allows_arm, can_occur_without, governs, is_on_one_side }
 
 pub fn amount_of(action: Action) -> Id? {
@@ -148,7 +149,7 @@ pub fn judge(formulas: Formulas, term: Term) -> Verdict {
     every fact: Id { not depends_backward(formulas, term, action, fact) }
   }
 
-  Verdict { findings: findings_of(formulas, term.outline()) }
+  Verdict { findings: findings_of(formulas, outline_of(term)) }
 }
 
 fn findings_of(formulas: Formulas, outline: Outline) -> List<Finding> {

@@ -1,7 +1,7 @@
 // The slow way to judge an event, which keeps every late fact of every formula that it uses.
 import ../formulas { Formulas }
 import ../lateness { Backward }
-import ../terms { Event }
+import ../outlines { Event }
 import ../verdicts { Finding }
 
 pub fn plain_finding(formulas: Formulas, event: Event) -> Finding {

@@ -2,6 +2,7 @@
 import random { Rng }
 import ../books { Book, read_book }
 import ../calendars { date_of }
+import ../outlines { outline_of }
 import ../reports { Reporter }
 import ../sources { Mistake, Source }
 import ../verdicts { judge, needs }
@@ -278,7 +279,7 @@ test "an amount has the model's observations, and is shown as it's written" (see
   }
 
   book = read_book([text])
-  found = needs(book.formulas, book.contracts[0].term.outline().events[0]).for_amount.map(id => {
+  found = needs(book.formulas, outline_of(book.contracts[0].term).events[0]).for_amount.map(id => {
     fact = book.formulas.fact(id)
     :observation(name, _) = fact.subject else panic("there's no choice")
     "{name} {date_of(fact.date.day)} {fact.arrival()}"

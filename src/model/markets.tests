@@ -2,6 +2,7 @@
 import random { Rng }
 import ../books { read_book }
 import ../calendars { date_of }
+import ../outlines { outline_of }
 import ../sources { Mistake }
 import ./dates { Calendar, Date, Refused, Rule, Unit, schedule }
 
@@ -89,6 +90,6 @@ test "a schedule that's adjusted and shifted has the model's dates" (seed: Int) 
     return
   }
 
-  events = read_book([text]).contracts[0].term.outline().events
+  events = outline_of(read_book([text]).contracts[0].term).events
   expect events.map(event => "{date_of(event.action.date.day)}") == expected
 }

@@ -4,8 +4,7 @@ const nothing: Term = :sequence([])
 
 // The guards of each event from the outermost in, as a test's number and its arm.
 fn guards_in(terms: [Term]) -> List<Text> {
-  Term.sequence(terms)
-    .outline().events
+  outline_of(:sequence(terms)).events
     .map(event => event.guards.list().reversed().map(guard => shown(guard)).join(" "))
 }
 
