@@ -94,20 +94,8 @@ pub fn Guards.add_all(edit self, inner: [Guard]) {
   for guard in inner { self = :link(guard, Frozen.of(self)) }
 }
 
-// Whether these are the guards that whatever follows the term is under.
-pub spec fn are_after(guards: [Guard], term: Term) -> Bool {
-  every test: Id {
-    guards.any(guard => guard.test == test) == decides_stop(term, test)
-      and (every arm: Size {
-        guards.all(guard => guard.allows(test, arm)) == not needs_other_arm(term, test, arm)
-      })
-      and (not is_on_one_side(term, test)
-        or guards.any(guard => guard.must_reach(test)) == is_in_the_way(term, test))
-  }
-}
-
-// The same for several terms, each taken by itself.
-pub spec fn are_after_each(guards: [Guard], terms: [Term]) -> Bool {
+// Whether these are the guards that the terms, each taken by itself, put on whatever follows them.
+pub spec fn are_after(guards: [Guard], terms: [Term]) -> Bool {
   every test: Id {
     guards.any(guard => guard.test == test) == (any term in terms { decides_stop(term, test) })
       and (every arm: Size {
@@ -122,9 +110,9 @@ pub spec fn are_after_each(guards: [Guard], terms: [Term]) -> Bool {
 
 // The guards after a term, given those after its parts.
 pub fn guards_after(term: Term, take inner: List<Guard>) -> List<Guard> {
-  proved require if term is :sequence(terms) | :branch(_, terms) { are_after_each(inner, terms) }
+  proved require if term is :sequence(terms) | :branch(_, terms) { are_after(inner, terms) }
 
-  claim are_after(result, term)
+  claim are_after(result, [term])
 
   if term.stopping() is not :sometimes { return [] }
   :branch(test, arms) = term else return inner

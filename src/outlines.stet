@@ -1,7 +1,7 @@
 // Walks a term, to list its payments and choices with the tests that govern each one.
 import ./formulas { Id }
-import ./guards { Guard, Guards, are_after, are_after_each, guards_after }
-import ./spans { Span, add_spans, covers, has_started }
+import ./guards { Guard, Guards, are_after, guards_after }
+import ./spans { OpenSpan, Span, close_spans, covers, has_opened }
 import ./terms { Action, Term, actions_in, contains }
 import ./ways {
   allows_arm, can_occur_without, decides_stop, governs, is_in_the_way, is_on_one_side,
@@ -70,18 +70,19 @@ pub fn outline_of(term: Term) -> Outline {
 }
 
 // Whether the spans that were added cover just the events from `first` on, and have the tests of
-// their guards, apart from the outer ones.
+// their guards, apart from the outer ones and those whose spans are still open.
 spec fn are_spanned(
   events: [Event],
   first: Int,
   outer: Guards,
+  open: [OpenSpan],
   before: [Span],
   spans: [Span],
 ) -> Bool {
   every number: Size {
     every test: Id {
       if first <= number < events.size {
-        (covers(spans, test, number) or outer.has_test(test))
+        (covers(spans, test, number) or outer.has_test(test) or has_opened(open, test, number))
           == (covers(before, test, number) or events[number].guards.has_test(test))
       } else {
         covers(spans, test, number) == covers(before, test, number)
@@ -97,7 +98,7 @@ fn add_events(
   edit events: List<Event>,
   edit spans: List<Span>,
 ) -> List<Guard> {
-  claim are_after(result, term)
+  claim are_after(result, [term])
   claim every action: Action {
     lists_action(events, action) == (lists_action(old events, action) or contains(term, action))
   }
@@ -135,7 +136,7 @@ fn add_events(
     == (old events).map(event => event.action) + actions_in(term)
 
   claim (old events).is_prefix_of(events)
-  claim are_spanned(events, (old events).size, guards, old spans, spans)
+  claim are_spanned(events, (old events).size, guards, [], old spans, spans)
 
   first = events.size
   var after_parts = List<Guard>()
@@ -144,6 +145,7 @@ fn add_events(
     :stop => {}
     :included(inner) => _ = add_events(inner, guards, edit events, edit spans)
     :branch(test, arms) => {
+      open = [OpenSpan { test, first }]
       for at, arm in arms {
         invariant every action: Action {
           every other: Id {
@@ -183,27 +185,17 @@ fn add_events(
         invariant events.map(event => event.action)
           == (old events).map(event => event.action) + arms[..at].flat_map(done => actions_in(done))
 
-        invariant every number: Size {
-          every other: Id {
-            if first <= number < events.size {
-              (covers(spans, other, number) or guards.has_test(other) or other == test)
-                == (covers(old spans, other, number) or events[number].guards.has_test(other))
-            } else {
-              covers(spans, other, number) == covers(old spans, other, number)
-            }
-          }
-        }
-
-        invariant are_after_each(after_parts, arms[..at])
+        invariant are_spanned(events, first, guards, open, old spans, spans)
+        invariant are_after(after_parts, arms[..at])
 
         inside: Guards = :link(Guard { test, arm: at }, Frozen.of(guards))
         after_parts.append(add_events(arm, inside, edit events, edit spans))
       }
 
-      add_spans([(test, first)], events.size, edit spans)
+      close_spans(open, events.size, edit spans)
     }
     :sequence(terms) => {
-      var current = guards, starts = List<(Id, Size)>()
+      var current = guards, open = List<OpenSpan>()
       for at, inner in terms {
         invariant every test: Id {
           current.has_test(test)
@@ -270,34 +262,21 @@ fn add_events(
           == (old events).map(event => event.action)
             + terms[..at].flat_map(done => actions_in(done))
 
-        invariant every start in starts { first <= start.1 <= events.size }
+        invariant every span in open { first <= span.first <= events.size }
         invariant every test: Id {
-          current.has_test(test)
-            == (guards.has_test(test) or has_started(starts, test, events.size))
+          current.has_test(test) == (guards.has_test(test) or has_opened(open, test, events.size))
         }
 
-        invariant every number: Size {
-          every test: Id {
-            if first <= number < events.size {
-              (covers(spans, test, number)
-                  or guards.has_test(test)
-                  or has_started(starts, test, number))
-                == (covers(old spans, test, number) or events[number].guards.has_test(test))
-            } else {
-              covers(spans, test, number) == covers(old spans, test, number)
-            }
-          }
-        }
-
-        invariant are_after_each(after_parts, terms[..at])
+        invariant are_spanned(events, first, guards, open, old spans, spans)
+        invariant are_after(after_parts, terms[..at])
 
         added = add_events(inner, current, edit events, edit spans)
         current.add_all(added)
-        starts.append(added.map(guard => (guard.test, events.size)))
+        open.append(added.map(guard => OpenSpan { test: guard.test, first: events.size }))
         after_parts.append(added)
       }
 
-      add_spans(starts, events.size, edit spans)
+      close_spans(open, events.size, edit spans)
     }
   }
 

@@ -8,20 +8,23 @@ pub spec fn covers(spans: [Span], test: Id, event: Int) -> Bool {
   any span in spans { span.test == test and span.first <= event < span.end }
 }
 
-pub spec fn has_started(starts: [(Id, Size)], test: Id, event: Int) -> Bool {
-  any start in starts { start.0 == test and start.1 <= event }
+// A span whose end isn't known yet.
+pub data OpenSpan { test: Id, first: Size }
+
+pub spec fn has_opened(open: [OpenSpan], test: Id, event: Int) -> Bool {
+  any span in open { span.test == test and span.first <= event }
 }
 
-// Each test governs the events from the one that it's paired with up to `end`, if there are any.
-pub fn add_spans(starts: [(Id, Size)], end: Size, edit spans: List<Span>) {
+// Ends each open span at `end`, and adds those that have any events.
+pub fn close_spans(open: [OpenSpan], end: Size, edit spans: List<Span>) {
   claim every number: Size {
     every test: Id {
       covers(spans, test, number)
-        == (covers(old spans, test, number) or (number < end and has_started(starts, test, number)))
+        == (covers(old spans, test, number) or (number < end and has_opened(open, test, number)))
     }
   }
 
-  for (test, first) in starts {
-    if first < end { spans.push(Span { test, first, end }) }
+  for span in open {
+    if span.first < end { spans.push(Span { test: span.test, first: span.first, end }) }
   }
 }
