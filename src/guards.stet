@@ -75,21 +75,21 @@ pub fn Guards.list(self) -> List<Guard> {
   found
 }
 
+// Whether these guards say just what the outer and the inner ones do together.
+pub spec fn Guards.joins(self, outer: Guards, inner: [Guard]) -> Bool {
+  every test: Id {
+    @has_test(test) == (outer.has_test(test) or inner.any(guard => guard.test == test))
+      and (every arm: Size {
+        @allows(test, arm)
+          == (outer.allows(test, arm) and inner.all(guard => guard.allows(test, arm)))
+      })
+      and @must_reach(test)
+        == (outer.must_reach(test) or inner.any(guard => guard.must_reach(test)))
+  }
+}
+
 pub fn Guards.add_all(edit self, inner: [Guard]) {
-  claim every test: Id {
-    @has_test(test) == ((old self).has_test(test) or inner.any(guard => guard.test == test))
-  }
-
-  claim every test: Id {
-    every arm: Size {
-      @allows(test, arm)
-        == ((old self).allows(test, arm) and inner.all(guard => guard.allows(test, arm)))
-    }
-  }
-
-  claim every test: Id {
-    @must_reach(test) == ((old self).must_reach(test) or inner.any(guard => guard.must_reach(test)))
-  }
+  claim @joins(old self, inner)
 
   for guard in inner { self = :link(guard, Frozen.of(self)) }
 }

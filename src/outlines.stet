@@ -3,10 +3,7 @@ import ./formulas { Id }
 import ./guards { Guard, Guards, are_after, guards_after }
 import ./spans { OpenSpan, Span, close_spans, covers, has_opened }
 import ./terms { Action, Term, actions_in, contains }
-import ./ways {
-  allows_arm, can_occur_without, decides_stop, governs, is_in_the_way, is_on_one_side,
-  needs_other_arm,
-}
+import ./ways { allows_arm, can_occur_without, governs, is_on_one_side }
 
 // A payment or a choice that may take place.
 pub data Event { action: Action, guards: Guards }
@@ -64,221 +61,133 @@ pub fn outline_of(term: Term) -> Outline {
 
   claim result.events.map(event => event.action) == actions_in(term)
 
-  var events = List<Event>(), spans = List<Span>()
-  _ = add_events(term, :empty, edit events, edit spans)
-  Outline { events, spans }
+  var walk = Walk {}
+  _ = walk.visit(term, :empty)
+  Outline { events: walk.events, spans: walk.spans }
 }
 
-// Whether the spans that were added cover just the events from `first` on, and have the tests of
-// their guards, apart from the outer ones and those whose spans are still open.
-spec fn are_spanned(
-  events: [Event],
-  first: Int,
-  outer: Guards,
-  open: [OpenSpan],
-  before: [Span],
-  spans: [Span],
-) -> Bool {
-  every number: Size {
-    every test: Id {
-      if first <= number < events.size {
-        (covers(spans, test, number) or outer.has_test(test) or has_opened(open, test, number))
-          == (covers(before, test, number) or events[number].guards.has_test(test))
-      } else {
-        covers(spans, test, number) == covers(before, test, number)
-      }
-    }
-  }
-}
+// An outline that's being built, and so may lack some spans. One walk finds the events, their spans
+// and the guards after each term, since finding those guards again at every level would be slow.
+data Walk { events: List<Event> = [], spans: List<Span> = [] }
 
-// Returns the guards that whatever follows the term is under.
-fn add_events(
-  term: Term,
-  guards: Guards,
-  edit events: List<Event>,
-  edit spans: List<Span>,
-) -> List<Guard> {
+// Adds the events and the spans of a term that stands under the `outer` guards. Returns the guards
+// that the term puts on whatever follows it.
+fn Walk.visit(edit self, term: Term, outer: Guards) -> List<Guard> {
+  claim adds_events_of(old @events, @events, term, outer)
+  claim @has_spans_since(old self, outer, [])
   claim are_after(result, [term])
-  claim every action: Action {
-    lists_action(events, action) == (lists_action(old events, action) or contains(term, action))
-  }
 
-  claim every action: Action {
-    every test: Id {
-      lists_guard(events, test, action)
-        == (lists_guard(old events, test, action)
-          or governs(term, test, action)
-          or (guards.has_test(test) and contains(term, action)))
-    }
-  }
-
-  claim every action: Action {
-    every test: Id {
-      every arm: Size {
-        lists_arm(events, test, arm, action)
-          == (lists_arm(old events, test, arm, action)
-            or (guards.allows(test, arm) and allows_arm(term, test, arm, action)))
-      }
-    }
-  }
-
-  claim every action: Action {
-    every test: Id {
-      if is_on_one_side(term, test) {
-        lists_way_around(events, test, action)
-          == (lists_way_around(old events, test, action)
-            or (not guards.must_reach(test) and can_occur_without(term, test, action)))
-      }
-    }
-  }
-
-  claim events.map(event => event.action)
-    == (old events).map(event => event.action) + actions_in(term)
-
-  claim (old events).is_prefix_of(events)
-  claim are_spanned(events, (old events).size, guards, [], old spans, spans)
-
-  first = events.size
   var after_parts = List<Guard>()
   match term {
-    :action(action) => events.push(Event { action, guards })
+    :action(action) => @events.push(Event { action, guards: outer })
     :stop => {}
-    :included(inner) => _ = add_events(inner, guards, edit events, edit spans)
-    :branch(test, arms) => {
-      open = [OpenSpan { test, first }]
-      for at, arm in arms {
-        invariant every action: Action {
-          every other: Id {
-            lists_guard(events, other, action)
-              == (lists_guard(old events, other, action) or any done in 0..at {
-                governs(arms[done], other, action)
-                  or ((other == test or guards.has_test(other)) and contains(arms[done], action))
-              })
-          }
-        }
-
-        invariant every action: Action {
-          every other: Id {
-            every taken: Size {
-              lists_arm(events, other, taken, action)
-                == (lists_arm(old events, other, taken, action)
-                  or (guards.allows(other, taken) and any done in 0..at {
-                    allows_arm(arms[done], other, taken, action)
-                      and (other != test or done == taken)
-                  }))
-            }
-          }
-        }
-
-        invariant every action: Action {
-          every other: Id {
-            if is_on_one_side(term, other) {
-              lists_way_around(events, other, action)
-                == (lists_way_around(old events, other, action)
-                  or (other != test
-                    and not guards.must_reach(other)
-                    and any done in 0..at { can_occur_without(arms[done], other, action) }))
-            }
-          }
-        }
-
-        invariant events.map(event => event.action)
-          == (old events).map(event => event.action) + arms[..at].flat_map(done => actions_in(done))
-
-        invariant are_spanned(events, first, guards, open, old spans, spans)
-        invariant are_after(after_parts, arms[..at])
-
-        inside: Guards = :link(Guard { test, arm: at }, Frozen.of(guards))
-        after_parts.append(add_events(arm, inside, edit events, edit spans))
-      }
-
-      close_spans(open, events.size, edit spans)
-    }
-    :sequence(terms) => {
-      var current = guards, open = List<OpenSpan>()
-      for at, inner in terms {
-        invariant every test: Id {
-          current.has_test(test)
-            == (guards.has_test(test)
-              or any earlier in 0..at { decides_stop(terms[earlier], test) })
-        }
-
-        invariant every action: Action {
-          every test: Id {
-            lists_guard(events, test, action)
-              == (lists_guard(old events, test, action) or any done in 0..at {
-                governs(terms[done], test, action)
-                  or (contains(terms[done], action)
-                    and (guards.has_test(test)
-                      or any earlier in 0..done { decides_stop(terms[earlier], test) }))
-              })
-          }
-        }
-
-        invariant every test: Id {
-          every arm: Size {
-            current.allows(test, arm)
-              == (guards.allows(test, arm)
-                and not any earlier in 0..at { needs_other_arm(terms[earlier], test, arm) })
-          }
-        }
-
-        invariant every action: Action {
-          every test: Id {
-            every arm: Size {
-              lists_arm(events, test, arm, action)
-                == (lists_arm(old events, test, arm, action)
-                  or (guards.allows(test, arm) and any done in 0..at {
-                    allows_arm(terms[done], test, arm, action)
-                      and not any earlier in 0..done { needs_other_arm(terms[earlier], test, arm) }
-                  }))
-            }
-          }
-        }
-
-        invariant every test: Id {
-          if is_on_one_side(term, test) {
-            current.must_reach(test)
-              == (guards.must_reach(test)
-                or any earlier in 0..at { is_in_the_way(terms[earlier], test) })
-          }
-        }
-
-        invariant every action: Action {
-          every test: Id {
-            if is_on_one_side(term, test) {
-              lists_way_around(events, test, action)
-                == (lists_way_around(old events, test, action)
-                  or (not guards.must_reach(test) and any done in 0..at {
-                    can_occur_without(terms[done], test, action)
-                      and not any earlier in 0..done { is_in_the_way(terms[earlier], test) }
-                  }))
-            }
-          }
-        }
-
-        // The events stay in the order written. Without this, the proof takes a long search.
-        invariant events.map(event => event.action)
-          == (old events).map(event => event.action)
-            + terms[..at].flat_map(done => actions_in(done))
-
-        invariant every span in open { first <= span.first <= events.size }
-        invariant every test: Id {
-          current.has_test(test) == (guards.has_test(test) or has_opened(open, test, events.size))
-        }
-
-        invariant are_spanned(events, first, guards, open, old spans, spans)
-        invariant are_after(after_parts, terms[..at])
-
-        added = add_events(inner, current, edit events, edit spans)
-        current.add_all(added)
-        open.append(added.map(guard => OpenSpan { test: guard.test, first: events.size }))
-        after_parts.append(added)
-      }
-
-      close_spans(open, events.size, edit spans)
-    }
+    :included(inner) => _ = @visit(inner, outer)
+    :branch(test, arms) => after_parts = @visit_arms(test, arms, outer)
+    :sequence(terms) => after_parts = @visit_in_turn(terms, outer)
   }
 
   guards_after(term, after_parts)
+}
+
+// Each arm is under the test. Returns the guards after each of them.
+fn Walk.visit_arms(edit self, test: Id, arms: [Term], outer: Guards) -> List<Guard> {
+  claim adds_events_of(old @events, @events, :branch(test, arms), outer)
+  claim @has_spans_since(old self, outer, [])
+  claim are_after(result, arms)
+
+  open = [OpenSpan { test, first: @events.size }]
+  var after = List<Guard>()
+  for at, arm in arms {
+    invariant adds_events_of(old @events, @events, :branch(test, arms[..at]), outer)
+    invariant @has_spans_since(old self, outer, open)
+    invariant are_after(after, arms[..at])
+
+    after.append(@visit(arm, :link(Guard { test, arm: at }, Frozen.of(outer))))
+  }
+
+  close_spans(open, @events.size, edit @spans)
+  after
+}
+
+// Each term is under the guards after the earlier ones. Returns the guards after each of them.
+fn Walk.visit_in_turn(edit self, terms: [Term], outer: Guards) -> List<Guard> {
+  claim adds_events_of(old @events, @events, :sequence(terms), outer)
+  claim @has_spans_since(old self, outer, [])
+  claim are_after(result, terms)
+
+  var current = outer, open = List<OpenSpan>(), after = List<Guard>()
+  for at, term in terms {
+    invariant adds_events_of(old @events, @events, :sequence(terms[..at]), outer)
+    invariant @has_spans_since(old self, outer, open)
+    invariant are_after(after, terms[..at])
+    invariant current.joins(outer, after)
+    invariant every span in open { (old @events).size <= span.first <= @events.size }
+    invariant every test: Id {
+      current.has_test(test) == (outer.has_test(test) or has_opened(open, test, @events.size))
+    }
+
+    added = @visit(term, current)
+    current.add_all(added)
+    open.append(added.map(guard => OpenSpan { test: guard.test, first: @events.size }))
+    after.append(added)
+  }
+
+  close_spans(open, @events.size, edit @spans)
+  after
+}
+
+// Whether the events are the earlier ones and then the term's, each under the outer guards too.
+spec fn adds_events_of(earlier: [Event], events: [Event], term: Term, outer: Guards) -> Bool {
+  is_in_order = earlier.is_prefix_of(events)
+    and events.map(event => event.action) == earlier.map(event => event.action) + actions_in(term)
+
+  has_actions = every action: Action {
+    lists_action(events, action) == (lists_action(earlier, action) or contains(term, action))
+  }
+
+  has_guards = every action: Action {
+    every test: Id {
+      lists_guard(events, test, action)
+        == (lists_guard(earlier, test, action)
+          or governs(term, test, action)
+          or (outer.has_test(test) and contains(term, action)))
+    }
+  }
+
+  has_arms = every action: Action {
+    every test: Id {
+      every arm: Size {
+        lists_arm(events, test, arm, action)
+          == (lists_arm(earlier, test, arm, action)
+            or (outer.allows(test, arm) and allows_arm(term, test, arm, action)))
+      }
+    }
+  }
+
+  has_ways_around = every action: Action {
+    every test: Id {
+      if is_on_one_side(term, test) {
+        lists_way_around(events, test, action)
+          == (lists_way_around(earlier, test, action)
+            or (not outer.must_reach(test) and can_occur_without(term, test, action)))
+      }
+    }
+  }
+
+  is_in_order and has_actions and has_guards and has_arms and has_ways_around
+}
+
+// Whether the spans added since the earlier walk cover just the events added since, and have the
+// tests of their guards, apart from the outer ones and those whose spans are still open.
+spec fn Walk.has_spans_since(self, earlier: Walk, outer: Guards, open: [OpenSpan]) -> Bool {
+  every number: Size {
+    every test: Id {
+      if earlier.events.size <= number < @events.size {
+        (covers(@spans, test, number) or outer.has_test(test) or has_opened(open, test, number))
+          == (covers(earlier.spans, test, number) or @events[number].guards.has_test(test))
+      } else {
+        covers(@spans, test, number) == covers(earlier.spans, test, number)
+      }
+    }
+  }
 }
