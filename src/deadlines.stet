@@ -8,13 +8,15 @@ data Entry { due: Stamp, start: Size, earliest: Stamp }
 pub type Deadlines { entries: List<Entry> }
   claim every last, entry in @entries {
     entry.start <= last
-      and every at in entry.start..last + 1 { not entry.earliest.misses(@entries[at].due) }
+      and every at in entry.start..last + 1 { not entry.earliest.is_late_for(@entries[at].due) }
   }
 
 pub spec fn Deadlines.dues(self) -> List<Stamp> { @entries.map(entry => entry.due) }
 
 fn earlier(a: Stamp, b: Stamp) -> Stamp {
-  claim every stamp: Stamp { stamp.misses(result) == (stamp.misses(a) or stamp.misses(b)) }
+  claim every stamp: Stamp {
+    stamp.is_late_for(result) == (stamp.is_late_for(a) or stamp.is_late_for(b))
+  }
 
   Stamp {
     day: min(a.day, b.day),
@@ -50,13 +52,13 @@ fn Deadlines.push(edit self, due: Stamp) {
 // What's in time for this is in time for every event from `first` up to `end`.
 pub fn Deadlines.earliest(self, first: Size, end: Size) -> Stamp {
   claim every at, due in @dues() {
-    if first <= at < end { not result.misses(due) }
+    if first <= at < end { not result.is_late_for(due) }
   }
 
   var earliest = @entries[first].due, left = end
   while left > first {
     invariant every at, entry in @entries {
-      if left <= at < end { not earliest.misses(entry.due) }
+      if left <= at < end { not earliest.is_late_for(entry.due) }
     }
 
     entry = @entries[left - 1]
@@ -73,17 +75,17 @@ pub fn Deadlines.earliest(self, first: Size, end: Size) -> Stamp {
 }
 
 // Which of the events from `first` up to `end` a fact with this stamp is late for.
-pub fn Deadlines.missed_by(self, stamp: Stamp, first: Size, end: Size) -> List<Size> {
+pub fn Deadlines.late_for(self, stamp: Stamp, first: Size, end: Size) -> List<Size> {
   claim every at: Size {
-    result.has(at) == (first <= at < end and at < @dues().size and stamp.misses(@dues()[at]))
+    result.has(at) == (first <= at < end and at < @dues().size and stamp.is_late_for(@dues()[at]))
   }
 
-  var missed = List<Size>(), left = end
+  var events = List<Size>(), left = end
   while left > first {
     entry = @entries[left - 1]
-    if stamp.misses(entry.due) { missed.push(left - 1) }
-    left = if stamp.misses(entry.earliest) { left - 1 } else { entry.start }
+    if stamp.is_late_for(entry.due) { events.push(left - 1) }
+    left = if stamp.is_late_for(entry.earliest) { left - 1 } else { entry.start }
   }
 
-  missed
+  events
 }

@@ -16,11 +16,11 @@ test "a search finds what looking at every event would" (
   (dues, stamp) = (days.map(pair => stamp_of(pair)), stamp_of(arrival))
   deadlines = Deadlines(dues)
   for first in 0..dues.size {
-    var missed = List<Size>()
+    var expected = List<Size>()
     for last in first..dues.size {
-      if stamp.misses(dues[last]) { missed.push(last) }
-      expect deadlines.missed_by(stamp, first, last + 1).sorted() == missed
-      expect stamp.misses(deadlines.earliest(first, last + 1)) == not missed.is_empty()
+      if stamp.is_late_for(dues[last]) { expected.push(last) }
+      expect deadlines.late_for(stamp, first, last + 1).sorted() == expected
+      expect stamp.is_late_for(deadlines.earliest(first, last + 1)) == not expected.is_empty()
     }
   }
 }

@@ -47,12 +47,14 @@ pub type Formula = fact(Fact) | computed(operands: List<Id>)
 // The last date and the last arrival among something's facts, or none if it's known from the start.
 pub type Known = Stamp?
 
-pub fn is_by(known: Known, when: Stamp) -> Bool {
-  if known is some(last) { not last.misses(when) } else { true }
+pub fn is_in_time(known: Known, when: Stamp) -> Bool {
+  if known is some(last) { not last.is_late_for(when) } else { true }
 }
 
 pub fn later(a: Known, b: Known) -> Known {
-  claim every when: Stamp { is_by(result, when) == (is_by(a, when) and is_by(b, when)) }
+  claim every when: Stamp {
+    is_in_time(result, when) == (is_in_time(a, when) and is_in_time(b, when))
+  }
 
   (some(first), some(second)) = (a, b) else return a else b
   Stamp {
@@ -72,7 +74,8 @@ spec fn is_dated(earlier: [Node], node: Node) -> Bool {
     :fact(fact) => node.known == fact.stamp()
     :computed(operands) => (every operand in operands { operand < earlier.size })
       and every when: Stamp {
-        is_by(node.known, when) == every operand in operands { is_by(earlier[operand].known, when) }
+        is_in_time(node.known, when)
+          == every operand in operands { is_in_time(earlier[operand].known, when) }
       }
   }
 }
@@ -88,7 +91,8 @@ pub fn Formulas.add(edit self, take formula: Formula, place: Place) -> Id {
     :fact(fact) => known = fact.stamp()
     :computed(operands) => for at, operand in operands {
       invariant every when: Stamp {
-        is_by(known, when) == every done in operands[..at] { is_by(@nodes[done].known, when) }
+        is_in_time(known, when)
+          == every done in operands[..at] { is_in_time(@nodes[done].known, when) }
       }
 
       known = later(known, @nodes[operand].known)
@@ -162,24 +166,26 @@ pub spec fn Formulas.reads(self, id: Int, fact: Int) -> Bool {
   }
 }
 
-// Whether `fact` is the number of a fact that arrives, or is dated, after `when`.
-pub spec fn Formulas.is_after(self, fact: Int, when: Stamp) -> Bool {
-  0 <= fact < @nodes.size and @nodes[fact].formula is :fact(found) and found.stamp().misses(when)
+// Whether `fact` is the number of a fact that's late for `when`.
+pub spec fn Formulas.is_late(self, fact: Int, when: Stamp) -> Bool {
+  0 <= fact < @nodes.size
+    and @nodes[fact].formula is :fact(found)
+    and found.stamp().is_late_for(when)
 }
 
-// A formula is known in time just if it reads no fact that comes too late.
+// A formula is known in time just if it reads no late fact.
 pub proof fn known_with_last_fact(formulas: Formulas, id: Id, when: Stamp) {
   require id < formulas.nodes.size
   decreases id
 
-  claim is_by(formulas.nodes[id].known, when) == every fact: Id {
-    not (formulas.reads(id, fact) and formulas.is_after(fact, when))
+  claim is_in_time(formulas.nodes[id].known, when) == every fact: Id {
+    not (formulas.reads(id, fact) and formulas.is_late(fact, when))
   }
 
   if formulas.nodes[id].formula is :computed(operands) {
     prove every operand in operands {
-      is_by(formulas.nodes[operand].known, when) == every fact: Id {
-        not (formulas.reads(operand, fact) and formulas.is_after(fact, when))
+      is_in_time(formulas.nodes[operand].known, when) == every fact: Id {
+        not (formulas.reads(operand, fact) and formulas.is_late(fact, when))
       }
     } by {
       known_with_last_fact(formulas, operand, when)

@@ -37,5 +37,8 @@ pub Instant is Shown {
 // be in time by both, since a zone can put the two in different orders.
 pub data Stamp { day: Day, instant: Instant }
 
-// Whether it's later in either way. So each of two stamps may miss the other.
-pub fn Stamp.misses(self, due: Stamp) -> Bool { @day > due.day or @instant.is_after(due.instant) }
+// This is what "late" means everywhere: it arrives after the deadline, or has a later own date.
+// So it may be late though it arrives first, and each of two stamps may be late for the other.
+pub fn Stamp.is_late_for(self, due: Stamp) -> Bool {
+  @day > due.day or @instant.is_after(due.instant)
+}

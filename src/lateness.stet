@@ -1,49 +1,49 @@
-// Finds the facts that come too late, without going through each event's guards.
+// Finds the facts that are late, without going through each event's guards.
 import ./deadlines { Deadlines }
-import ./formulas { Formulas, Id, Node, is_by, known_with_last_fact }
+import ./formulas { Formulas, Id, Node, is_in_time, known_with_last_fact }
 import ./instants { Stamp }
 import ./sources { Place }
 import ./spans { Span, covers }
 
-// A fact that misses the deadline or the date of an event that needs it, and the amount or the test
-// that reads it.
-pub data Backward { fact: Id, source: Id }
+// A fact that an event needs, and the amount or the test that reads it.
+pub data Dependency { fact: Id, source: Id }
 
-pub spec fn Backward.is_late(self, formulas: Formulas, due: Stamp) -> Bool {
-  formulas.reads(@source, @fact) and formulas.is_after(@fact, due)
+pub spec fn Dependency.is_late_for(self, formulas: Formulas, due: Stamp) -> Bool {
+  formulas.reads(@source, @fact) and formulas.is_late(@fact, due)
 }
 
 // Whether both are the same fact, written at the same place and read from the same place, as in two
 // rounds of a loop. Their errors have the same words.
-pub spec fn Backward.looks_like(self, formulas: Formulas, other: Backward) -> Bool {
+pub spec fn Dependency.looks_like(self, formulas: Formulas, other: Dependency) -> Bool {
   formulas.nodes.get(@fact) == formulas.nodes.get(other.fact)
     and formulas.nodes.get(@source)?.place == formulas.nodes.get(other.source)?.place
 }
 
-spec fn Backward.has_look(self, formulas: Formulas, look: (Node, Place)) -> Bool {
+spec fn Dependency.has_look(self, formulas: Formulas, look: (Node, Place)) -> Bool {
   formulas.nodes.get(@fact) == look.0 and formulas.nodes.get(@source)?.place == look.1
 }
 
 pub fn late_facts(formulas: Formulas, source: Id, when: Stamp) -> List<Id> {
   claim every fact: Id {
-    result.has(fact) == (formulas.reads(source, fact) and formulas.is_after(fact, when))
+    result.has(fact) == (formulas.reads(source, fact) and formulas.is_late(fact, when))
   }
 
   known = formulas.nodes[source].known
   proof known_with_last_fact(formulas, source, when)
-  if is_by(known, when) { return [] }
-  formulas.facts_behind([source])
-    .filter(fact => formulas.nodes[fact].formula is :fact(found) and found.stamp().misses(when))
+  if is_in_time(known, when) { return [] }
+  formulas.facts_behind([source]).filter(
+    fact => formulas.nodes[fact].formula is :fact(found) and found.stamp().is_late_for(when)
+  )
 }
 
 // A fact in a span's test, which is late for some of the span's events.
 data LateSpan { fact: Id, span: Span }
 
-fn LateSpan.backward(self) -> Backward { Backward { fact: @fact, source: @span.test } }
+fn LateSpan.dependency(self) -> Dependency { Dependency { fact: @fact, source: @span.test } }
 
-spec fn is_given(late: [LateSpan], found: Backward, event: Int) -> Bool {
+spec fn is_given(late: [LateSpan], found: Dependency, event: Int) -> Bool {
   any one in late {
-    one.backward() == found and one.span.first <= event < one.span.end
+    one.dependency() == found and one.span.first <= event < one.span.end
   }
 }
 
@@ -57,7 +57,7 @@ fn LateSpan.stands_for(self, other: LateSpan) -> Bool {
 
 spec fn has_stand_in(formulas: Formulas, kept: [LateSpan], late: LateSpan) -> Bool {
   any one in kept {
-    one.stands_for(late) and one.backward().looks_like(formulas, late.backward())
+    one.stands_for(late) and one.dependency().looks_like(formulas, late.dependency())
   }
 }
 
@@ -77,7 +77,7 @@ fn late_spans(formulas: Formulas, spans: [Span], deadlines: Deadlines) -> List<L
     }
 
     invariant every look, late in last_kept {
-      kept.has(late) and late.backward().has_look(formulas, look)
+      kept.has(late) and late.dependency().has_look(formulas, look)
     }
 
     // They're sorted so that the first of several look-alikes stands for the rest.
@@ -104,7 +104,7 @@ spec fn is_accounted_for(formulas: Formulas, kept: [LateSpan], span: Span, dues:
     every fact: Id {
       if span.first <= event < span.end
           and formulas.reads(span.test, fact)
-          and formulas.is_after(fact, due) {
+          and formulas.is_late(fact, due) {
         has_stand_in(formulas, kept, LateSpan { fact, span })
       }
     }
@@ -112,52 +112,52 @@ spec fn is_accounted_for(formulas: Formulas, kept: [LateSpan], span: Span, dues:
 }
 
 // For each event, what's late in the tests that govern it.
-pub fn backward_in_tests(formulas: Formulas, spans: [Span], dues: [Stamp]) -> List<List<Backward>> {
+pub fn late_in_tests(formulas: Formulas, spans: [Span], dues: [Stamp]) -> List<List<Dependency>> {
   claim result.size == dues.size
-  claim every event, backward in result {
-    every found in backward {
-      covers(spans, found.source, event) and found.is_late(formulas, dues[event])
+  claim every event, given in result {
+    every found in given {
+      covers(spans, found.source, event) and found.is_late_for(formulas, dues[event])
     }
   }
 
-  claim every event, backward in result {
-    every found: Backward {
-      if covers(spans, found.source, event) and found.is_late(formulas, dues[event]) {
-        any kept in backward { kept.looks_like(formulas, found) }
+  claim every event, given in result {
+    every found: Dependency {
+      if covers(spans, found.source, event) and found.is_late_for(formulas, dues[event]) {
+        any kept in given { kept.looks_like(formulas, found) }
       }
     }
   }
 
   deadlines = Deadlines(dues)
   all_late = late_spans(formulas, spans, deadlines)
-  var by_event = List.filled(dues.size, List<Backward>())
+  var by_event = List.filled(dues.size, List<Dependency>())
   for at, late in all_late {
-    invariant every event, backward in by_event {
-      every found: Backward {
-        backward.has(found)
-          == (is_given(all_late[..at], found, event) and formulas.is_after(found.fact, dues[event]))
+    invariant every event, given in by_event {
+      every found: Dependency {
+        given.has(found)
+          == (is_given(all_late[..at], found, event) and formulas.is_late(found.fact, dues[event]))
       }
     }
 
-    missed = deadlines.missed_by(formulas.fact(late.fact).stamp(), late.span.first, late.span.end)
-    add_to_each(edit by_event, missed, late.backward())
+    events = deadlines.late_for(formulas.fact(late.fact).stamp(), late.span.first, late.span.end)
+    add_to_each(edit by_event, events, late.dependency())
   }
 
   // Whatever is late has a stand-in, which is just as late, and so was given to the same event.
   prove every event, due in dues {
-    every found: Backward {
-      if covers(spans, found.source, event) and found.is_late(formulas, due) {
+    every found: Dependency {
+      if covers(spans, found.source, event) and found.is_late_for(formulas, due) {
         any late in all_late {
-          late.span.first <= event < late.span.end and late.backward().looks_like(formulas, found)
+          late.span.first <= event < late.span.end and late.dependency().looks_like(formulas, found)
         }
       }
     }
   }
 
-  prove every event, backward in by_event {
+  prove every event, given in by_event {
     every late in all_late {
-      if late.span.first <= event < late.span.end and formulas.is_after(late.fact, dues[event]) {
-        backward.has(late.backward())
+      if late.span.first <= event < late.span.end and formulas.is_late(late.fact, dues[event]) {
+        given.has(late.dependency())
       }
     }
   }
@@ -165,10 +165,10 @@ pub fn backward_in_tests(formulas: Formulas, spans: [Span], dues: [Stamp]) -> Li
   by_event
 }
 
-fn add_to_each(edit by_event: [List<Backward>], events: [Size], added: Backward) {
-  claim every event, backward in by_event {
-    every found: Backward {
-      backward.has(found)
+fn add_to_each(edit by_event: [List<Dependency>], events: [Size], added: Dependency) {
+  claim every event, given in by_event {
+    every found: Dependency {
+      given.has(found)
         == ((old by_event)[event].has(found) or (found == added and events.has(event)))
     }
   }

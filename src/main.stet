@@ -10,7 +10,7 @@ import ./formulas { Formulas, Id }
 import ./reports { Reporter }
 import ./sources { Mistake, Source }
 import ./terms { Action, Term }
-import ./verdicts { depends_backward, judge }
+import ./verdicts { is_late_need, judge }
 
 // Checks that no payment or choice depends on a later observation or decision.
 data Options {
@@ -62,7 +62,7 @@ fn print_expressions(book: Book, reporter: Reporter, add: fn([u8]) fails io.Erro
 
 spec fn is_sound(formulas: Formulas, term: Term) -> Bool {
   every action: Action {
-    every fact: Id { not depends_backward(formulas, term, action, fact) }
+    every fact: Id { not is_late_need(formulas, term, action, fact) }
   }
 }
 
@@ -91,7 +91,7 @@ fn print_report(
     if not is_accepted { rejected += 1 }
     add("contract {contract.name}: {if is_accepted { "accepted" } else { "REJECTED" }}\n")
     for finding in verdict.findings {
-      if options.brief and finding.backward.is_empty() { continue }
+      if options.brief and finding.late.is_empty() { continue }
       add(reporter.finding(finding, options.brief))
     }
 

@@ -199,7 +199,7 @@ fn lines_after(paragraph: Str, prefix: Str) -> List<Text> {
   paragraph.lines().filter_map(line => line.trim().strip_prefix(prefix)).map(rest => Text(rest))
 }
 
-// Returns whether the event depends on nothing later.
+// Returns whether the event has no late need.
 fn compare_event(paragraph: Str, event: ModelEvent, needs: [(Need, Text)]) -> Bool {
   expect paragraph.trim().starts_with(event.title)
   cutoffs: List<Text> = if event.has_cutoff { ["{event.deadline}"] } else { [] }
@@ -295,7 +295,7 @@ fn findings_in(text: Str) -> List<Finding> {
   book.contracts.flat_map(contract => judge(book.formulas, contract.term).findings)
 }
 
-test "no timing ever excuses a backward dependency" {
+test "no timing ever excuses a late need" {
   set_time_limit(120s)
   var kept = 0, added = 0
   for seed in 0..1000 {
@@ -305,9 +305,9 @@ test "no timing ever excuses a backward dependency" {
     expect plain.map(finding => finding.event.action.date)
       == timed.map(finding => finding.event.action.date)
     for at, finding in plain {
-      expect finding.backward.all(found => timed[at].backward.has(found))
-      kept += finding.backward.size
-      added += timed[at].backward.size - finding.backward.size
+      expect finding.late.all(found => timed[at].late.has(found))
+      kept += finding.late.size
+      added += timed[at].late.size - finding.late.size
     }
   }
 

@@ -6,13 +6,13 @@ import ./samples { markets }
 import ./sources { Mistake }
 import ./verdicts { judge }
 
-// The date of each event, with a ! if it depends on something later. Or else what's wrong.
+// The date of each event, with a ! if it has a late need. Or else what's wrong.
 pub fn outcome_of_file(text: Str) -> Text {
   book = read_book([markets, text]) catch Mistake(e) { return e.message }
   findings = book.contracts.flat_map(contract => judge(book.formulas, contract.term).findings)
   findings
     .map(finding => {
-      mark = if finding.backward.is_empty() { "" } else { "!" }
+      mark = if finding.late.is_empty() { "" } else { "!" }
       "{date_of(finding.event.action.date.day)}"[5..] + mark
     })
     .join(" ")

@@ -2,7 +2,7 @@
 import ./calendars { ContractDate, Day, date_of }
 import ./formulas { Fact, Formulas, Id, Known, Need }
 import ./instants { at_time }
-import ./lateness { Backward }
+import ./lateness { Dependency }
 import ./outlines { Event }
 import ./purposes { Use, decision_guards, observation_uses }
 import ./sources { Place, Source }
@@ -29,13 +29,13 @@ pub fn Reporter.finding(self, finding: Finding, is_brief: Bool) -> Text {
     text.add(@needs(finding.event))
   }
 
-  backward = finding.backward.sorted_by(
+  backward = finding.late.sorted_by(
     found => (listed_day(@formulas.fact(found.fact)), found.fact, found.source)
   )
 
   // The rounds of a loop often give the same error, which is shown once.
   var errors = Set<Text>()
-  for found in backward { errors.add(@backward(action, found)) }
+  for found in backward { errors.add(@error(action, found)) }
   text + errors.keys().join("")
 }
 
@@ -120,7 +120,7 @@ fn gap(fact: Fact, action: Action) -> Text {
   if days == 0 { "later that day" } else { "{days.with_noun("day", "days")} later" }
 }
 
-fn Reporter.backward(self, action: Action, found: Backward) -> Text {
+fn Reporter.error(self, action: Action, found: Dependency) -> Text {
   fact = @formulas.fact(found.fact)
   headline = "    error: depends on {need_text(fact.need())}, {gap(fact, action)}\n"
   origin = "at {@label(found.fact)}{moves(fact.date)}\n"

@@ -78,7 +78,7 @@ test "a decision is listed with the option that leads to the payment" {
   ]
 }
 
-test "a backward dependency says how it arises" {
+test "a late need says how it arises" {
   body = `
     Client chooses on 2027-03-27 modified following NewYork { lapse {} exercise {
     if FTSE(2027-03-26) > 1 { Bank pays Client XAU SPX(2027-03-27) on 2027-03-26 } } }
@@ -267,6 +267,6 @@ test "an error that rounds repeat is kept only a few times, and is shown as if a
     `
   for (finding, paragraph) in rejected_paragraphs(text.replace("ROUND", round)) {
     // There may be one for each loop or block around the payment.
-    expect finding.backward.size <= 3 * paragraph.count("error: ")
+    expect finding.late.size <= 3 * paragraph.count("error: ")
   }
 }

@@ -1,6 +1,6 @@
-// What each payment and choice needs, and whether any of that comes too late.
+// What each payment and choice needs, and whether any of that is late.
 import ./formulas { Formulas, Id }
-import ./lateness { Backward, backward_in_tests, late_facts }
+import ./lateness { Dependency, late_in_tests, late_facts }
 import ./outlines { Event, Outline, lists_action, lists_guard, outline_of }
 import ./terms { Action, Term, actions_in, contains }
 import ./ways { allows_arm, can_occur_without, governs, is_on_one_side }
@@ -23,8 +23,8 @@ spec fn is_source(term: Term, action: Action, source: Id) -> Bool {
   governs(term, source, action) or (contains(term, action) and amount_of(action) == source)
 }
 
-pub spec fn depends_backward(formulas: Formulas, term: Term, action: Action, fact: Id) -> Bool {
-  depends(formulas, term, action, fact) and formulas.is_after(fact, action.due())
+pub spec fn is_late_need(formulas: Formulas, term: Term, action: Action, fact: Id) -> Bool {
+  depends(formulas, term, action, fact) and formulas.is_late(fact, action.due())
 }
 
 // The formulas that an event uses are its amount and its guards' tests.
@@ -56,28 +56,28 @@ pub fn needs(formulas: Formulas, event: Event) -> Needs {
   }
 }
 
-fn backward_in_amount(formulas: Formulas, action: Action) -> List<Backward> {
-  claim every found: Backward {
+fn late_in_amount(formulas: Formulas, action: Action) -> List<Dependency> {
+  claim every found: Dependency {
     result.has(found)
-      == (amount_of(action) == found.source and found.is_late(formulas, action.due()))
+      == (amount_of(action) == found.source and found.is_late_for(formulas, action.due()))
   }
 
   source = amount_of(action) else return []
-  late_facts(formulas, source, action.due()).map(fact => Backward { fact, source })
+  late_facts(formulas, source, action.due()).map(fact => Dependency { fact, source })
 }
 
-spec fn is_backward(formulas: Formulas, event: Event, found: Backward) -> Bool {
-  uses_source(event, found.source) and found.is_late(formulas, event.action.due())
+spec fn is_late_dependency(formulas: Formulas, event: Event, found: Dependency) -> Bool {
+  uses_source(event, found.source) and found.is_late_for(formulas, event.action.due())
 }
 
-pub data Finding { event: Event, backward: List<Backward> }
+pub data Finding { event: Event, late: List<Dependency> }
 pub data Verdict { findings: List<Finding> }
 
-pub fn Verdict.is_accepted(self) -> Bool { @findings.all(finding => finding.backward.is_empty()) }
+pub fn Verdict.is_accepted(self) -> Bool { @findings.all(finding => finding.late.is_empty()) }
 
 spec fn Verdict.reports(self, action: Action, fact: Id) -> Bool {
   any finding in @findings {
-    finding.event.action == action and any found in finding.backward { found.fact == fact }
+    finding.event.action == action and any found in finding.late { found.fact == fact }
   }
 }
 
@@ -126,17 +126,17 @@ pub fn judge(formulas: Formulas, term: Term) -> Verdict {
     }
   }
 
-  // Only backward dependencies are reported.
+  // Only late needs are reported.
   claim every action: Action {
     every fact: Id {
-      if result.reports(action, fact) { depends_backward(formulas, term, action, fact) }
+      if result.reports(action, fact) { is_late_need(formulas, term, action, fact) }
     }
   }
 
   // Every one is, though a fact that's repeated at one place needn't be reported each time.
   claim every action: Action {
     every fact: Id {
-      if depends_backward(formulas, term, action, fact) {
+      if is_late_need(formulas, term, action, fact) {
         any same: Id {
           result.reports(action, same) and formulas.nodes.get(same) == formulas.nodes.get(fact)
         }
@@ -146,7 +146,7 @@ pub fn judge(formulas: Formulas, term: Term) -> Verdict {
 
   // A contract is accepted just if it has none.
   claim result.is_accepted() == every action: Action {
-    every fact: Id { not depends_backward(formulas, term, action, fact) }
+    every fact: Id { not is_late_need(formulas, term, action, fact) }
   }
 
   Verdict { findings: findings_of(formulas, outline_of(term)) }
@@ -156,21 +156,21 @@ fn findings_of(formulas: Formulas, outline: Outline) -> List<Finding> {
   claim result.size == outline.events.size
   claim every at, event in outline.events { result[at].event == event }
   claim every finding in result {
-    every found in finding.backward { is_backward(formulas, finding.event, found) }
+    every found in finding.late { is_late_dependency(formulas, finding.event, found) }
   }
 
   claim every finding in result {
-    every found: Backward {
-      if is_backward(formulas, finding.event, found) {
-        any kept in finding.backward { kept.looks_like(formulas, found) }
+    every found: Dependency {
+      if is_late_dependency(formulas, finding.event, found) {
+        any kept in finding.late { kept.looks_like(formulas, found) }
       }
     }
   }
 
   events = outline.events
-  in_tests = backward_in_tests(formulas, outline.spans, events.map(event => event.action.due()))
+  in_tests = late_in_tests(formulas, outline.spans, events.map(event => event.action.due()))
   List.filled_by(events.size, at => Finding {
     event: events[at],
-    backward: backward_in_amount(formulas, events[at].action) + in_tests[at],
+    late: late_in_amount(formulas, events[at].action) + in_tests[at],
   })
 }

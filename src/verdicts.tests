@@ -11,7 +11,7 @@ test "a payment may fall on the day of its observation, but not before" {
 
   early = judge(formulas, pay(amount, 9))
   expect not early.is_accepted()
-  expect early.findings[0].backward == [Backward { fact: price, source: amount }]
+  expect early.findings[0].late == [Dependency { fact: price, source: amount }]
 }
 
 test "a fixed amount can't be paid under a later condition, on either side of it" {
@@ -26,7 +26,7 @@ test "a fixed amount can't be paid under a later condition, on either side of it
   )
 
   finding = judge(formulas, term).findings[0]
-  expect finding.backward == [Backward { fact: price, source: condition }]
+  expect finding.late == [Dependency { fact: price, source: condition }]
   expect needs(formulas, finding.event) == Needs { for_amount: [], for_guards: [price] }
 }
 
@@ -39,12 +39,12 @@ test "a later observation that a payment doesn't use is no obstacle" {
   expect judge(formulas, nothing).is_accepted()
 }
 
-test "a need with a later date is backward, even if it arrives in time and before the others" {
+test "a need with a later date is late, even if it arrives in time and before the others" {
   var formulas = Formulas()
   early = observe(edit formulas, 10, Instant { day: 9, time: 23 * 60 })
   other = observe(edit formulas, 9)
   amount = compute(edit formulas, each([early, other], [other, early]))
   expect judge(formulas, pay(amount, 10)).is_accepted()
-  expect judge(formulas, pay(amount, 9)).findings[0].backward
-    == [Backward { fact: early, source: amount }]
+  expect judge(formulas, pay(amount, 9)).findings[0].late
+    == [Dependency { fact: early, source: amount }]
 }

@@ -46,13 +46,13 @@ proof fn still_sees_ahead(all: Formulas, term: Term) {
   claim if sees_ahead(untimed(plan_of(term, all))) { sees_ahead(plan_of(term, all)) }
 
   prove every when: Stamp { is_no_easier(plan_of(term, all), when) } by {
-    deadlines_come_no_later(all, term, when)
+    timings_make_nothing_easier(all, term, when)
   }
 }
 
 proof fn late_needs_stay_late(all: Formulas, id: Id, day: Day, when: Stamp) {
-  claim if when.day <= day and has_later(untimed_needs(all.needs_of(id)), end_of(day)) {
-    has_later(all.needs_of(id), when)
+  claim if when.day <= day and has_late_need(untimed_needs(all.needs_of(id)), end_of(day)) {
+    has_late_need(all.needs_of(id), when)
   }
 }
 
@@ -75,18 +75,18 @@ proof fn open_stops_stay_open(all: Formulas, term: Term, day: Day, when: Stamp) 
   }
 }
 
-spec fn is_due_by(plan: Plan, day: Day) -> Bool {
+spec fn is_dated_by(plan: Plan, day: Day) -> Bool {
   any due: Stamp { due.day <= day and is_due_at(plan, due) }
 }
 
-// Whether what's due then without timings is due no later with them, and still sees ahead if it
-// did.
+// Whether what's due then without timings has no later own date with them, and the plan still sees
+// ahead if it did. The deadline itself may be later, since a zone can move it into the next day.
 spec fn is_no_easier(plan: Plan, when: Stamp) -> Bool {
-  (not is_due_at(untimed(plan), when) or (when == end_of(when.day) and is_due_by(plan, when.day)))
+  (not is_due_at(untimed(plan), when) or (when == end_of(when.day) and is_dated_by(plan, when.day)))
     and (not sees_ahead_at(untimed(plan), when) or sees_ahead(plan))
 }
 
-proof fn deadlines_come_no_later(all: Formulas, term: Term, when: Stamp) {
+proof fn timings_make_nothing_easier(all: Formulas, term: Term, when: Stamp) {
   claim is_no_easier(plan_of(term, all), when)
 
   if term is :action(action) {
@@ -96,11 +96,12 @@ proof fn deadlines_come_no_later(all: Formulas, term: Term, when: Stamp) {
     }
   }
 
-  if term is :included(inner) { deadlines_come_no_later(all, inner, when) }
+  if term is :included(inner) { timings_make_nothing_easier(all, inner, when) }
   if term is :branch(test, _) {
     prove every due: Stamp {
-      if due.day <= when.day and has_later(untimed_needs(all.needs_of(test)), end_of(when.day)) {
-        has_later(all.needs_of(test), due)
+      if due.day <= when.day
+          and has_late_need(untimed_needs(all.needs_of(test)), end_of(when.day)) {
+        has_late_need(all.needs_of(test), due)
       }
     } by {
       late_needs_stay_late(all, test, when.day, due)
@@ -109,7 +110,7 @@ proof fn deadlines_come_no_later(all: Formulas, term: Term, when: Stamp) {
 
   if term is :sequence(terms) | :branch(_, terms) {
     prove every inner in terms { is_no_easier(plan_of(inner, all), when) } by {
-      deadlines_come_no_later(all, inner, when)
+      timings_make_nothing_easier(all, inner, when)
     }
 
     prove every inner in terms {
