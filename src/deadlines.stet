@@ -2,7 +2,7 @@
 // events, so this finds those that it's late for without looking at the rest.
 import ./instants { Stamp }
 
-// An event's deadline, and the earliest in the run of events from `start` to this one.
+// An event's deadline, and the lower bound of the run of events from `start` to this one.
 data Entry { due: Stamp, start: Size, earliest: Stamp }
 
 pub type Deadlines { entries: List<Entry> }
@@ -12,17 +12,6 @@ pub type Deadlines { entries: List<Entry> }
   }
 
 pub spec fn Deadlines.dues(self) -> List<Stamp> { @entries.map(entry => entry.due) }
-
-fn earlier(a: Stamp, b: Stamp) -> Stamp {
-  claim every stamp: Stamp {
-    stamp.is_late_for(result) == (stamp.is_late_for(a) or stamp.is_late_for(b))
-  }
-
-  Stamp {
-    day: min(a.day, b.day),
-    instant: if a.instant.is_after(b.instant) { b.instant } else { a.instant },
-  }
-}
 
 pub fn Deadlines.new(dues: [Stamp]) -> Deadlines {
   claim result.dues() == dues
@@ -42,7 +31,7 @@ fn Deadlines.push(edit self, due: Stamp) {
     far = @entries[near.start - 1]
     if near.start - far.start == @entries.size - near.start {
       entry.start = far.start
-      entry.earliest = earlier(due, earlier(near.earliest, far.earliest))
+      entry.earliest = due.lower_bound(near.earliest.lower_bound(far.earliest))
     }
   }
 
@@ -63,10 +52,10 @@ pub fn Deadlines.earliest(self, first: Size, end: Size) -> Stamp {
 
     entry = @entries[left - 1]
     if entry.start >= first {
-      earliest = earlier(earliest, entry.earliest)
+      earliest = earliest.lower_bound(entry.earliest)
       left = entry.start
     } else {
-      earliest = earlier(earliest, entry.due)
+      earliest = earliest.lower_bound(entry.due)
       left -= 1
     }
   }

@@ -51,16 +51,13 @@ pub fn is_in_time(known: Known, when: Stamp) -> Bool {
   if known is some(last) { not last.is_late_for(when) } else { true }
 }
 
-pub fn later(a: Known, b: Known) -> Known {
+fn both_known(a: Known, b: Known) -> Known {
   claim every when: Stamp {
     is_in_time(result, when) == (is_in_time(a, when) and is_in_time(b, when))
   }
 
   (some(first), some(second)) = (a, b) else return a else b
-  Stamp {
-    day: max(first.day, second.day),
-    instant: if first.instant.is_after(second.instant) { first.instant } else { second.instant },
-  }
+  first.upper_bound(second)
 }
 
 pub data Node { formula: Formula, known: Known, place: Place }
@@ -95,7 +92,7 @@ pub fn Formulas.add(edit self, take formula: Formula, place: Place) -> Id {
           == every done in operands[..at] { is_in_time(@nodes[done].known, when) }
       }
 
-      known = later(known, @nodes[operand].known)
+      known = both_known(known, @nodes[operand].known)
     }
   }
 

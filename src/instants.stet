@@ -42,3 +42,28 @@ pub data Stamp { day: Day, instant: Instant }
 pub fn Stamp.is_late_for(self, due: Stamp) -> Bool {
   @day > due.day or @instant.is_after(due.instant)
 }
+
+// The later own date and the later instant. They may come from different stamps, and then the
+// result is neither of the two.
+pub fn Stamp.upper_bound(self, other: Stamp) -> Stamp {
+  claim every due: Stamp {
+    result.is_late_for(due) == (@is_late_for(due) or other.is_late_for(due))
+  }
+
+  Stamp {
+    day: max(@day, other.day),
+    instant: if @instant.is_after(other.instant) { @instant } else { other.instant },
+  }
+}
+
+// The earlier own date and the earlier instant, which may likewise be neither of the two.
+pub fn Stamp.lower_bound(self, other: Stamp) -> Stamp {
+  claim every need: Stamp {
+    need.is_late_for(result) == (need.is_late_for(self) or need.is_late_for(other))
+  }
+
+  Stamp {
+    day: min(@day, other.day),
+    instant: if @instant.is_after(other.instant) { other.instant } else { @instant },
+  }
+}
