@@ -10,7 +10,7 @@ import ./plans {
 import ./readings { PlannedContract, Reading, reading_of }
 import ./sources { Mistake, Place }
 import ./syntax {
-  Adjustment, Declaration, Expression, Name, Offset, Option, Statement, Template, Transfer,
+  Adjustment, Declaration, Expression, Name, Option, Statement, Template, TimingClause, Transfer,
 }
 import ./terms { Action, Payment, Term, loses_a_stop }
 import ./timings { Timing }
@@ -203,8 +203,8 @@ fn rule_of(edit evaluator: Evaluator, adjustment: Adjustment?) -> Rule? {
   Rule { convention, calendar: evaluator.evaluate(calendar).calendar() }
 }
 
-fn timing_of(edit evaluator: Evaluator, offset: Offset?) -> Frozen<Timing>? {
-  Offset { length, time } = try offset
+fn timing_of(edit evaluator: Evaluator, clause: TimingClause?) -> Frozen<Timing>? {
+  TimingClause { length, time } = try clause
   expression = length else return Frozen.of(Timing { time })
   Frozen.of(Timing { length: evaluator.evaluate(expression).tenor(), time })
 }

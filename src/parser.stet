@@ -3,8 +3,8 @@ import ./calendars { Calendar, Convention, Day, Weekday, date_of }
 import ./schedules { Count, Unit }
 import ./sources { Mistake, Place }
 import ./syntax {
-  Adjustment, Binding, Block, Command, Declaration, Expression, Form, Function, Loop, Name, Offset,
-  Operator, Option, Statement, Step, Template, Transfer,
+  Adjustment, Binding, Block, Command, Declaration, Expression, Form, Function, Loop, Name,
+  Operator, Option, Statement, Step, Template, TimingClause, Transfer,
 }
 import ./tokens { Token, tokenize }
 import ./zones { LocalTime, Zone }

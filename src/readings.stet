@@ -4,7 +4,7 @@ import ./evaluator { most_open_calls }
 import ./meanings { Meaning }
 import ./parser { parse }
 import ./plans { Plan, block_plans }
-import ./syntax { Adjustment, Declaration, Name, Offset, Template }
+import ./syntax { Adjustment, Declaration, Name, Template, TimingClause }
 import ./timings { Timing }
 import ./values { Declared, Market, Rule }
 
@@ -81,8 +81,8 @@ pub spec fn Reading.rule(self, adjustment: Adjustment?) -> Rule? {
   Rule { convention: written.convention, calendar }
 }
 
-pub spec fn Reading.timing(self, offset: Offset?) -> Frozen<Timing>? {
-  written = offset else return none
+pub spec fn Reading.timing(self, clause: TimingClause?) -> Frozen<Timing>? {
+  written = clause else return none
   expression = written.length else return Frozen.of(Timing { time: written.time })
   :fixed(:tenor(length)) = @context().meaning(expression) else return none
   Frozen.of(Timing { length, time: written.time })

@@ -76,7 +76,7 @@ pub data Option { name: Name, body: Block }
 pub data Adjustment { convention: Convention, calendar: Expression }
 
 // What follows `published` or `cutoff`, as in `1 day later at 13:00`. It has at least one part.
-pub data Offset { length: Expression?, time: LocalTime? }
+pub data TimingClause { length: Expression?, time: LocalTime? }
 
 pub data Function { parameters: List<Name>, body: Expression }
 pub data Template { parameters: List<Name>, body: Block }
@@ -84,8 +84,8 @@ pub data Template { parameters: List<Name>, body: Block }
 pub type Declaration =
   | calendar(Name, Calendar)
   | parties(List<Name>)
-  | currencies(List<Name>, Adjustment?, cutoff: Offset?)
-  | observables(List<Name>, Adjustment?, published: Offset?)
+  | currencies(List<Name>, Adjustment?, cutoff: TimingClause?)
+  | observables(List<Name>, Adjustment?, published: TimingClause?)
   | bind(Binding)
   | function(Name, Function)
   | template(Name, Template)

@@ -5,11 +5,11 @@ fn Parser.declaration(edit self) -> Declaration {
   if @eat("calendar") { return @calendar() }
   if @eat("party") { return :parties(@names()) }
   if @eat("currency") {
-    return :currencies(@names(), @adjustment(), @offset("cutoff", "earlier"))
+    return :currencies(@names(), @adjustment(), @timing_clause("cutoff", "earlier"))
   }
 
   if @eat("observable") {
-    return :observables(@names(), @adjustment(), @offset("published", "later"))
+    return :observables(@names(), @adjustment(), @timing_clause("published", "later"))
   }
 
   if @eat("let") { return @binding_or_function() }
@@ -40,18 +40,18 @@ fn Parser.adjustment(edit self) -> Adjustment? {
   Adjustment { convention: try @convention(), calendar: @operators_from(Int(Level.join)) }
 }
 
-fn Parser.offset(edit self, word: Str, direction: Str) -> Offset? {
+fn Parser.timing_clause(edit self, word: Str, direction: Str) -> TimingClause? {
   if not @eat(word) { return none }
 
   // `at` may also be the name of a length, or of a function that gives one.
   if @peek().text == "at" {
     next = @tokens[@at + 1].text
-    if next != direction and next != "(" { return Offset { length: none, time: @time() } }
+    if next != direction and next != "(" { return TimingClause { length: none, time: @time() } }
   }
 
   length = @expression()
   @skip(direction)
-  Offset { length, time: @time() }
+  TimingClause { length, time: @time() }
 }
 
 fn Parser.calendar(edit self) -> Declaration {
