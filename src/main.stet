@@ -6,11 +6,9 @@ import error
 import io
 import printf
 import ./books { Book, read_book }
-import ./formulas { Formulas, Id }
 import ./reports { Reporter }
 import ./sources { Mistake, Source }
-import ./terms { Action, Term }
-import ./verdicts { is_late_need, judge }
+import ./verdicts { has_no_late_need, judge }
 
 // Checks that no payment or choice depends on a later observation or decision.
 data Options {
@@ -60,12 +58,6 @@ fn print_expressions(book: Book, reporter: Reporter, add: fn([u8]) fails io.Erro
   add(reporter.expressions(shared_heading, printed, book.formulas.nodes.size))
 }
 
-spec fn is_sound(formulas: Formulas, term: Term) -> Bool {
-  every action: Action {
-    every fact: Id { not is_late_need(formulas, term, action, fact) }
-  }
-}
-
 // Returns how many contracts were rejected.
 fn print_report(
   book: Book,
@@ -74,17 +66,18 @@ fn print_report(
   add: fn([u8]) fails io.Error,
 ) -> Int {
   claim if succeeds {
-    (result == 0) == every contract in book.contracts { is_sound(book.formulas, contract.term) }
+    (result == 0)
+      == every contract in book.contracts { has_no_late_need(book.formulas, contract.term) }
   }
 
   reporter = Reporter { sources, formulas: book.formulas }
   if options.expressions { print_expressions(book, reporter, add) }
   var rejected = 0
   for at, contract in book.contracts {
-    // Nothing has been rejected just if every contract so far is sound.
+    // Nothing has been rejected just if no contract so far has a late need.
     invariant rejected >= 0
       and (rejected == 0)
-        == every done in book.contracts[..at] { is_sound(book.formulas, done.term) }
+        == every done in book.contracts[..at] { has_no_late_need(book.formulas, done.term) }
 
     verdict = judge(book.formulas, contract.term)
     is_accepted = verdict.is_accepted()
@@ -113,7 +106,7 @@ fn run(options: Options) -> Outcome {
     any read_book(_) returned book {
       book.contracts.size > 0
         and (result is :accepted)
-          == every contract in book.contracts { is_sound(book.formulas, contract.term) }
+          == every contract in book.contracts { has_no_late_need(book.formulas, contract.term) }
     }
   }
 

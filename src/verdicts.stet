@@ -1,7 +1,9 @@
 // What each payment and choice needs, and whether any of that is late.
 import ./formulas { Formulas, Id }
-import ./lateness { Dependency, late_in_tests, late_facts }
-import ./outlines { Event, Outline, lists_action, lists_guard, outline_of }
+import ./lateness { Dependency, late_facts, late_in_tests }
+import ./outlines {
+  Event, Outline, lists_action, lists_arm, lists_guard, lists_way_around, outline_of,
+}
 import ./terms { Action, Term, actions_in, contains }
 import ./ways { allows_arm, can_occur_without, governs, is_on_one_side }
 
@@ -25,6 +27,12 @@ spec fn is_source(term: Term, action: Action, source: Id) -> Bool {
 
 pub spec fn is_late_need(formulas: Formulas, term: Term, action: Action, fact: Id) -> Bool {
   depends(formulas, term, action, fact) and formulas.is_late(fact, action.due())
+}
+
+pub spec fn has_no_late_need(formulas: Formulas, term: Term) -> Bool {
+  every action: Action {
+    every fact: Id { not is_late_need(formulas, term, action, fact) }
+  }
 }
 
 // The formulas that an event uses are its amount and its guards' tests.
@@ -75,34 +83,27 @@ pub data Verdict { findings: List<Finding> }
 
 pub fn Verdict.is_accepted(self) -> Bool { @findings.all(finding => finding.late.is_empty()) }
 
+pub spec fn Verdict.events(self) -> List<Event> { @findings.map(finding => finding.event) }
+
 spec fn Verdict.reports(self, action: Action, fact: Id) -> Bool {
   any finding in @findings {
     finding.event.action == action and any found in finding.late { found.fact == fact }
   }
 }
 
-// Whether some finding for the action names no other arm of the test than this one.
-pub spec fn Verdict.allows(self, test: Id, arm: Size, action: Action) -> Bool {
-  any finding in @findings {
-    finding.event.action == action and finding.event.guards.allows(test, arm)
-  }
-}
-
 pub fn judge(formulas: Formulas, term: Term) -> Verdict {
   // There's a finding for every payment and choice, and for nothing else.
   claim every action: Action {
-    result.findings.any(finding => finding.event.action == action) == contains(term, action)
+    lists_action(result.events(), action) == contains(term, action)
   }
 
   // They're in the order written, and a payment that's made twice is listed twice.
-  claim result.findings.map(finding => finding.event.action) == actions_in(term)
+  claim result.events().map(event => event.action) == actions_in(term)
 
   // The findings have just the guards that govern their actions, so their needs are the right ones.
   claim every action: Action {
     every test: Id {
-      result.findings.any(
-        finding => finding.event.action == action and finding.event.guards.has_test(test)
-      ) == governs(term, test, action)
+      lists_guard(result.events(), test, action) == governs(term, test, action)
     }
   }
 
@@ -110,7 +111,7 @@ pub fn judge(formulas: Formulas, term: Term) -> Verdict {
   claim every action: Action {
     every test: Id {
       every arm: Size {
-        result.allows(test, arm, action) == allows_arm(term, test, arm, action)
+        lists_arm(result.events(), test, arm, action) == allows_arm(term, test, arm, action)
       }
     }
   }
@@ -119,9 +120,7 @@ pub fn judge(formulas: Formulas, term: Term) -> Verdict {
   claim every action: Action {
     every test: Id {
       if is_on_one_side(term, test) {
-        result.findings.any(
-          finding => finding.event.action == action and not finding.event.guards.must_reach(test)
-        ) == can_occur_without(term, test, action)
+        lists_way_around(result.events(), test, action) == can_occur_without(term, test, action)
       }
     }
   }
@@ -145,16 +144,13 @@ pub fn judge(formulas: Formulas, term: Term) -> Verdict {
   }
 
   // A contract is accepted just if it has none.
-  claim result.is_accepted() == every action: Action {
-    every fact: Id { not is_late_need(formulas, term, action, fact) }
-  }
+  claim result.is_accepted() == has_no_late_need(formulas, term)
 
   Verdict { findings: findings_of(formulas, outline_of(term)) }
 }
 
 fn findings_of(formulas: Formulas, outline: Outline) -> List<Finding> {
-  claim result.size == outline.events.size
-  claim every at, event in outline.events { result[at].event == event }
+  claim result.map(finding => finding.event) == outline.events
   claim every finding in result {
     every found in finding.late { is_late_dependency(formulas, finding.event, found) }
   }

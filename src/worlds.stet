@@ -4,6 +4,7 @@
 // for a fact to affect a payment, these claims would be false.
 import ./formulas { Formulas, Id }
 import ./instants { Instant }
+import ./outlines { lists_arm }
 import ./terms { Action, Term, contains, may_stop, must_stop }
 import ./verdicts { amount_of, depends, judge }
 import ./ways { allows_arm, branches_on, decides_stop, governs, needs_other_arm }
@@ -160,7 +161,8 @@ pub proof fn named_option_is_needed(
 ) {
   require world.takes(term, decision, chosen)
 
-  claim if judge(formulas, term) returns verdict and not verdict.allows(decision, chosen, action) {
+  claim if judge(formulas, term) returns verdict
+      and not lists_arm(verdict.events(), decision, chosen, action) {
     world.times(term, action) == 0
   }
 
