@@ -146,7 +146,26 @@ pub fn judge(formulas: Formulas, term: Term) -> Verdict {
   // A contract is accepted just if it has none.
   claim result.is_accepted() == has_no_late_need(formulas, term)
 
-  Verdict { findings: findings_of(formulas, outline_of(term)) }
+  findings = findings_of(formulas, outline_of(term))
+
+  // A rejection has a late need to show for it. Without this step and the next, the search is long.
+  prove every finding in findings {
+    finding.late.is_empty()
+      or is_late_need(formulas, term, finding.event.action, finding.late[0].fact)
+  }
+
+  // Whatever an action uses is used by one of its events.
+  prove every action: Action {
+    every source: Id {
+      if is_source(term, action, source) {
+        any finding in findings {
+          finding.event.action == action and uses_source(finding.event, source)
+        }
+      }
+    }
+  }
+
+  Verdict { findings }
 }
 
 fn findings_of(formulas: Formulas, outline: Outline) -> List<Finding> {
