@@ -106,6 +106,32 @@ test "needs and errors are in the order of their dates, and not of their arrival
   ]
 }
 
+test "the needs of one date are by name, then by time, and then by the rest of their words" {
+  text = `
+    observable the, wheat
+    let d = 2027-06-01
+    contract c {
+      Client chooses on d at 08:00 { call { stop } a {} }
+      Bank chooses on d { call { stop } a {} }
+      Bank chooses on d at 23:59 { call { stop } c {} }
+      Bank chooses on d at 23:59 { call { stop } b {} }
+      Bank chooses on d at 23:59 { call { stop } a {} b {} }
+      Bank pays Client USD wheat(d) + the(d) + SPX(d) on d
+    }
+    `
+  (_, paragraph) = paragraphs(text, is_brief: false)[5]
+  expect paragraph.trim().lines()[3..].map(line => Text(line.trim())) == [
+    "needs SPX on 2027-06-01, for the amount",
+    "needs the decision of Bank on 2027-06-01 at 23:59, not to stop",
+    "needs the decision of Bank on 2027-06-01 at 23:59, to be b",
+    "needs the decision of Bank on 2027-06-01 at 23:59, to be c",
+    "needs the decision of Bank on 2027-06-01, to be a",
+    "needs the decision of Client on 2027-06-01 at 08:00, to be a",
+    "needs the on 2027-06-01, for the amount",
+    "needs wheat on 2027-06-01, for the amount",
+  ]
+}
+
 test "a choice and its decision are shown with their time" {
   body = `
     Bank chooses on 2027-06-01 { call { stop } keep {} }
