@@ -20,6 +20,10 @@ fn Subject.arrival(self, day: Day) -> Instant {
   }
 }
 
+pub fn Subject.chosen_at(self) -> Instant? {
+  if self is :decision(_, _, made) { made } else { none }
+}
+
 // Something that nobody can know before it arrives.
 pub data Fact { subject: Subject, date: ContractDate }
 

@@ -9,6 +9,9 @@ pub data Instant { day: Day, time: Time? = none }
 
 const end_of_day = 24 * 60
 
+// Its place in its day, whose end comes after every time.
+pub fn Instant.minute(self) -> Int { @time else end_of_day }
+
 pub fn Instant.is_after(self, other: Instant) -> Bool {
   // Times matter only on the same date, whose end comes after every one of them.
   claim result
@@ -20,7 +23,7 @@ pub fn Instant.is_after(self, other: Instant) -> Bool {
       }))
 
   if @day != other.day { return @day > other.day }
-  (@time else end_of_day) > (other.time else end_of_day)
+  @minute() > other.minute()
 }
 
 // The words that follow a date or a choice, if it has a time.

@@ -8,6 +8,9 @@ import ./spans { Span, covers }
 // A fact that an event needs, and the amount or the test that reads it.
 pub data Dependency { fact: Id, source: Id }
 
+// The report lists the errors of one date in this order, which is that in which formulas are made.
+pub fn Dependency.rank(self) -> (Id, Id) { (@fact, @source) }
+
 pub spec fn Dependency.is_late_for(self, formulas: Formulas, due: Stamp) -> Bool {
   formulas.reads(@source, @fact) and formulas.is_late(@fact, due)
 }
@@ -47,12 +50,12 @@ spec fn is_given(late: [LateSpan], found: Dependency, event: Int) -> Bool {
   }
 }
 
-// Whether this makes a look-alike needless. Errors are listed by their formulas' numbers, so the
-// one that's kept has to come first.
+// Whether this makes a look-alike needless. A repeated error is shown where it first comes, so the
+// one that's kept has to rank first.
 fn LateSpan.stands_for(self, other: LateSpan) -> Bool {
   @span.first <= other.span.first
     and other.span.end <= @span.end
-    and (@fact, @span.test) <= (other.fact, other.span.test)
+    and @dependency().rank() <= other.dependency().rank()
 }
 
 spec fn has_stand_in(formulas: Formulas, kept: [LateSpan], late: LateSpan) -> Bool {

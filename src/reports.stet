@@ -1,7 +1,7 @@
 // Puts findings into words.
 import ./calendars { ContractDate, Day, date_of }
-import ./formulas { Fact, Formulas, Id, Known, Need }
-import ./instants { at_time }
+import ./formulas { Fact, Formulas, Id, Known, Need, Subject }
+import ./instants { Instant, at_time }
 import ./lateness { Dependency }
 import ./outlines { Event }
 import ./purposes { Use, decision_guards, observation_uses }
@@ -14,7 +14,7 @@ pub data Reporter { sources: [Source], formulas: read Formulas }
 // A paragraph about one payment or choice. A brief one leaves out what it needs.
 pub fn Reporter.finding(self, finding: Finding, is_brief: Bool) -> Text {
   action = finding.event.action
-  day = if action.act is :choice(_, deadline) { deadline.day } else { action.date.day }
+  day = listed_under(action.date.day, action.act.chosen_at()).day
   var text = "\n  {date_of(day)}  {@action(action)}\n"
   text.add("    at {action.place.label(@sources)}{moves(action.date)}\n")
   if action.act is :payment(payment) and payment.cutoff is some(cutoff) {
@@ -29,19 +29,13 @@ pub fn Reporter.finding(self, finding: Finding, is_brief: Bool) -> Text {
     text.add(@needs(finding.event))
   }
 
-  backward = finding.late.sorted_by(
-    found => (listed_day(@formulas.fact(found.fact)), found.fact, found.source)
-  )
-
-  // The rounds of a loop often give the same error, which is shown once.
-  var errors = Set<Text>()
-  for found in backward { errors.add(@error(action, found)) }
-  text + errors.keys().join("")
+  text + @errors(finding)
 }
 
-// An observation is listed by its own date, and a decision by its date in UTC.
-fn listed_day(fact: Fact) -> Day {
-  if fact.subject is :decision(_, _, made) { made.day } else { fact.date.day }
+// A choice and its decision are listed under the moment at which it's made, in UTC. A payment or an
+// observation is listed under its own date, whatever its cutoff or publication.
+fn listed_under(own_day: Day, chosen_at: Instant?) -> Instant {
+  chosen_at else Instant { day: own_day }
 }
 
 fn Reporter.action(self, action: Action) -> Text {
@@ -78,37 +72,77 @@ fn moves(date: ContractDate) -> Text {
     .join("")
 }
 
-fn need_text(need: Need) -> Text {
+fn need_name(need: Need) -> Text {
+  date = date_of(listed_under(need.day, need.subject.chosen_at()).day)
   match need.subject {
-    :observation(observable, none) => "{observable} on {date_of(need.day)}"
-    :observation(observable, some(arrival)) =>
-      "{observable} on {date_of(need.day)} (published {arrival})"
-    :decision(party, _, made) => "the decision of {party} on {made}"
+    :observation(observable, _) => "{observable} on {date}"
+    :decision(party, _, _) => "the decision of {party} on {date}"
   }
 }
 
-table use_text(use: Use) -> Str {
-  :amount    => "the amount"
-  :condition => "a condition"
-  :both      => "the amount and a condition"
+// The words that follow a need's name, if it has a publication or a time.
+fn timing_text(subject: Subject) -> Text {
+  match subject {
+    :observation(_, none) => ""
+    :observation(_, some(arrival)) => " (published {arrival})"
+    :decision(_, _, made) => at_time(made.time)
+  }
 }
 
-// One line for each need, by date.
+fn need_text(need: Need) -> Text { need_name(need) + timing_text(need.subject) }
+
+table use_text(use: Use) -> Str {
+  :amount    => "for the amount"
+  :condition => "for a condition"
+  :both      => "for the amount and a condition"
+}
+
+// Lines are sorted by these fields in turn. So one party's decisions of one date are in the order
+// of their times, with an untimed one last.
+data NeedLine { day: Day, name: Text, minute: Int, rest: Text }
+
+NeedLine is Ordered
+
+fn need_line(need: Need, purpose: Str) -> NeedLine {
+  listed = listed_under(need.day, need.subject.chosen_at())
+  NeedLine {
+    day: listed.day,
+    name: need_name(need),
+    minute: listed.minute(),
+    rest: "{timing_text(need.subject)}, {purpose}",
+  }
+}
+
 fn Reporter.needs(self, event: Event) -> Text {
   needed = needs(@formulas, event)
-  var lines = observation_uses(@formulas, needed)
-    .map((need, use) => (need.day, "{need_text(need)}, for {use_text(use)}"))
+  var lines = observation_uses(@formulas, needed).map((need, use) => need_line(need, use_text(use)))
   for guard in decision_guards(@formulas, needed, event.guards.list()) {
     need = @formulas.fact(guard.test).need()
-    :decision(_, options, made) = need.subject else panic("these are the guards of decisions")
-    option = if guard.arm is some(arm) { "to be {options[arm]}" } else { "not to stop" }
-    proviso = if guard.is_avoidable { ", if it's reached" } else { "" }
-    lines.push((made.day, "{need_text(need)}, {option}{proviso}"))
+    :decision(_, options, _) = need.subject else panic("these are the guards of decisions")
+    var purpose = if guard.arm is some(arm) { "to be {options[arm]}" } else { "not to stop" }
+    if guard.is_avoidable { purpose.add(", if it's reached") }
+    lines.push(need_line(need, purpose))
   }
 
   if lines.is_empty() { return "    needs nothing\n" }
   lines.sort()
-  lines.map(((_, line)) => "    needs {line}\n").join("")
+  var text = ""
+  for line in lines { text.add("    needs {line.name}{line.rest}\n") }
+  text
+}
+
+// The rounds of a loop often give the same error, which is shown once, where it first comes.
+// LateSpan.stands_for has already dropped most of the repeats, keeping those that rank first. So
+// within a date, any other order than `rank` could move an error.
+fn Reporter.errors(self, finding: Finding) -> Text {
+  late = finding.late.sorted_by(found => {
+    fact = @formulas.fact(found.fact)
+    (listed_under(fact.date.day, fact.subject.chosen_at()).day, found.rank())
+  })
+
+  var errors = Set<Text>()
+  for found in late { errors.add(@error(finding.event.action, found)) }
+  errors.keys().join("")
 }
 
 fn gap(fact: Fact, action: Action) -> Text {

@@ -21,6 +21,10 @@ fn Act.deadline(self, day: Day) -> Instant {
   }
 }
 
+pub fn Act.chosen_at(self) -> Instant? {
+  if self is :choice(_, deadline) { deadline } else { none }
+}
+
 // An `if` is a branch on a condition. A choice is an action and then a branch on its decision.
 pub type Term =
   | action(Action)
